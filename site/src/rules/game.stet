@@ -1,0 +1,110 @@
+// One shift at the spit. A move is a turn, which may be followed by one shave.
+import ./order { Order, Verdict, is_satisfied }
+import ./piece { Piece }
+import ./spit { Sides, Spit }
+
+pub type Status = cooking | won | burnt
+
+pub type Step = turn(Size) | shave
+
+// The customers are served in order, and `plates` has what each of them was handed.
+pub type Game {
+  pub readonly spit: Spit,
+  pub readonly orders: List<Order>,
+  pub readonly plates: List<List<Piece>>,
+  pub readonly moves: Int,
+  is_knife_ready: Bool,
+}
+  // Nobody is ever handed the wrong ingredients, or a piece that's undercooked or burnt.
+  claim @plates.size <= @orders.size
+  claim every i, plate in @plates { is_satisfied(@orders[i], plate) }
+
+  // No plate comes without a move of its own.
+  claim @plates.size + (if @is_knife_ready { 1 } else { 0 }) <= @moves
+
+pub fn Game.new(take sides: Sides, take orders: List<Order>) -> Game {
+  Game { spit: Spit(sides), orders, plates: [], moves: 0, is_knife_ready: false }
+}
+
+// The orders that are still to be filled, from the front of the line.
+pub fn Game.waiting(self) -> [Order] { @orders[@plates.size..] }
+
+pub fn Game.status(self) -> Status {
+  claim (result == :burnt) == @spit.has_burnt()
+  claim (result == :won) == (@plates.size == @orders.size and not @spit.has_burnt())
+
+  if @spit.has_burnt() { return :burnt }
+  if @waiting().is_empty() { :won } else { :cooking }
+}
+
+pub fn Game.allows(self, step: Step) -> Bool {
+  is_possible = match step {
+    :turn(side) => side < @spit.sides.size and side != @spit.facing
+    :shave => @is_knife_ready and not @spit.at_knife().is_bare()
+  }
+
+  is_possible and @status() == :cooking
+}
+
+// Returns false, and changes nothing, if the step isn't allowed.
+pub fn Game.play(edit self, step: Step) -> Bool {
+  claim result == (old self).allows(step)
+  claim if not result { identical(self, old self) }
+  claim @orders == old @orders
+
+  // Nothing moves once the game is over, and a move never has two shaves.
+  claim if (old self).status() != :cooking { not result }
+  claim if result and step == :shave { not @allows(:shave) }
+
+  if not @allows(step) { return false }
+  match step {
+    :turn(side) => @turn_to(side)
+    :shave => @shave()
+  }
+
+  true
+}
+
+fn Game.turn_to(edit self, side: Size) {
+  proved require @allows(:turn(side))
+  claim @moves == old @moves + 1 and @plates == old @plates and @spit.facing == side
+  claim every i, before in old @spit.sides {
+    @spit.sides[i] == if @spit.is_far_side(i, side) { before.grilled() } else { before }
+  }
+
+  @spit.turn_to(side)
+  @moves += 1
+  @is_knife_ready = true
+}
+
+// A cut that the first in line doesn't accept is thrown away.
+fn Game.shave(edit self) {
+  proved require @allows(:shave)
+  spec cut = (old self).spit.at_knife().cut()
+  spec is_accepted = is_satisfied((old self).waiting()[0], cut)
+  claim @plates == if is_accepted { old @plates + [cut] } else { old @plates }
+  claim @moves == old @moves
+  claim every i, before in old @spit.sides {
+    @spit.sides[i] == if i == @spit.facing { before.shaved() } else { before }
+  }
+
+  @is_knife_ready = false
+  slices = @spit.shave()
+  if @orders[@plates.size].judge(slices) == :accepted { @plates.push(slices) }
+}
+
+// What the first in line would make of the side at the knife, if it can be shaved now.
+pub fn Game.verdict(self) -> Verdict? {
+  if not @allows(:shave) { return none }
+  @waiting()[0].judge(@spit.at_knife().cut())
+}
+
+// The game after all of the steps, or none if one of them isn't allowed.
+pub fn Game.after(self, steps: [Step]) -> Game? {
+  var game = self
+  for step in steps {
+    if not game.play(step) { return none }
+  }
+
+  game
+}
