@@ -1,0 +1,68 @@
+// Finds the shortest way to finish a game, by A* search. It sets each par and gives the hints.
+import ../rules/game { Game, Step }
+import ../rules/spit { Spit }
+import ./estimate { fewest_moves }
+
+pub type Answer = plan(List<Step>) | impossible | gave_up
+
+// `bound` is the fewest moves that a win by this route could take in all.
+data Route { game: Game, steps: List<Step>, bound: Int }
+
+type Search {
+  frontier: Heap<Route> = Heap(),
+
+  // The fewest moves to each position so far, by its spit and the number of orders filled.
+  reached: Map<(Spit, Size), Int> = Map(),
+}
+
+pub fn wins(game: Game, steps: [Step]) -> Bool {
+  game.after(steps) is some(finished) and finished.status() == :won
+}
+
+// Gives up after exploring `budget` positions, so that the page never hangs.
+pub fn solve(game: Game, budget: Int) -> Answer {
+  claim if result is :plan(steps) { wins(game, steps) }
+
+  var search = Search {}
+  search.add_with_shave(game, [])
+  for _ in 0..budget {
+    route = search.frontier.pop(is_more_promising) else return :impossible
+    if route.game.status() == :won {
+      if not wins(game, route.steps) { panic("The search found a plan that doesn't win.") }
+      return :plan(route.steps)
+    }
+
+    search.explore(route)
+  }
+
+  :gave_up
+}
+
+// Of two routes with the same bound, the one that's further along is likelier to finish.
+fn is_more_promising(a: Route, b: Route) -> Bool {
+  (a.bound, b.game.moves, a.steps.size) < (b.bound, a.game.moves, b.steps.size)
+}
+
+fn Search.explore(edit self, route: Route) {
+  for side in 0..route.game.spit.sides.size {
+    var game = route.game
+    if game.play(:turn(side)) { @add_with_shave(game, copy route.steps + [:turn(side)]) }
+  }
+}
+
+// Adds both ways for a move to end: with a shave, and without.
+fn Search.add_with_shave(edit self, game: Game, steps: List<Step>) {
+  @add(game, steps)
+  if game.after([:shave]) is some(shaved) { @add(shaved, steps + [:shave]) }
+}
+
+fn Search.add(edit self, game: Game, steps: List<Step>) {
+  if game.status() == :burnt { return }
+  position = (game.spit, game.plates.size)
+  if @reached.get(position) is some(moves) and moves <= game.moves { return }
+  @reached[position] = game.moves
+  moves_left = fewest_moves(game) else return
+  @frontier.push(Route { game, steps, bound: game.moves + moves_left }, is_more_promising)
+}
+
+pub fn moves_in(steps: [Step]) -> Int { steps.count(step => step != :shave) }

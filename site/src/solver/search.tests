@@ -1,0 +1,66 @@
+import random
+import ../rules/notation { read_game, read_steps }
+
+// The plain version: it tries every sequence of steps, with no estimate and no memory.
+fn can_win_within(game: Game, moves: Int) -> Bool {
+  if game.status() == :won { return true }
+  if game.after([:shave]) is some(shaved) and can_win_within(shaved, moves) { return true }
+  if moves == 0 { return false }
+  for side in 0..game.spit.sides.size {
+    if game.after([:turn(side)]) is some(turned) and can_win_within(turned, moves - 1) {
+      return true
+    }
+  }
+
+  false
+}
+
+// Small games with two ingredients, of which a fair share can be won.
+fn small_game(seed: Int) -> Game {
+  var rng = random.new(seed)
+  stacks = ["m", "m1", "p1", "p2", "mm", "mp1", "pm1", "pm2", "mpm1", "-"]
+  orders = ["m", "p", "m", "p", "mp", "pm", "mm"]
+  sides = List.filled_by(3 + 2 * rng.below(2), _ => rng.sample(stacks, 2).join(" "))
+  read_game(sides, rng.sample(orders, 1 + rng.below(3)).join(" "))
+}
+
+test "the search agrees with trying everything" {
+  set_time_limit(120s)
+  var winnable = 0, hopeless = 0
+  for seed in 0..150 {
+    game = small_game(seed)
+    match solve(game, 100_000) {
+      :plan(steps) => {
+        winnable += 1
+        expect not can_win_within(game, min(moves_in(steps) - 1, 5))
+        expect (fewest_moves(game) else 99) <= moves_in(steps)
+      }
+      :impossible => {
+        hopeless += 1
+        expect not can_win_within(game, 4)
+      }
+      :gave_up => panic("A small game should be settled.")
+    }
+  }
+
+  expect winnable >= 30 and hopeless >= 30
+}
+
+test "a plan can start with the shave that's left of this move" {
+  game = read_game(["m", "p2", "m"], "p").after(read_steps("B")) else panic("Not allowed.")
+  expect solve(game, 10) == :plan([:shave])
+}
+
+test "a buried cut has to be uncovered and then grilled twice" {
+  game = read_game(["-", "pm2", "-"], "p")
+  expect fewest_moves(game) == 4
+  expect solve(game, 100) is :plan(steps) and moves_in(steps) == 4
+}
+
+test "an order that isn't in the cone is impossible" {
+  expect solve(read_game(["m", "m", "m"], "o"), 10) == :impossible
+}
+
+test "a search that runs out of budget says so" {
+  expect solve(read_game(["-", "pm2", "-"], "p"), 2) == :gave_up
+}
