@@ -5,8 +5,14 @@
 // and that the grill is always where it's wanted.
 import ../rules/game { Game }
 import ../rules/order { Order }
-import ../rules/piece { Piece, Stage }
+import ../rules/piece { Stage }
 import ../rules/side { Side }
+
+// Where a cut lies in the cone.
+data Place { side: Size, radius: Size }
+
+// For each order of one game, the cuts that have its ingredients.
+pub type Survey { places: List<List<Place>> }
 
 // A cut that would fill an order. It lies under `depth` others, and needs `heat` turns of grilling.
 data Source { side: Size, depth: Int, heat: Int }
@@ -14,38 +20,40 @@ data Source { side: Size, depth: Int, heat: Int }
 // How many cuts a side has given so far, and the move on which it gave the last.
 data Use { cuts: Int = 0, move: Int = 0 }
 
-// Counts from the next turn. It's none if the cone no longer holds the cuts that the line needs.
-pub fn fewest_moves(game: Game) -> Int? {
-  cuts = game.spit.sides.map(cuts_of)
-  sources = game.waiting().map(order => sources_for(order, cuts))
-  var uses = List.filled(cuts.size, Use {})
-  earliest_finish(sources, edit uses, 0)
+pub fn Survey.new(game: Game) -> Survey {
+  Survey { places: game.orders.map(order => places_of(order, game.spit.sides)) }
 }
 
-// Every cut that a side has left, from the outside in.
-fn cuts_of(side: Side) -> List<List<Piece>> {
-  var cuts = List<List<Piece>>(), rest = side
-  while not rest.is_bare() {
-    cuts.push(rest.cut())
-    rest = rest.shaved()
-  }
-
-  cuts
-}
-
-fn sources_for(order: Order, cuts_by_side: [List<List<Piece>>]) -> List<Source> {
-  var sources = List<Source>()
-  for side, cuts in cuts_by_side {
-    for depth, cut in cuts {
-      if order.is_made_of(cut) { sources.push(Source { side, depth, heat: heat_needed(cut) }) }
+fn places_of(order: Order, sides: [Side]) -> List<Place> {
+  var places = List<Place>()
+  for side, whole in sides {
+    var rest = copy whole
+    while not rest.is_bare() {
+      if order.is_made_of(rest.cut()) { places.push(Place { side, radius: rest.radius() }) }
+      rest = rest.shaved()
     }
   }
 
-  sources
+  places
 }
 
-fn heat_needed(cut: [Piece]) -> Int {
-  cut.map(piece => max(Int(Stage.done) - Int(piece.stage), 0)).max() else 0
+// Counts from the next turn of the surveyed game, or of one that followed from it. It's none if
+// the cone no longer holds the cuts that the line needs.
+pub fn Survey.fewest_moves(self, game: Game) -> Int? {
+  sides = game.spit.sides
+  sources =
+    @places[game.plates.size..].map(places => places.filter_map(place => source_at(place, sides)))
+  var uses = List.filled(sides.size, Use {})
+  earliest_finish(sources, edit uses, 0)
+}
+
+fn source_at(place: Place, sides: [Side]) -> Source? {
+  side = sides[place.side]
+  depth = side.radius() - place.radius
+  if depth < 0 { return none }
+  cut = side.rings.filter_map(ring => ring.layers.get(place.radius - 1))
+  coolest = try cut.map(piece => Int(piece.stage)).min()
+  Source { side: place.side, depth, heat: max(Int(Stage.done) - coolest, 0) }
 }
 
 // `sources` has a list for each order that's left, and `now` is when the one before was filled.

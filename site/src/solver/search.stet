@@ -1,7 +1,7 @@
 // Finds the shortest way to finish a game, by A* search. It sets each par and gives the hints.
 import ../rules/game { Game, Step }
-import ../rules/spit { Spit }
-import ./estimate { fewest_moves }
+import ../rules/piece { Stage }
+import ./estimate { Survey }
 
 pub type Answer = plan(List<Step>) | impossible | gave_up
 
@@ -9,10 +9,11 @@ pub type Answer = plan(List<Step>) | impossible | gave_up
 data Route { game: Game, steps: List<Step>, bound: Int }
 
 type Search {
+  survey: Survey,
   frontier: Heap<Route> = Heap(),
 
-  // The fewest moves to each position so far, by its spit and the number of orders filled.
-  reached: Map<(Spit, Size), Int> = Map(),
+  // The fewest moves to each position so far.
+  reached: Map<List<Int>, Int> = Map(),
 }
 
 pub fn wins(game: Game, steps: [Step]) -> Bool {
@@ -23,7 +24,7 @@ pub fn wins(game: Game, steps: [Step]) -> Bool {
 pub fn solve(game: Game, budget: Int) -> Answer {
   claim if result is :plan(steps) { wins(game, steps) }
 
-  var search = Search {}
+  var search = Search { survey: Survey(game) }
   search.add_with_shave(game, [])
   for _ in 0..budget {
     route = search.frontier.pop(is_more_promising) else return :impossible
@@ -58,11 +59,23 @@ fn Search.add_with_shave(edit self, game: Game, steps: List<Step>) {
 
 fn Search.add(edit self, game: Game, steps: List<Step>) {
   if game.status() == :burnt { return }
-  position = (game.spit, game.plates.size)
+  moves_left = @survey.fewest_moves(game) else return
+  position = position_of(game)
   if @reached.get(position) is some(moves) and moves <= game.moves { return }
   @reached[position] = game.moves
-  moves_left = fewest_moves(game) else return
   @frontier.push(Route { game, steps, bound: game.moves + moves_left }, is_more_promising)
+}
+
+// All that can differ between two games that began alike, apart from their moves.
+fn position_of(game: Game) -> List<Int> {
+  var position: List<Int> = [game.spit.facing, game.plates.size]
+  for side in game.spit.sides {
+    for ring in side.rings {
+      position.push(ring.radius() * Stage.all.size + Int(ring.exposed()?.stage else :raw))
+    }
+  }
+
+  position
 }
 
 pub fn moves_in(steps: [Step]) -> Int { steps.count(step => step != :shave) }

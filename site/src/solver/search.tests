@@ -33,7 +33,7 @@ test "the search agrees with trying everything" {
       :plan(steps) => {
         winnable += 1
         expect not can_win_within(game, min(moves_in(steps) - 1, 5))
-        expect (fewest_moves(game) else 99) <= moves_in(steps)
+        expect (Survey(game).fewest_moves(game) else 99) <= moves_in(steps)
       }
       :impossible => {
         hopeless += 1
@@ -53,7 +53,7 @@ test "a plan can start with the shave that's left of this move" {
 
 test "a buried cut has to be uncovered and then grilled twice" {
   game = read_game(["-", "pm2", "-"], "p")
-  expect fewest_moves(game) == 4
+  expect Survey(game).fewest_moves(game) == 4
   expect solve(game, 100) is :plan(steps) and moves_in(steps) == 4
 }
 
