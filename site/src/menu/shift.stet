@@ -1,0 +1,48 @@
+// What there is to play: the set levels, a special for each day, and any number of surprises.
+import time { Date }
+import ../rules/game { Game }
+import ../rules/notation { read_game }
+import ../solver/dealer { Puzzle, deal, house_recipe }
+import ./levels { levels }
+
+pub type Choice = level(Size) | special(Date) | surprise(seed: Int)
+
+pub data Shift { choice: Choice, title: Text, note: Text, start: Game, par: Int }
+
+pub fn Shift.new(choice: Choice) -> Shift {
+  match choice {
+    :level(index) => {
+      level = levels[index]
+      start = read_game(level.sides, level.orders)
+      Shift { choice, title: "{index + 1}. {level.name}", note: level.note, start, par: level.par }
+    }
+    :special(day) => {
+      Puzzle { game, par } = deal(house_recipe, day.day_number())
+      note = "Everyone gets this cone on {day}, and there's a new one the next day."
+      Shift { choice, title: "Today's special", note, start: game, par }
+    }
+    :surprise(seed) => {
+      Puzzle { game, par } = deal(house_recipe, seed)
+      note = "This cone was stacked just for you, and it can be served in {par} moves."
+      Shift { choice, title: "Chef's surprise", note, start: game, par }
+    }
+  }
+}
+
+pub fn Choice.next_level(self) -> Choice? {
+  :level(index) = self else return none
+  if index + 1 < levels.size { :level(index + 1) } else { none }
+}
+
+// A win earns three stars at par, two within two more moves, and one otherwise.
+pub fn stars(moves: Int, par: Int) -> Int {
+  claim 1 <= result <= 3
+  claim (result == 3) == (moves <= par)
+
+  if moves <= par { 3 } else if moves - 2 <= par { 2 } else { 1 }
+}
+
+// Taking fewer moves never costs a star.
+pub proof fn fewer_moves_never_hurt(fewer: Int, more: Int, par: Int) {
+  claim if fewer <= more { stars(fewer, par) >= stars(more, par) }
+}
