@@ -1,6 +1,8 @@
 // Shave the Spit: a puzzle about turning and shaving a kebab cone.
 import ./session
 import ./views/board { Board }
+import ./views/controls { Controls }
+import ./views/line { Line }
 
 view Page() {
   <div class="dark page">
@@ -17,7 +19,9 @@ view Page() {
             <div><dt>"Par"</dt><dd>{session.shift.par}</dd></div>
           </dl>
         </div>
+        <Line/>
         <div class="stage"><Board/></div>
+        <Controls/>
       </section>
     </main>
   </div>

@@ -1,11 +1,78 @@
-import test_tabs { css, open_tab }
+import test_tabs { css }
+import ./helpers { moves_and_par, open_game, play, said, served }
 
 with test_tabs
 
-test "turning a side to the knife takes a move, and shaving it doesn't take another" {
-  tab = open_tab("/")
-  expect tab.texts(css(".score dd")) == ["0", "2"]
+test "the tickets list each order from top to bottom" {
+  tab = open_game()
+  expect tab.texts(css(".ticket:nth-child(1) li")) == ["meat", "pepper"]
+  expect tab.texts(css(".ticket:nth-child(2) li")) == ["onion", "meat", "meat"]
+  expect said(tab) == "Mira wants meat, pepper. Turn a side to the knife."
+}
+
+test "a turn takes a move, and its shave serves the first in line" {
+  tab = open_game()
+  expect moves_and_par(tab) == ["0", "2"] and served(tab).is_empty()
   tab.click("Turn to C")
+  expect said(tab) == "Side C is just what Mira ordered. Shave it!"
   tab.click("Shave C")
-  expect tab.texts(css(".score dd")) == ["1", "2"]
+  expect moves_and_par(tab) == ["1", "2"] and served(tab) == ["Mira"]
+  expect tab.texts(css(".ticket[aria-current=true] h3")) == ["Otto next"]
+  expect said(tab)
+    == "Mira takes the plate. Otto wants onion, meat, meat. Turn a side to the knife."
+}
+
+test "a side can't be shaved before the first turn, or twice in one move" {
+  tab = open_game()
+  tab.press_in("Shave A", "enter")
+  expect tab.is_disabled("Undo")
+  play(tab, "B/")
+  tab.press_in("Shave B", "enter")
+  expect tab.attribute("Shave B", "aria-description") is some(side)
+    and side.starts_with("Cut: pepper, pepper, meat.")
+}
+
+test "a trimming is scrap, and the game goes on" {
+  tab = open_game()
+  tab.click("Turn to B")
+  expect said(tab) == "Side B isn't Mira's order. Shave it for scrap, or turn again."
+  tab.click("Shave B")
+  expect said(tab) == "That cut is scrap. Mira wants meat, pepper. Turn a side to the knife."
+}
+
+test "throwing away a cut that someone needs is pointed out at once" {
+  tab = open_game()
+  play(tab, "E/")
+  expect served(tab).is_empty()
+  expect said(tab)
+    == "That cut is scrap. The cone can no longer fill every order. Undo, or start over."
+}
+
+test "a burnt piece stops the game until the turn is undone" {
+  tab = open_game()
+  play(tab, "E A")
+  expect said(tab) == "Side C burnt, and that ends the shift. Undo the turn, or start over."
+  tab.press_in("Turn to B", "enter")
+  expect moves_and_par(tab)[0] == "2"
+  tab.click("Undo")
+  play(tab, "C/")
+  expect moves_and_par(tab)[0] == "2" and served(tab) == ["Mira"]
+}
+
+test "Undo takes back a shave, and then its turn" {
+  tab = open_game()
+  play(tab, "C/")
+  tab.click("Undo")
+  expect served(tab).is_empty() and said(tab) == "Side C is just what Mira ordered. Shave it!"
+  tab.click("Undo")
+  expect moves_and_par(tab)[0] == "0" and tab.is_disabled("Undo")
+}
+
+test "starting over brings back the whole cone and the whole line" {
+  tab = open_game()
+  play(tab, "C/ B")
+  tab.click("Start over")
+  expect moves_and_par(tab)[0] == "0" and served(tab).is_empty() and tab.is_disabled("Undo")
+  play(tab, "C/ E/")
+  expect said(tab) == "Everyone is served."
 }

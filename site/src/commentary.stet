@@ -1,0 +1,54 @@
+// The line under the map, which says what has just happened and where things stand.
+import ./menu/customers { Customer }
+import ./rules/game { Game }
+import ./rules/order { Verdict }
+import ./solver/estimate { Survey }
+import ./words { letter, list_of }
+
+// `last_cut` is what became of the last step's cut, if that step was a shave.
+pub fn commentary(game: Game, last_cut: Verdict?) -> Text {
+  match game.status() {
+    :won => "Everyone is served."
+    :burnt => "{burnt_sides(game)} burnt, and that ends the shift. Undo the turn, or start over."
+    :cooking => if last_cut is some(verdict) {
+      "{fate_of_cut(game, verdict)} {outlook(game)}"
+    } else {
+      outlook(game)
+    }
+  }
+}
+
+// Whether something has burnt, or a cut that the line needs has been thrown away.
+pub fn is_lost(game: Game) -> Bool {
+  game.status() == :burnt or Survey(game).fewest_moves(game) is none
+}
+
+fn burnt_sides(game: Game) -> Text {
+  burnt = game.spit.far_sides(game.spit.facing).filter(side => game.spit.sides[side].has_burnt())
+  "{if burnt.size == 1 { "Side" } else { "Sides" }} {burnt.map(letter).join(" and ")}"
+}
+
+fn fate_of_cut(game: Game, verdict: Verdict) -> Text {
+  match verdict {
+    :accepted => "{Customer.all[game.plates.size - 1].title} takes the plate."
+    :not_done => "That cut wasn't done, so it's scrap."
+    :wrong_ingredients => "That cut is scrap."
+  }
+}
+
+fn outlook(game: Game) -> Text {
+  if is_lost(game) {
+    return "The cone can no longer fill every order. Undo, or start over."
+  }
+
+  name = Customer.all[game.plates.size].title
+  side = letter(game.spit.facing)
+  verdict = game.verdict()
+    else return "{name} wants {list_of(game.waiting()[0].ingredients)}. Turn a side to the knife."
+
+  match verdict {
+    :accepted => "Side {side} is just what {name} ordered. Shave it!"
+    :not_done => "Side {side} has what {name} wants, but it isn't done yet."
+    :wrong_ingredients => "Side {side} isn't {name}'s order. Shave it for scrap, or turn again."
+  }
+}

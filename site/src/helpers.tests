@@ -1,0 +1,22 @@
+import test_tabs { BrowserTab, css, open_tab, role }
+
+// Nothing in the tests depends on smooth drawing, and each frame costs time.
+pub fn open_game() -> BrowserTab {
+  tab = open_tab("/")
+  tab.set_frame_rate(4)
+  tab
+}
+
+// Clicks through moves such as "C B/", where a slash shaves the side that was just turned to.
+pub fn play(tab: BrowserTab, moves: Str) {
+  for move in moves.words() {
+    tab.click("Turn to {move[..1]}")
+    if move.ends_with("/") { tab.click("Shave {move[..1]}") }
+  }
+}
+
+pub fn said(tab: BrowserTab) -> Text { tab.texts(css(".controls [role=status]")).join("") }
+
+pub fn moves_and_par(tab: BrowserTab) -> List<Text> { tab.texts(css(".score dd")) }
+
+pub fn served(tab: BrowserTab) -> List<Text> { tab.texts(css(".ticket.served h3")) }

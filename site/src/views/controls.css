@@ -1,0 +1,28 @@
+.controls { display: flex; gap: 8px 16px; justify-content: space-between; align-items: center }
+
+/* There's room for two lines, so the map doesn't jump when the words change. */
+p { display: grid; align-items: center; min-height: 2.7em; font-size: 1rem; line-height: 1.35 }
+.ready { color: var(--fresh) }
+.lost { color: var(--alarm) }
+
+.buttons { display: flex; flex: none; gap: 6px }
+
+.key {
+  display: flex;
+  flex-wrap: wrap;
+  gap: 4px 18px;
+  margin: -4px 0 0;
+  padding: 0;
+  color: #cdbbaa;
+  font-size: 0.85rem;
+  list-style: none;
+}
+
+.key li { display: flex; gap: 5px; align-items: center; margin: 0 }
+
+@media (max-width: 700px) {
+  .controls { flex-direction: column; align-items: stretch; gap: 4px }
+  p { font-size: 0.88rem }
+  button { flex: 1 }
+  .key { justify-content: space-between; gap: 4px; margin: 0; font-size: 0.75rem }
+}

@@ -1,0 +1,39 @@
+// What's under the map: the commentary, the ways to go back, and the key to the gauges.
+import icons { Icon }
+import ../commentary { commentary, is_lost }
+import ../rules/piece { Stage }
+import ../session
+import ./swatch { Gauge }
+
+pub view Controls() {
+  live has_lost = is_lost(session.game)
+
+  <div class="controls">
+    <p role="status" class.lost={@has_lost} class.ready={session.game.verdict() == :accepted}>
+      {commentary(session.game, session.last_cut)}
+    </p>
+    <div class="buttons">
+      <button
+        class.primary={@has_lost}
+        disabled={not session.can_undo}
+        on.click={session.take_back()}
+      >
+        <Icon name={icons.undo_2}/>"Undo"
+      </button>
+      <button disabled={not session.can_undo} on.click={session.start_over()}>
+        <Icon name={icons.rotate_ccw}/>"Start over"
+      </button>
+    </div>
+  </div>
+  <ul class="key" aria-label="Stages of cooking">
+    for stage in Stage.all { <li><Gauge stage={stage}/>{caption(stage)}</li> }
+  </ul>
+}
+
+table caption(stage: Stage) -> Str {
+  :raw    => "raw"
+  :seared => "seared"
+  :done   => "done"
+  :crisp  => "crisp (still done)"
+  :burnt  => "burnt"
+}

@@ -1,0 +1,1 @@
+canvas { flex: none; width: auto; height: 1.35em }
