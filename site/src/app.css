@@ -12,7 +12,7 @@
 header { display: flex; gap: 4px; align-items: center }
 h1 { margin-inline-end: auto; color: var(--amber); font: italic 700 1.6rem var(--font-heading) }
 
-main { display: grid; grid-template-columns: minmax(0, 1fr); gap: 20px }
+main { display: grid; grid-template-columns: minmax(0, 1fr) minmax(0, 2fr); gap: 20px }
 
 .play { display: flex; flex-direction: column; gap: 12px }
 .stage { position: relative; display: grid; flex: 1 }
@@ -24,6 +24,10 @@ hgroup p { margin-top: 2px; color: #cdbbaa; font-size: 0.92rem; line-height: 1.3
 .score { display: flex; gap: 18px; margin: 0; text-align: center }
 dt { color: #cdbbaa; font-size: 0.7rem; letter-spacing: 0.08em; text-transform: uppercase }
 dd { margin: 0; font: 700 1.8rem/1.1 var(--font-heading); font-variant-numeric: lining-nums }
+
+@media (max-width: 960px) {
+  main { grid-template: auto 1fr / minmax(0, 1fr); gap: 8px }
+}
 
 @media (max-width: 700px) {
   .page { gap: 8px; padding: 8px }

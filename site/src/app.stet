@@ -3,11 +3,13 @@ import ./session
 import ./views/board { Board }
 import ./views/controls { Controls }
 import ./views/line { Line }
+import ./views/shop { Shop }
 
 view Page() {
   <div class="dark page">
     <header><h1>"Shave the Spit"</h1></header>
     <main>
+      <Shop/>
       <section class="play">
         <div class="heading">
           <hgroup>
