@@ -1,5 +1,6 @@
 // The shift that's being played. Every change to its game goes through the rules.
 import extra/undo
+import ./draw/cue { Cut, Happening }
 import ./menu/shift { Shift }
 import ./rules/game { Game, Step }
 import ./rules/order { Verdict }
@@ -7,8 +8,12 @@ import ./rules/order { Verdict }
 pub var shift = Shift(:level(0))
 pub var game = @shift.start
 
+// The last step, for the drawings to act out.
+pub var happening = Happening.nothing
+pub var happened_at = Clock.monotonic()
+
 // What became of the cut, if the last step was a shave.
-pub var last_cut: Verdict? = none
+pub live last_cut: Verdict? = if @happening is :cut(cut) { cut.verdict } else { none }
 
 var history = undo.History<Game>.new()
 
@@ -17,8 +22,15 @@ pub live can_undo = @history.can_undo()
 pub fn play(step: Step) {
   before = @game
   if not @game.play(step) { return }
-  @last_cut = if step == :shave { before.verdict() } else { none }
+  @happening = happening_of(step, before)
+  @happened_at = Clock.monotonic()
   @history.record(before)
+}
+
+fn happening_of(step: Step, before: Game) -> Happening {
+  if step != :shave { return :turn }
+  verdict = before.verdict() else panic("A side that can be shaved has a verdict.")
+  :cut(Cut { side: before.spit.facing, before: before.spit.at_knife(), verdict })
 }
 
 // Picking a side turns it to the knife, and picking the one that's there shaves it.
@@ -27,11 +39,11 @@ pub fn step_for(side: Size) -> Step {
 }
 
 pub fn take_back() {
-  if @history.undo(edit @game) { @last_cut = none }
+  if @history.undo(edit @game) { @happening = :nothing }
 }
 
 pub fn start_over() {
   @game = @shift.start
-  @last_cut = none
+  @happening = :nothing
   @history.clear()
 }

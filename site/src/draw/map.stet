@@ -2,8 +2,10 @@
 import browser
 import ../rules/side { Side }
 import ../rules/spit { Spit }
+import ./cue { Cue, mix }
+import ./fire { draw_flames }
 import ./food { draw_gauge, draw_piece, trace_piece }
-import ./paint { Box, Pen, fill_blend, fill_box, line, stroke }
+import ./paint { Box, Pen, fill_blend, fill_box, line, stroke, trace_box }
 
 // No cone on the menu has more layers than this.
 pub const deepest = 4
@@ -43,20 +45,46 @@ pub fn Column.gauge(self, ring: Size) -> Box {
   Box { ..row, x: @rings().right() - width, width }.inset(0.0, max(row.height / 2.0 - 17.0, 2.0))
 }
 
-pub fn draw_map(pen: Pen, map: Box, spit: Spit) {
+pub fn draw_map(pen: Pen, map: Box, spit: Spit, cue: Cue) {
   for i, side in spit.sides {
     column = Column(map, spit, i)
-    draw_card(pen, column.card, i == spit.facing, spit.is_far_side(i, spit.facing))
+    draw_card(pen, column.card, i == spit.facing)
+    if spit.is_far_side(i, spit.facing) { draw_heat(pen, column.card, cue) }
     draw_side(pen, column, side)
     draw_knife_line(pen, column, side, i == spit.facing)
+    if cue.happening is :cut(cut) and cut.side == i { draw_falling(pen, column, cut.before, cue) }
   }
 }
 
-fn draw_card(pen: Pen, card: Box, is_at_knife: Bool, is_at_grill: Bool) {
+fn draw_card(pen: Pen, card: Box, is_at_knife: Bool) {
   fill_box(pen, card, 10.0, if is_at_knife { "#2c3238" } else { "#261d18" })
   if is_at_knife { stroke(pen, 2.0, "#cfdde8") }
-  if is_at_grill {
-    fill_blend(pen, (0.0, card.y), (0.0, card.bottom()), ["#2f1b12", "#3d1c0f", "#6b240c"])
+}
+
+fn draw_heat(pen: Pen, card: Box, cue: Cue) {
+  pen.save()
+  trace_box(pen, card, 10.0)
+  fill_blend(pen, (0.0, card.y), (0.0, card.bottom()), ["#2f1b12", "#3d1c0f", "#6b240c"])
+  pen.clip()
+  height = mix(bottom_margin + 14.0, card.height * 0.9, cue.flare())
+  pen.global_alpha = 0.5
+  draw_flames(pen, Box { ..card, y: card.bottom() - height, height }, 5, cue.seconds)
+  pen.restore()
+}
+
+// The pieces that were just cut tip away from the side, and fade as they drop.
+fn draw_falling(pen: Pen, column: Column, before: Side, cue: Cue) {
+  layer = before.radius() - 1
+  for i, ring in before.rings {
+    piece = ring.layers.get(layer) else continue
+    box = column.piece(i, layer)
+    fall = cue.progress(0.05 * F64(i), 0.05 * F64(i) + 0.55)
+    pen.save()
+    pen.global_alpha = 1.0 - fall * fall
+    pen.translate(box.x + box.width * 0.6 * fall, box.bottom() + box.height * fall * fall)
+    pen.rotate(0.6 * fall)
+    draw_piece(pen, piece, Box { ..box, x: 0.0, y: -box.height })
+    pen.restore()
   }
 }
 

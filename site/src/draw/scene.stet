@@ -1,23 +1,35 @@
 // The picture of the shop, which is drawn from back to front.
 import browser
 import ../rules/game { Game }
+import ./carving { draw_knife, draw_serving, hand_position }
 import ./cone { draw_cone }
+import ./cue { Cue }
 import ./fire { draw_smoke }
 import ./kitchen { draw_counter, draw_grill, draw_sign, draw_wall }
 import ./paint { Box, Pen }
+import ./people { draw_arm, draw_cook, draw_customers }
 
 // This much always shows. A taller canvas also has room for the sign and the customers.
 const frame_width = 480.0
 const frame_height = 440.0
 
-pub fn draw_scene(pen: Pen, canvas: Box, game: Game, facing: F64, seconds: F64) {
+pub fn draw_scene(pen: Pen, canvas: Box, game: Game, facing: F64, cue: Cue) {
   view = fit_frame(pen, canvas) else return
-  draw_wall(pen, view, seconds)
+  draw_wall(pen, view, cue.seconds)
   if view.y < -115.0 { draw_sign(pen) }
+  draw_cook(pen, game, cue)
   draw_counter(pen, view)
-  draw_grill(pen, seconds, 0.0)
+  draw_grill(pen, cue.seconds, cue.flare())
   draw_cone(pen, game.spit, facing)
+  hand = hand_position(cue)
+  draw_knife(pen, hand)
+  draw_arm(pen, hand)
+  draw_serving(pen, cue)
+  if view.bottom() > 540.0 { draw_customers(pen, game, cue) }
+  draw_haze(pen, game, cue.seconds)
+}
 
+fn draw_haze(pen: Pen, game: Game, seconds: F64) {
   hot_side = Box { x: 85.0, y: 70.0, width: 70.0, height: 240.0 }
   if game.status() == :burnt {
     draw_smoke(pen, Box { ..hot_side, width: 120.0 }, 30, seconds, 0.3)

@@ -39,7 +39,7 @@ canvas { position: absolute; width: 100%; height: 100% }
   place-content: center;
   height: 40px;
   border-radius: 8px;
-  background: rgb(12 8 6 / 0.6);
+  background: rgb(18 12 9 / 0.85);
   line-height: 1.15;
   text-align: center;
   transition: background 0.15s;

@@ -5,12 +5,13 @@ import ../draw/map { draw_map }
 import ../draw/paint { begin_frame }
 import ../session
 import ../words { describe, letter, sides_at_risk, turn_outcome }
+import ./timing { cue_at }
 
 fn animate(canvas: HTMLCanvasElement) {
   pen = canvas.get_context("2d") else return
   loop {
-    draw_map(pen, begin_frame(canvas, pen), session.game.spit)
-    _ = await Window.next_frame()
+    now = await Window.next_frame()
+    draw_map(pen, begin_frame(canvas, pen), session.game.spit, cue_at(now))
   }
 }
 

@@ -4,6 +4,7 @@ import ../draw/paint { begin_frame }
 import ../draw/scene { draw_scene }
 import ../session
 import ../words { letter }
+import ./timing { cue_at, prefers_stillness }
 
 fn animate(canvas: HTMLCanvasElement) {
   pen = canvas.get_context("2d") else return
@@ -11,9 +12,10 @@ fn animate(canvas: HTMLCanvasElement) {
   loop {
     now = await Window.next_frame()
     spit = session.game.spit
-    facing = swing(facing, F64(spit.facing), F64(spit.sides.size), (now - last_frame) / 1000.0)
+    seconds = if prefers_stillness() { 60.0 } else { (now - last_frame) / 1000.0 }
+    facing = swing(facing, F64(spit.facing), F64(spit.sides.size), seconds)
     last_frame = now
-    draw_scene(pen, begin_frame(canvas, pen), session.game, facing, now / 1000.0)
+    draw_scene(pen, begin_frame(canvas, pen), session.game, facing, cue_at(now))
   }
 }
 
