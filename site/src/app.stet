@@ -1,13 +1,21 @@
 // Shave the Spit: a puzzle about turning and shaving a kebab cone.
+import icons { Icon }
 import ./session
 import ./views/board { Board }
 import ./views/controls { Controls }
 import ./views/line { Line }
+import ./views/menu { Menu }
+import ./views/result { Result }
 import ./views/shop { Shop }
+
+var is_choosing = false
 
 view Page() {
   <div class="dark page">
-    <header><h1>"Shave the Spit"</h1></header>
+    <header>
+      <h1>"Shave the Spit"</h1>
+      <button on.click={@is_choosing = true}><Icon name={icons.utensils}/>"Menu"</button>
+    </header>
     <main>
       <Shop/>
       <section class="play">
@@ -22,9 +30,13 @@ view Page() {
           </dl>
         </div>
         <Line/>
-        <div class="stage"><Board/></div>
+        <div class="stage">
+          <Board/>
+          if session.game.status() == :won { <Result/> }
+        </div>
         <Controls/>
       </section>
     </main>
+    if @is_choosing { <Menu on.close={@is_choosing = false}/> }
   </div>
 }

@@ -20,3 +20,10 @@ pub fn said(tab: BrowserTab) -> Text { tab.texts(css(".controls [role=status]"))
 pub fn moves_and_par(tab: BrowserTab) -> List<Text> { tab.texts(css(".score dd")) }
 
 pub fn served(tab: BrowserTab) -> List<Text> { tab.texts(css(".ticket.served h3")) }
+
+pub fn choose(tab: BrowserTab, dish: Str) {
+  tab.click("Menu")
+  tab.click(css(".dish", showing: dish))
+}
+
+pub fn title(tab: BrowserTab) -> Text { tab.texts(css("main h2")).join("") }

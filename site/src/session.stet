@@ -1,11 +1,16 @@
 // The shift that's being played. Every change to its game goes through the rules.
+import storage
+import time
 import extra/undo
 import ./draw/cue { Cut, Happening }
-import ./menu/shift { Shift }
+import ./menu/scores { Scores }
+import ./menu/shift { Choice, Shift }
 import ./rules/game { Game, Step }
 import ./rules/order { Verdict }
 
-pub var shift = Shift(:level(0))
+live scores = storage.slot("scores", Scores())
+
+pub var shift = Shift(@scores.value.first_unplayed() else todays_special())
 pub var game = @shift.start
 
 // The last step, for the drawings to act out.
@@ -25,7 +30,15 @@ pub fn play(step: Step) {
   @happening = happening_of(step, before)
   @happened_at = Clock.monotonic()
   @history.record(before)
+  if @game.status() == :won { record_win() }
 }
+
+fn record_win() {
+  (choice, moves) = (@shift.choice, @game.moves)
+  @scores.change(it => it.record(choice, moves))
+}
+
+pub fn best_for(choice: Choice) -> Int? { @scores.value.best_for(choice) }
 
 fn happening_of(step: Step, before: Game) -> Happening {
   if step != :shave { return :turn }
@@ -47,3 +60,15 @@ pub fn start_over() {
   @happening = :nothing
   @history.clear()
 }
+
+pub fn begin(choice: Choice) {
+  @shift = Shift(choice)
+  start_over()
+}
+
+// The day is the one on the player's own calendar.
+pub fn todays_special() -> Choice {
+  :special(time.date(Clock.now() + 1m * Window.utc_offset_minutes()))
+}
+
+pub fn new_surprise() -> Choice { :surprise(Random.below(1_000_000_000)) }

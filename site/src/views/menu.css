@@ -1,0 +1,27 @@
+.menu { width: 46rem; max-width: calc(100vw - 16px) }
+
+header { display: flex; justify-content: space-between; align-items: center }
+h2 { color: var(--amber); font: italic 700 1.6rem var(--font-heading) }
+
+.levels, .specials { display: grid; gap: 8px }
+.levels { grid-template-columns: repeat(auto-fill, minmax(min(12rem, 40%), 1fr)) }
+.specials { grid-template-columns: 1fr 1fr }
+
+.dish {
+  display: grid;
+  gap: 3px;
+  align-content: start;
+  justify-content: start;
+  justify-items: start;
+  padding: 10px 12px;
+  border: 1px solid #4a3a2d;
+  border-radius: 10px;
+  background: #2b201a;
+  text-align: start;
+  white-space: normal;
+}
+
+.specials .dish { background: #16302f; border-color: #2b5653 }
+.dish:hover { filter: brightness(1.3) }
+.dish.dish[aria-current="true"] { border-color: var(--amber) }
+small { color: #cdbbaa }

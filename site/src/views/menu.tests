@@ -1,0 +1,91 @@
+import test_tabs { BrowserTab, css, open_blank_tab, wait }
+import ../helpers { choose, moves_and_par, open_game, play, title }
+
+with test_tabs
+
+fn rating(tab: BrowserTab, within: Str) -> Text { tab.name_of(css("{within} .stars")) }
+
+fn orders(tab: BrowserTab) -> List<Text> { tab.texts(css(".ticket ol")) }
+
+test "a win at par earns three stars, and leads on to the next level" {
+  tab = open_game()
+  play(tab, "C/ E/")
+  expect tab.texts(css(".result h3")) == ["Served in 2 moves"]
+  expect tab.is_visible("That's par. It can't be done in fewer.")
+  expect rating(tab, ".result") == "3 of 3 stars" and tab.is_focused("Next cone")
+  tab.click("Next cone")
+  expect title(tab) == "2. The far side" and moves_and_par(tab) == ["0", "4"]
+  expect tab.is_disabled("Undo") and tab.count(css(".result")) == 0
+}
+
+test "the menu keeps the best win, and a reload goes on from the next level" {
+  tab = open_game()
+  play(tab, "B C/ E/")
+  expect rating(tab, ".result") == "2 of 3 stars" and tab.is_visible("It can be done in 2.")
+  tab.click("Play again")
+  play(tab, "C/ E/")
+  tab.click("Play again")
+  play(tab, "B C/ E/")
+  tab.reload()
+  expect title(tab) == "2. The far side"
+  tab.click("Menu")
+  expect tab.texts(css(".levels small"))[..2] == ["Par 2, best 2", "Par 4"]
+  expect rating(tab, ".levels .dish:nth-child(1)") == "3 of 3 stars"
+  expect rating(tab, ".levels .dish:nth-child(2)") == "0 of 3 stars"
+}
+
+test "wins in two tabs are both kept" {
+  (first, second) = (open_game(), open_game())
+  choose(second, "3. Trimmings")
+  play(second, "B/ D E")
+  play(first, "C/ E/")
+  play(second, "B/")
+  first.click("Menu")
+  expect first.texts(css(".levels small"))[..3] == ["Par 2, best 2", "Par 4", "Par 4, best 4"]
+}
+
+test "a cone of another size can be chosen in the middle of a move" {
+  tab = open_game()
+  choose(tab, "12. Last orders")
+  play(tab, "G/")
+  expect tab.count(css(".column")) == 7 and tab.count(css(".ticket")) == 5
+  choose(tab, "3. Trimmings")
+  wait(1s)
+  expect tab.count(css(".column")) == 5 and orders(tab) == ["onion pepper meat"]
+  expect moves_and_par(tab) == ["0", "4"] and tab.is_disabled("Undo")
+}
+
+test "closing the menu leaves the game as it was" {
+  tab = open_game()
+  play(tab, "C/")
+  tab.click("Menu")
+  tab.press("escape")
+  expect tab.count(css("dialog")) == 0 and moves_and_par(tab) == ["1", "2"]
+}
+
+test "the special follows the player's calendar, and a surprise is new each time" {
+  tab = open_game()
+  choose(tab, "Today's special")
+  monday = orders(tab)
+  expect tab.has_text(css("hgroup"), "2027-03-01") and monday.size == 4
+  choose(tab, "Chef's surprise")
+  surprise = orders(tab)
+  choose(tab, "Chef's surprise")
+  expect orders(tab) != surprise
+  choose(tab, "Today's special")
+  expect orders(tab) == monday
+
+  // It's still Sunday in Hawaii.
+  far_tab = open_blank_tab(browser: "far")
+  far_tab.set_time_zone("Pacific/Honolulu")
+  far_tab.visit("/")
+  choose(far_tab, "Today's special")
+  expect far_tab.has_text(css("hgroup"), "2027-02-28") and orders(far_tab) != monday
+}
+
+test "the game still opens if the saved scores are damaged" {
+  tab = open_game()
+  tab.store(:local, "scores", "not scores")
+  tab.reload()
+  expect title(tab) == "1. First cut"
+}

@@ -1,0 +1,32 @@
+// The card that covers the map after a win.
+import ../menu/shift { stars }
+import ../session
+import ./rating { Stars }
+
+pub view Result() {
+  (moves, par) = (session.game.moves, session.shift.par)
+
+  <div class="veil">
+    <section class="result" aria-label="Result">
+      <div class="rating"><Stars count={stars(moves, par)}/></div>
+      <h3>"Served in {moves.with_noun("move", "moves")}"</h3>
+      <p>
+        if moves <= par {
+          "That's par. It can't be done in fewer."
+        } else {
+          "It can be done in {par}."
+        }
+      </p>
+      <div class="row">
+        <button on.click={session.start_over()}>"Play again"</button>
+        if session.shift.choice.next_level() is some(next) {
+          <button class="primary" autofocus on.click={session.begin(next)}>"Next cone"</button>
+        } else {
+          <button class="primary" autofocus on.click={session.begin(session.new_surprise())}>
+            "Surprise me"
+          </button>
+        }
+      </div>
+    </section>
+  </div>
+}
