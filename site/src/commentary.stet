@@ -1,8 +1,9 @@
 // The line under the map, which says what has just happened and where things stand.
 import ./menu/customers { Customer }
-import ./rules/game { Game }
+import ./rules/game { Game, Step }
 import ./rules/order { Verdict }
 import ./solver/estimate { Survey }
+import ./solver/search { Answer, moves_in }
 import ./words { letter, list_of }
 
 // `last_cut` is what became of the last step's cut, if that step was a shave.
@@ -50,5 +51,26 @@ fn outlook(game: Game) -> Text {
     :accepted => "Side {side} is just what {name} ordered. Shave it!"
     :not_done => "Side {side} has what {name} wants, but it isn't done yet."
     :wrong_ingredients => "Side {side} isn't {name}'s order. Shave it for scrap, or turn again."
+  }
+}
+
+// The words of a hint. `answer` is none while the search is running.
+pub fn advice(game: Game, answer: Answer?) -> Text {
+  found = answer else return "The chef is thinking…"
+  match found {
+    :plan(steps) => {
+      total = game.moves + moves_in(steps)
+      "{instruction(game, steps[0])} You can finish in {total.with_noun("move", "moves")} in all."
+    }
+    :impossible => "There's no way to finish from here. Undo a move, and ask again."
+    :undecided => "The chef can't see a way to finish from here. Undo a move, and ask again."
+  }
+}
+
+fn instruction(game: Game, step: Step) -> Text {
+  match step {
+    :shave => "Shave {letter(game.spit.facing)}."
+    :turn(side) if game.allows(:shave) => "Don't shave. Turn to {letter(side)}."
+    :turn(side) => "Turn to {letter(side)}."
   }
 }

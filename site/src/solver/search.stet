@@ -3,12 +3,13 @@ import ../rules/game { Game, Step }
 import ../rules/piece { Stage }
 import ./estimate { Survey }
 
-pub type Answer = plan(List<Step>) | impossible | gave_up
+pub type Answer = plan(List<Step>) | impossible | undecided
 
 // `bound` is the fewest moves that a win by this route could take in all.
 data Route { game: Game, steps: List<Step>, bound: Int }
 
-type Search {
+pub type Search {
+  start: Game,
   survey: Survey,
   frontier: Heap<Route> = Heap(),
 
@@ -20,23 +21,32 @@ pub fn wins(game: Game, steps: [Step]) -> Bool {
   game.after(steps) is some(finished) and finished.status() == :won
 }
 
-// Gives up after exploring `budget` positions, so that the page never hangs.
-pub fn solve(game: Game, budget: Int) -> Answer {
-  claim if result is :plan(steps) { wins(game, steps) }
+pub fn Search.new(start: Game) -> Search {
+  var search = Search { start, survey: Survey(start) }
+  search.add_with_shave(start, [])
+  search
+}
 
-  var search = Search { survey: Survey(game) }
-  search.add_with_shave(game, [])
+// Explores up to `budget` positions. If it's left undecided, another call goes on from there.
+pub fn Search.run(edit self, budget: Int) -> Answer {
+  claim if result is :plan(steps) { wins(@start, steps) }
+
   for _ in 0..budget {
-    route = search.frontier.pop(is_more_promising) else return :impossible
+    route = @frontier.pop(is_more_promising) else return :impossible
     if route.game.status() == :won {
-      if not wins(game, route.steps) { panic("The search found a plan that doesn't win.") }
+      if not wins(@start, route.steps) { panic("The search found a plan that doesn't win.") }
       return :plan(route.steps)
     }
 
-    search.explore(route)
+    @explore(route)
   }
 
-  :gave_up
+  :undecided
+}
+
+pub fn solve(game: Game, budget: Int) -> Answer {
+  var search = Search(game)
+  search.run(budget)
 }
 
 // Of two routes with the same bound, the one that's further along is likelier to finish.

@@ -39,7 +39,7 @@ test "the search agrees with trying everything" {
         hopeless += 1
         expect not can_win_within(game, 4)
       }
-      :gave_up => panic("A small game should be settled.")
+      :undecided => panic("A small game should be settled.")
     }
   }
 
@@ -61,6 +61,9 @@ test "an order that isn't in the cone is impossible" {
   expect solve(read_game(["m", "m", "m"], "o"), 10) == :impossible
 }
 
-test "a search that runs out of budget says so" {
-  expect solve(read_game(["-", "pm2", "-"], "p"), 2) == :gave_up
+test "a search that runs out of budget says so, and can be taken up again" {
+  game = read_game(["-", "pm2", "-"], "p")
+  var search = Search(game)
+  expect search.run(2) == :undecided
+  expect search.run(100) == solve(game, 100)
 }

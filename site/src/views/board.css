@@ -49,6 +49,8 @@ canvas { position: absolute; width: 100%; height: 100% }
 .foot.risky small { color: var(--alarm); font-weight: 700 }
 .foot.shave { background: #dbe9f4; color: #14191e }
 
+.suggested { box-shadow: inset 0 0 0 3px var(--amber), 0 0 18px rgb(255 192 77 / 0.45) }
+
 @media (hover: hover) {
   .column:hover .foot { background: #54402f }
   .column:hover .foot.shave { background: white }

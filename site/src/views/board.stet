@@ -3,6 +3,7 @@ import browser
 import icons { Icon }
 import ../draw/map { draw_map }
 import ../draw/paint { begin_frame }
+import ../hints
 import ../session
 import ../words { describe, letter, sides_at_risk, turn_outcome }
 import ./timing { cue_at }
@@ -31,6 +32,7 @@ view SideButton(side: Size) {
   // A button that's truly disabled would lose the keyboard's focus after each shave.
   <button
     class="plain column"
+    class.suggested={hints.suggested_side == side}
     aria-label={if step == :shave { "Shave {letter(side)}" } else { "Turn to {letter(side)}" }}
     aria-description={describe(pieces)}
     aria-disabled={not is_allowed}

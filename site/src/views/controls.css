@@ -3,6 +3,7 @@
 /* There's room for two lines, so the map doesn't jump when the words change. */
 p { display: grid; align-items: center; min-height: 2.7em; font-size: 1rem; line-height: 1.35 }
 .ready { color: var(--fresh) }
+.advice { color: var(--amber) }
 .lost { color: var(--alarm) }
 
 .buttons { display: flex; flex: none; gap: 6px }

@@ -1,6 +1,7 @@
-// What's under the map: the commentary, the ways to go back, and the key to the gauges.
+// What's under the map: the commentary, the buttons, and the key to the gauges.
 import icons { Icon }
-import ../commentary { commentary, is_lost }
+import ../commentary { advice, commentary, is_lost }
+import ../hints
 import ../rules/piece { Stage }
 import ../session
 import ./swatch { Gauge }
@@ -10,9 +11,16 @@ pub view Controls() {
 
   <div class="controls">
     <p role="status" class.lost={@has_lost} class.ready={session.game.verdict() == :accepted}>
-      {commentary(session.game, session.last_cut)}
+      if hints.hint is some(hint) {
+        <span class="advice">{advice(hint.game, hint.answer)}</span>
+      } else {
+        {commentary(session.game, session.last_cut)}
+      }
     </p>
     <div class="buttons">
+      <button disabled={session.game.status() != :cooking} on.click={hints.ask()}>
+        <Icon name={icons.lightbulb}/>"Hint"
+      </button>
       <button
         class.primary={@has_lost}
         disabled={not session.can_undo}

@@ -1,0 +1,47 @@
+// Asks the search for the best next step, a little at a time so that the page keeps moving.
+import ./rules/game { Game }
+import ./session
+import ./solver/search { Answer, Search }
+
+const positions_per_pause = 15
+const most_pauses = 100
+
+// `answer` is none while the search is running.
+pub data Hint { game: Game, answer: Answer? }
+
+var latest: Hint? = none
+
+// A hint shows only for the position that it was asked about, so it can never be stale.
+pub live hint: Hint? = if @latest is some(latest) and latest.game == session.game {
+  latest
+} else {
+  none
+}
+
+pub live suggested_side: Size? = if @hint is some(hint) { hint.side() } else { none }
+
+// The side to pick next, whether that turns to it or shaves it.
+fn Hint.side(self) -> Size? {
+  some(:plan(steps)) = @answer else return none
+  if steps[0] is :turn(side) { side } else { @game.spit.facing }
+}
+
+pub action ask() {
+  restart if running
+
+  game = session.game
+  if game.status() != :cooking { return }
+  @latest = Hint { game, answer: none }
+  var search = Search(game), answer = Answer.undecided
+  for _ in 0..most_pauses {
+    answer = search.run(positions_per_pause)
+    if answer != :undecided { break }
+    await sleep(4ms)
+    if @hint is none {
+      @latest = none
+      return
+    }
+  }
+
+  @latest = Hint { game, answer }
+}

@@ -1,0 +1,61 @@
+import test_tabs { becomes_true, css, wait }
+import ./helpers { choose, moves_and_par, open_game, play, said }
+
+with test_tabs
+
+test "a hint names the next step and lights its side, until the game moves on" {
+  tab = open_game()
+  tab.click("Hint")
+  expect said(tab) == "Turn to C. You can finish in 2 moves in all."
+  expect tab.texts(css(".suggested .head b")) == ["C"]
+  tab.click("Turn to C")
+  expect tab.count(css(".suggested")) == 0
+  tab.click("Hint")
+  expect said(tab) == "Shave C. You can finish in 2 moves in all."
+}
+
+test "a hint counts the moves that were wasted" {
+  tab = open_game()
+  play(tab, "B")
+  tab.click("Hint")
+  expect said(tab).ends_with("You can finish in 3 moves in all.")
+}
+
+test "following the hints wins a level at par" {
+  set_time_limit(120s)
+  tab = open_game()
+  choose(tab, "4. Where there's smoke")
+  for _ in 0..10 {
+    if tab.is_disabled("Hint") { break }
+    tab.click("Hint")
+    expect becomes_true(1s, () => tab.count(css(".suggested")) == 1)
+    tab.click(css(".suggested"))
+  }
+
+  expect said(tab) == "Everyone is served." and moves_and_par(tab) == ["5", "5"]
+}
+
+test "a hint says when the game can't be won, though nothing has burnt yet" {
+  tab = open_game()
+  play(tab, "B A")
+  tab.click("Hint")
+  wait(1s)
+  expect said(tab) == "There's no way to finish from here. Undo a move, and ask again."
+}
+
+test "a hint that's still being worked out is dropped if the player moves" {
+  set_time_limit(120s)
+  tab = open_game()
+  choose(tab, "10. Match day")
+  play(tab, "B A")
+  tab.click("Hint")
+  expect said(tab) == "The chef is thinking…"
+  tab.click("Undo")
+  wait(1s)
+  expect said(tab) == "Side B has what Mira wants, but it isn't done yet."
+  play(tab, "A")
+  expect said(tab) == "Side A isn't Mira's order. Shave it for scrap, or turn again."
+  tab.click("Hint")
+  wait(1s)
+  expect said(tab) == "The chef can't see a way to finish from here. Undo a move, and ask again."
+}
