@@ -1,20 +1,48 @@
 // Shave the Spit: a puzzle about turning and shaving a kebab cone.
 import icons { Icon }
+import widgets/shortcuts
+import ./hints
+import ./keys { Action, commands }
 import ./session
 import ./views/board { Board }
 import ./views/controls { Controls }
+import ./views/help { Help }
 import ./views/line { Line }
 import ./views/menu { Menu }
 import ./views/result { Result }
 import ./views/shop { Shop }
 
-var is_choosing = false
+type Popup = menu | help
+
+var popup: Popup? = none
+var listener = shortcuts.Listener()
+
+// A held key would otherwise turn to a side and then shave it at once.
+fn press(event: KeyEvent) {
+  if event.repeat { return }
+  if @listener.press(event, commands(session.game.spit.sides.size)) is some(action) { run(action) }
+}
+
+fn run(action: Action) {
+  match action {
+    :pick(side) => session.play(session.step_for(side))
+    :shave => session.play(:shave)
+    :undo => session.take_back()
+    :start_over => session.start_over()
+    :hint => hints.ask()
+    :menu => @popup = :menu
+    :help => @popup = :help
+  }
+}
 
 view Page() {
-  <div class="dark page">
+  <div class="dark page" on.keydown={press(event)}>
     <header>
       <h1>"Shave the Spit"</h1>
-      <button on.click={@is_choosing = true}><Icon name={icons.utensils}/>"Menu"</button>
+      <button class="ghost" aria-label="How to play" on.click={@popup = :help}>
+        <Icon name={icons.book_open}/><span class="wide-only">"How to play"</span>
+      </button>
+      <button on.click={@popup = :menu}><Icon name={icons.utensils}/>"Menu"</button>
     </header>
     <main>
       <Shop/>
@@ -37,6 +65,7 @@ view Page() {
         <Controls/>
       </section>
     </main>
-    if @is_choosing { <Menu on.close={@is_choosing = false}/> }
+    if @popup == :menu { <Menu on.close={@popup = none}/> }
+    if @popup == :help { <Help on.close={@popup = none}/> }
   </div>
 }

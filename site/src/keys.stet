@@ -1,0 +1,24 @@
+// The keyboard's commands. One list feeds both the keys and the help sheet.
+import widgets/shortcuts { Command }
+import ./words { letter }
+
+pub type Action = pick(Size) | shave | undo | start_over | hint | menu | help
+
+pub fn general_commands() -> List<Command<Action>> {
+  [
+    Command { id: :shave, label: "Shave", keys: "s" },
+    Command { id: :undo, label: "Undo", keys: "z" },
+    Command { id: :start_over, label: "Start over", keys: "r" },
+    Command { id: :hint, label: "Hint", keys: "h" },
+    Command { id: :menu, label: "Menu", keys: "m" },
+    Command { id: :help, label: "How to play", keys: "?" },
+  ]
+}
+
+pub fn commands(side_count: Size) -> List<Command<Action>> {
+  general_commands() + List.filled_by(side_count, side => Command {
+    id: Action.pick(side),
+    label: "Side {letter(side)}",
+    keys: letter(side).lower_ascii(),
+  })
+}
