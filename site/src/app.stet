@@ -4,6 +4,7 @@ import widgets/shortcuts
 import ./hints
 import ./keys { Action, commands }
 import ./session
+import ./sound
 import ./views/board { Board }
 import ./views/controls { Controls }
 import ./views/help { Help }
@@ -39,6 +40,14 @@ view Page() {
   <div class="dark page" on.keydown={press(event)}>
     <header>
       <h1>"Shave the Spit"</h1>
+      <button
+        class="ghost icon"
+        aria-label="Sound"
+        aria-pressed={sound.is_on}
+        on.click={sound.toggle()}
+      >
+        <Icon name={if sound.is_on { icons.volume_2 } else { icons.volume_x }}/>
+      </button>
       <button class="ghost" aria-label="How to play" on.click={@popup = :help}>
         <Icon name={icons.book_open}/><span class="wide-only">"How to play"</span>
       </button>

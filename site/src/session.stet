@@ -2,6 +2,7 @@
 import storage
 import time
 import extra/undo
+import ./sound
 import ./draw/cue { Cut, Happening }
 import ./menu/scores { Scores }
 import ./menu/shift { Choice, Shift }
@@ -31,6 +32,7 @@ pub fn play(step: Step) {
   @happened_at = Clock.monotonic()
   @history.record(before)
   if @game.status() == :won { record_win() }
+  sound.accompany(@happening, @game.status())
 }
 
 fn record_win() {

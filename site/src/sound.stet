@@ -1,0 +1,72 @@
+// The shop's sounds, which are made on the spot from tones and filtered noise.
+import browser
+import random
+import storage
+import ./draw/cue { Happening }
+import ./rules/game { Status }
+
+live muted = storage.slot("muted", false)
+pub live is_on = not @muted.value
+
+// A browser allows sound only after a click or a key press, so this is made for the first step.
+var audio: AudioContext? = none
+
+pub fn toggle() { @muted.set(@is_on) }
+
+pub fn accompany(happening: Happening, status: Status) {
+  if not @is_on { return }
+  if @audio is none and window.supports("AudioContext") { @audio = AudioContext() }
+  context = @audio else return
+  match happening {
+    :nothing => return
+    :turn => hiss(context, 5200.0, 0.7, 0.07)
+    :cut(cut) => {
+      hiss(context, 2300.0, 0.35, 0.2)
+      tune(context, if cut.verdict == :accepted { bell } else { thud }, 0.4)
+    }
+  }
+
+  if status == :won { tune(context, fanfare, 0.8) }
+  if status == :burnt { tune(context, lament, 0.2) }
+}
+
+// Each tune is a list of pitches, in hertz.
+const bell: [F64] = [1318.5, 1760.0]
+const thud: [F64] = [110.0]
+const fanfare: [F64] = [587.3, 622.3, 740.0, 784.0, 880.0, 1174.7]
+const lament: [F64] = [293.7, 277.2, 233.1, 146.8]
+
+fn tune(context: AudioContext, pitches: [F64], delay: F64) {
+  for i, pitch in pitches {
+    start = context.current_time + delay + 0.11 * F64(i)
+    tone = OscillatorNode(context, frequency: pitch, type: :triangle)
+    tone.connect(fading_output(context, start, 0.5, 0.14))
+    tone.start(start)
+    tone.stop(start + 0.5)
+  }
+}
+
+fn hiss(context: AudioContext, pitch: F64, seconds: F64, volume: F64) {
+  source = AudioBufferSourceNode(context, buffer: noise(context, seconds))
+  band = BiquadFilterNode(context, frequency: pitch, type: :bandpass)
+  source.connect(band)
+  band.connect(fading_output(context, context.current_time, seconds, volume))
+  source.start()
+}
+
+fn noise(context: AudioContext, seconds: F64) -> AudioBuffer {
+  length = (context.sample_rate * seconds).to_int_clamped(1, 200_000)
+  var rng = random.new(1)
+  samples = List.filled_by(length, _ => F32(rng.float() * 2.0 - 1.0))
+  buffer = AudioBuffer(length: length, sample_rate: context.sample_rate)
+  buffer.copy_to_channel(Float32Array(samples), 0)
+  buffer
+}
+
+fn fading_output(context: AudioContext, start: F64, seconds: F64, volume: F64) -> GainNode {
+  output = GainNode(context)
+  output.gain.set_value_at_time(volume, start)
+  output.gain.exponential_ramp_to_value_at_time(0.001, start + seconds)
+  output.connect(context.destination)
+  output
+}
