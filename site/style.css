@@ -12,5 +12,5 @@
   --fresh: #7fe08a;
 }
 
-body { background: var(--night) }
+html, body { background: var(--night) }
 h1, h2, h3, p { margin: 0 }

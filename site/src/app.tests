@@ -1,5 +1,5 @@
-import test_tabs { css }
-import ./helpers { moves_and_par, open_game, play, said, served }
+import test_tabs { css, open_blank_tab }
+import ./helpers { choose, moves_and_par, open_game, play, said, served }
 
 with test_tabs
 
@@ -75,4 +75,22 @@ test "starting over brings back the whole cone and the whole line" {
   expect moves_and_par(tab)[0] == "0" and served(tab).is_empty() and tab.is_disabled("Undo")
   play(tab, "C/ E/")
   expect said(tab) == "Everyone is served."
+}
+
+test "the largest cone fits across a phone, and can be played by touch" {
+  tab = open_blank_tab()
+  tab.add_touch_screen()
+  tab.resize(360, 780)
+  tab.visit("/")
+  choose(tab, "12. Last orders")
+  expect not tab.overflows_horizontally(css("html"))
+  tab.tap("Turn to G")
+  expect moves_and_par(tab) == ["1", "10"]
+}
+
+test "clicking about at random never breaks the page" {
+  set_time_limit(120s)
+  tab = open_game()
+  tab.run_random_steps(60)
+  expect tab.is_visible("Shave the Spit")
 }

@@ -7,19 +7,26 @@ import ./paint { Box, Pen, fill_blend, fill_box, fill_oval, line, trace_box }
 pub const counter_top = 372.0
 const counter_edge = 432.0
 
-pub fn draw_wall(pen: Pen, view: Box, seconds: F64) {
+// The numbers of the tiles or planks of a given size that it takes to cover a stretch.
+fn covering(from: F64, to: F64, size: F64) -> (Int, Int) {
+  ((from / size).to_int_clamped(-99, 99) - 2, (to / size).to_int_clamped(-99, 99) + 1)
+}
+
+fn draw_tiles(pen: Pen, view: Box) {
   fill_box(pen, view, 0.0, "#12262a")
-  for row in -10..13 {
-    y = F64(row) * 30.0
-    if y + 30.0 < view.y { continue }
-    for place in (view.x / 60.0).to_int_clamped(-40, 0) - 2
-        ..(view.right() / 60.0).to_int_clamped(0, 40) + 1 {
+  (top, bottom) = covering(view.y, counter_top, 30.0)
+  (left, right) = covering(view.x, view.right(), 60.0)
+  for row in top..bottom {
+    for place in left..right {
       x = F64(place) * 60.0 + F64(row.floor_mod(2)) * 30.0
       pen.fill_style = if (row * 7 + place * 3).floor_mod(5) == 0 { "#1d3f43" } else { "#19363a" }
-      pen.fill_rect(x, y, 57.5, 27.5)
+      pen.fill_rect(x, F64(row) * 30.0, 57.5, 27.5)
     }
   }
+}
 
+pub fn draw_wall(pen: Pen, view: Box, seconds: F64) {
+  draw_tiles(pen, view)
   glow = pen.create_radial_gradient(60, 210, 20, 60, 210, 400.0 + 10.0 * (seconds * 7.0).sin())
   glow.add_color_stop(0, "rgb(255 130 30 / 0.6)")
   glow.add_color_stop(1, "rgb(255 90 10 / 0)")
@@ -27,19 +34,27 @@ pub fn draw_wall(pen: Pen, view: Box, seconds: F64) {
   pen.fill_rect(view.x, view.y, view.width, view.height)
 }
 
-pub fn draw_sign(pen: Pen) {
+// The sign hangs over the cone if there's room, and otherwise it's small and over the cook.
+pub fn draw_sign(pen: Pen, view: Box) {
   pen.save()
+  if view.y < -125.0 {
+    pen.translate(240, -85)
+  } else {
+    pen.translate(398, 30.0 + view.y / 2.0)
+    pen.scale(0.66, 0.66)
+  }
+
   pen.text_align = :center
   pen.text_baseline = :middle
   pen.shadow_blur = 22
   pen.shadow_color = "#ff3d6e"
   pen.fill_style = "#ffd9e2"
   pen.font = "italic 700 62px Georgia, serif"
-  pen.fill_text("Kebab", 240, -88)
+  pen.fill_text("Kebab", 0, 0)
   pen.shadow_color = "#27e0c8"
   pen.fill_style = "#c5fff5"
   pen.font = "700 17px sans-serif"
-  pen.fill_text("O P E N   L A T E", 240, -42)
+  pen.fill_text("O P E N   L A T E", 0, 46)
   pen.restore()
 }
 
@@ -67,7 +82,8 @@ pub fn draw_counter(pen: Pen, view: Box) {
   front = Box { ..view, y: counter_edge, height: max(view.bottom() - counter_edge, 0.0) }
   trace_box(pen, front, 0.0)
   fill_blend(pen, (0.0, front.y), (0.0, front.y + 220.0), ["#6e2c1c", "#2a120d"])
-  for plank in -20..30 {
+  (left, right) = covering(view.x, view.right(), 48.0)
+  for plank in left..right {
     x = F64(plank) * 48.0
     line(pen, (x, front.y), (x, front.bottom()), 2.0, "rgb(0 0 0 / 0.22)")
   }

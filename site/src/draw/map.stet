@@ -29,7 +29,7 @@ fn Column.rings(self) -> Box {
 }
 
 // The layers share what's left of the width after the skewer and the gauges.
-fn Column.layer_width(self) -> F64 { @rings().width * 0.82 / F64(deepest) }
+fn Column.layer_width(self) -> F64 { @rings().width * 0.79 / F64(deepest) }
 
 fn Column.x_at(self, radius: Int) -> F64 { @rings().x + 2.0 + F64(radius) * @layer_width() }
 

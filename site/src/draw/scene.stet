@@ -9,14 +9,14 @@ import ./kitchen { draw_counter, draw_grill, draw_sign, draw_wall }
 import ./paint { Box, Pen }
 import ./people { draw_arm, draw_cook, draw_customers }
 
-// This much always shows. A taller canvas also has room for the sign and the customers.
+// This much always shows. A taller canvas also has room for the customers.
 const frame_width = 480.0
 const frame_height = 440.0
 
 pub fn draw_scene(pen: Pen, canvas: Box, game: Game, facing: F64, cue: Cue) {
   view = fit_frame(pen, canvas) else return
   draw_wall(pen, view, cue.seconds)
-  if view.y < -115.0 { draw_sign(pen) }
+  draw_sign(pen, view)
   draw_cook(pen, game, cue)
   draw_counter(pen, view)
   draw_grill(pen, cue.seconds, cue.flare())

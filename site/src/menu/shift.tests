@@ -1,4 +1,6 @@
+import ../draw/map { deepest }
 import ../solver/search { moves_in, solve }
+import ./customers { Customer }
 
 test "every level can be won, and its par is the fewest moves" {
   set_time_limit(120s)
@@ -19,3 +21,12 @@ test "only a level before the last has a next one" {
 }
 
 expect [5, 6, 7, 8].map(moves => stars(moves, 5)) == [3, 2, 2, 1]
+
+test "every cone fits the map, and every order has a customer" {
+  index = each(0..levels.size + 3)
+  game = Shift(if index < levels.size { :level(index) } else { :surprise(index) }).start
+  expect game.orders.size <= Customer.all.size
+  for side in game.spit.sides {
+    expect side.radius() <= deepest and side.rings.size == game.spit.at_knife().rings.size
+  }
+}

@@ -57,6 +57,7 @@ canvas { position: absolute; width: 100%; height: 100% }
 }
 
 @media (max-width: 700px) {
+  .board { min-height: 290px }
   .column { padding-inline: 3px }
   .head { justify-content: center; gap: 2px }
   .place span { display: none }

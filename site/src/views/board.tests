@@ -26,12 +26,16 @@ fn lit_pips(tab: BrowserTab, gauge: Box) -> Int {
   colors.count(color => max(color.r, color.g) > 200)
 }
 
+fn column_of(tab: BrowserTab, side: Size) -> Column {
+  size = tab.bounding_box(css("#map"))
+  map = Box { x: 0.0, y: 0.0, width: size.width, height: size.height }
+  Column(map, read_game(["- - - -"; 5], "").spit, side)
+}
+
 // Reads one side of the first level back from the canvas's pixels, in the levels' notation.
 fn drawn_side(tab: BrowserTab, side: Size) -> Text {
   wait(1s)
-  size = tab.bounding_box(css("#map"))
-  map = Box { x: 0.0, y: 0.0, width: size.width, height: size.height }
-  column = Column(map, read_game(["- - - -"; 5], "").spit, side)
+  column = column_of(tab, side)
   stacks = List.filled_by(4, ring => {
     layers = List.filled_by(4, layer => hue_of(color_in(tab, column.piece(ring, layer))))
     "{layers.join("")}{lit_pips(tab, column.gauge(ring))}"
@@ -67,4 +71,26 @@ test "a side is described for someone who can't see the map" {
     == "Cut: meat. Rings: "
       + "seared meat over pepper over onion over meat; seared pepper over meat over meat; "
       + "seared meat over meat over onion; seared meat over pepper."
+}
+
+// Which rings of a side have a pale outline round the given layer.
+fn outlined_rings(tab: BrowserTab, side: Size, layer: Size) -> List<Bool> {
+  column = column_of(tab, side)
+  List.filled_by(4, ring => {
+    box = column.piece(ring, layer)
+    color = tab.color_at(css("#map"), box.center_x(), box.y)
+    color.g > 225 and color.b > 200
+  })
+}
+
+test "the map outlines the pieces that the next cut would take" {
+  tab = open_tab("/")
+  tab.set_frame_rate(4)
+  wait(1s)
+  expect outlined_rings(tab, 2, 3) == [true, true, false, false]
+  expect outlined_rings(tab, 2, 2) == [false, false, false, false]
+  tab.click("Turn to C")
+  tab.click("Shave C")
+  wait(1s)
+  expect outlined_rings(tab, 2, 2) == [true, true, true, false]
 }

@@ -21,11 +21,12 @@
 h3 { font: 700 1.7rem var(--font-heading) }
 p { margin-bottom: 8px; color: #cdbbaa }
 
-/* The card holds back for a moment, so that the last cut can be seen to fall. */
+/* The card holds back for a moment, so that the last cut can be seen to fall.
+   Until it shows, a stray click can't land on its buttons. */
 @media (prefers-reduced-motion: no-preference) {
   .veil { animation: appear 0.35s 0.5s backwards }
   .rating { animation: swell 0.5s 0.6s backwards cubic-bezier(0.3, 1.8, 0.6, 1) }
 }
 
-@keyframes appear { from { opacity: 0 } }
+@keyframes appear { from { opacity: 0; pointer-events: none } }
 @keyframes swell { from { scale: 0.2 } }

@@ -1,4 +1,4 @@
-.shop { position: relative; min-height: 170px; overflow: hidden; border-radius: 14px; background: #12262a }
+.shop { position: relative; min-height: 140px; overflow: hidden; border-radius: 14px; background: #12262a }
 canvas { position: absolute; width: 100%; height: 100% }
 
 @media (701px <= width <= 960px) {
