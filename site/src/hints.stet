@@ -29,6 +29,7 @@ fn Hint.side(self) -> Size? {
 pub action ask() {
   restart if running
 
+  @latest = none
   game = session.game
   if game.status() != :cooking { return }
   @latest = Hint { game, answer: none }
