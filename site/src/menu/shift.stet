@@ -35,14 +35,14 @@ pub fn Choice.next_level(self) -> Choice? {
 }
 
 // A win earns three stars at par, two within two more moves, and one otherwise.
-pub fn stars(moves: Int, par: Int) -> Int {
+pub fn stars(moves: Int, par: Size) -> Int {
   claim 1 <= result <= 3
   claim (result == 3) == (moves <= par)
 
-  if moves <= par { 3 } else if moves - 2 <= par { 2 } else { 1 }
+  if moves <= par { 3 } else if moves <= par + 2 { 2 } else { 1 }
 }
 
 // Taking fewer moves never costs a star.
-pub proof fn fewer_moves_never_hurt(fewer: Int, more: Int, par: Int) {
+pub proof fn fewer_moves_never_hurt(fewer: Int, more: Int, par: Size) {
   claim if fewer <= more { stars(fewer, par) >= stars(more, par) }
 }

@@ -46,15 +46,56 @@ pub fn Game.allows(self, step: Step) -> Bool {
   is_possible and @status() == :cooking
 }
 
+// A turn takes a move, serves nobody, and grills the far sides and no others.
+spec fn is_turn(before: Game, after: Game, knife: Size) -> Bool {
+  after.moves == before.moves + 1
+    and after.plates == before.plates
+    and after.spit.facing == knife
+    and after.spit.sides.size == before.spit.sides.size
+    and every i, side in before.spit.sides {
+      after.spit.sides[i] == if before.spit.is_far_side(i, knife) { side.grilled() } else { side }
+    }
+}
+
+// A shave takes no move, and changes only the side at the knife. Its cut is served just when it
+// satisfies the first in line.
+spec fn is_shave(before: Game, after: Game) -> Bool {
+  cut = before.spit.at_knife().cut()
+  served = if is_satisfied(before.orders[before.plates.size], cut) {
+    before.plates + [cut]
+  } else {
+    before.plates
+  }
+
+  after.moves == before.moves
+    and after.plates == served
+    and after.spit.facing == before.spit.facing
+    and after.spit.sides.size == before.spit.sides.size
+    and every i, side in before.spit.sides {
+      after.spit.sides[i] == if i == before.spit.facing { side.shaved() } else { side }
+    }
+}
+
 // Returns false, and changes nothing, if the step isn't allowed.
 pub fn Game.play(edit self, step: Step) -> Bool {
   claim result == (old self).allows(step)
   claim if not result { identical(self, old self) }
   claim @orders == old @orders
+  claim if result and step is :turn(side) { is_turn(old self, self, side) }
+  claim if result and step == :shave { is_shave(old self, self) }
 
   // Nothing moves once the game is over, and a move never has two shaves.
   claim if (old self).status() != :cooking { not result }
   claim if result and step == :shave { not @allows(:shave) }
+
+  // A player is never denied a turn, or the shave that goes with it.
+  claim if (old self).status() == :cooking and step is :turn(side) {
+    result == (side < @spit.sides.size and side != old @spit.facing)
+  }
+
+  claim if result and step != :shave and @status() == :cooking {
+    @allows(:shave) == not @spit.at_knife().is_bare()
+  }
 
   if not @allows(step) { return false }
   match step {
@@ -67,10 +108,6 @@ pub fn Game.play(edit self, step: Step) -> Bool {
 
 fn Game.turn_to(edit self, side: Size) {
   proved require @allows(:turn(side))
-  claim @moves == old @moves + 1 and @plates == old @plates and @spit.facing == side
-  claim every i, before in old @spit.sides {
-    @spit.sides[i] == if @spit.is_far_side(i, side) { before.grilled() } else { before }
-  }
 
   @spit.turn_to(side)
   @moves += 1
@@ -80,17 +117,10 @@ fn Game.turn_to(edit self, side: Size) {
 // A cut that the first in line doesn't accept is thrown away.
 fn Game.shave(edit self) {
   proved require @allows(:shave)
-  spec cut = (old self).spit.at_knife().cut()
-  spec is_accepted = is_satisfied((old self).waiting()[0], cut)
-  claim @plates == if is_accepted { old @plates + [cut] } else { old @plates }
-  claim @moves == old @moves
-  claim every i, before in old @spit.sides {
-    @spit.sides[i] == if i == @spit.facing { before.shaved() } else { before }
-  }
 
   @is_knife_ready = false
-  slices = @spit.shave()
-  if @orders[@plates.size].judge(slices) == :accepted { @plates.push(slices) }
+  cut = @spit.shave()
+  if @orders[@plates.size].judge(cut) == :accepted { @plates.push(cut) }
 }
 
 // What the first in line would make of the side at the knife, if it can be shaved now.

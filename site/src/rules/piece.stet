@@ -26,4 +26,9 @@ pub fn Piece.is_done(self) -> Bool {
   @stage is :done | :crisp
 }
 
-pub fn Piece.cooked(self) -> Piece { Piece { ..self, stage: next_stage(@stage) } }
+pub fn Piece.cooked(self) -> Piece {
+  claim result.ingredient == @ingredient
+  claim Int(result.stage) == min(Int(@stage) + 1, Int(Stage.burnt))
+
+  Piece { ..self, stage: next_stage(@stage) }
+}

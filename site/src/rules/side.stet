@@ -23,6 +23,10 @@ pub fn Side.radius(self) -> Size {
 pub fn Side.is_bare(self) -> Bool { @radius() == 0 }
 
 pub fn Side.has_burnt(self) -> Bool {
+  claim result == any ring in @rings {
+    any piece in ring.layers { piece.stage == :burnt }
+  }
+
   @rings.any(ring => ring.layers.any(piece => piece.stage == :burnt))
 }
 

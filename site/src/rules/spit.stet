@@ -43,7 +43,11 @@ pub fn Spit.far_sides(self, knife: Size) -> List<Size> {
 
 pub fn Spit.at_knife(self) -> read Side { @sides[@facing] }
 
-pub fn Spit.has_burnt(self) -> Bool { @sides.any(side => side.has_burnt()) }
+pub fn Spit.has_burnt(self) -> Bool {
+  claim result == any side in @sides { side.has_burnt() }
+
+  @sides.any(side => side.has_burnt())
+}
 
 // Brings a side to the knife, and cooks the two that then face the grill.
 pub fn Spit.turn_to(edit self, knife: Size) {
