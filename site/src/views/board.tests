@@ -94,3 +94,22 @@ test "the map outlines the pieces that the next cut would take" {
   wait(1s)
   expect outlined_rings(tab, 2, 2) == [true, true, true, false]
 }
+
+// Whether a dashed line runs just outside the given layer, judged beside the bottom ring.
+fn has_line_after(tab: BrowserTab, side: Size, layer: Size) -> Bool {
+  box = column_of(tab, side).piece(3, layer)
+  colors =
+    List.filled_by(9, down => tab.color_at(css("#map"), box.right() + 2.3, box.y + F64(down)))
+  colors.any(color => color.b > 80)
+}
+
+test "the dashed line moves in by a layer when a side is shaved" {
+  tab = open_tab("/")
+  tab.set_frame_rate(4)
+  wait(1s)
+  expect has_line_after(tab, 2, 3) and not has_line_after(tab, 2, 2)
+  tab.click("Turn to C")
+  tab.click("Shave C")
+  wait(1s)
+  expect has_line_after(tab, 2, 2) and not has_line_after(tab, 2, 3)
+}

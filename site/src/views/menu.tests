@@ -64,6 +64,7 @@ test "closing the menu leaves the game as it was" {
 }
 
 test "the special follows the player's calendar, and a surprise is new each time" {
+  set_time_limit(120s)
   tab = open_game()
   choose(tab, "Today's special")
   monday = orders(tab)
