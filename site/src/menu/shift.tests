@@ -1,4 +1,7 @@
+import codec
+import sha256
 import ../draw/map { deepest }
+import ../rules/notation { write_orders, write_side }
 import ../solver/search { moves_in, solve }
 import ./customers { Customer }
 
@@ -13,6 +16,26 @@ test "each day has its own special" {
   saturday = Date { year: 2027, month: 1, day: 9 }
   expect Shift(:special(friday)).start == Shift(:special(friday)).start
   expect Shift(:special(friday)).start != Shift(:special(saturday)).start
+}
+
+fn special_on(day: Date) -> Text {
+  shift = Shift(:special(day))
+  sides = shift.start.spit.sides.map(write_side).join(", ")
+  "{sides}; {write_orders(shift.start.orders)}; par {shift.par}"
+}
+
+// Everyone gets the same cone on a given day, and a saved best belongs to it. So if this fails, put
+// back the change. The dealer's draws, the estimate and the search's order and budget all count.
+test "a day's special never changes" {
+  set_time_limit(120s)
+  expect special_on(Date { year: 2027, month: 1, day: 8 })
+    == "mppm oop mmmm po, oom1 mmmo1 oopm1 mp1, mopm pom mopm mm, mop moom mmm mmm, "
+      + "ppp mmom ompp mmm; mm mm mp om; par 7"
+
+  first = Date { year: 2027, month: 1, day: 1 }
+  specials = first.through(Date { year: 2027, month: 2, day: 28 }).map(special_on)
+  expect codec.hex(sha256.sha256(specials.join("\n")))
+    == "e7a45188fefb71bd8e8443894fef637054b91ba76c6d4f898a20811224fa2570"
 }
 
 test "only a level before the last has a next one" {

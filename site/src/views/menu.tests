@@ -1,5 +1,8 @@
 import test_tabs { BrowserTab, css, open_blank_tab, wait }
+import time { Date }
 import ../helpers { choose, moves_and_par, open_game, play, title }
+import ../menu/shift { Shift }
+import ../words { describe }
 
 with test_tabs
 
@@ -82,6 +85,20 @@ test "the special follows the player's calendar, and a surprise is new each time
   far_tab.visit("/")
   choose(far_tab, "Today's special")
   expect far_tab.has_text(css("hgroup"), "2027-02-28") and orders(far_tab) != monday
+}
+
+// The other tests of the dealer run as native code, and players get its JavaScript.
+test "the browser deals the same special as the tests do" {
+  set_time_limit(120s)
+  tab = open_game()
+  choose(tab, "Today's special")
+  shift = Shift(:special(Date { year: 2027, month: 3, day: 1 }))
+  expect orders(tab)
+    == ["pepper onion", "pepper pepper pepper", "meat meat", "meat onion meat meat"]
+  expect moves_and_par(tab) == ["0", "7"]
+  for i, side in shift.start.spit.sides {
+    expect tab.attribute(css(".column:nth-of-type({i + 1})"), "aria-description") == describe(side)
+  }
 }
 
 test "the game still opens if the saved scores are damaged" {
