@@ -20,6 +20,18 @@ fn key_of(choice: Choice) -> Text? {
 pub fn Scores.best_for(self, choice: Choice) -> Int? { @best.get(try key_of(choice)) }
 
 pub fn Scores.record(edit self, choice: Choice, moves: Int) {
+  claim @best_for(choice)
+    == if choice is :surprise(_) {
+      none
+    } else {
+      some(min(moves, (old self).best_for(choice) else moves))
+    }
+
+  // No two levels or days share a score.
+  claim every other: Choice {
+    other == choice or @best_for(other) == (old self).best_for(other)
+  }
+
   if key_of(choice) is some(key) { @keep_fewest(key, moves) }
 }
 
@@ -33,6 +45,14 @@ fn Scores.keep_fewest(edit self, key: Str, moves: Int) {
 }
 
 pub fn Scores.first_unplayed(self) -> Choice? {
+  claim match result {
+    none => every index in 0..levels.size { @best_for(:level(index)) is not none }
+    some(:level(first)) => first < levels.size
+      and @best_for(:level(first)) is none
+      and every index in 0..first { @best_for(:level(index)) is not none }
+    else => false
+  }
+
   for index in 0..levels.size {
     if @best_for(:level(index)) is none { return :level(index) }
   }

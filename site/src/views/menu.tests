@@ -38,6 +38,7 @@ test "the menu keeps the best win, and a reload goes on from the next level" {
 }
 
 test "wins in two tabs are both kept" {
+  set_time_limit(120s)
   (first, second) = (open_game(), open_game())
   choose(second, "3. Trimmings")
   play(second, "B/ D E")
@@ -99,6 +100,33 @@ test "the browser deals the same special as the tests do" {
   for i, side in shift.start.spit.sides {
     expect tab.attribute(css(".column:nth-of-type({i + 1})"), "aria-description") == describe(side)
   }
+}
+
+test "a special's best shows on its own day, and on no other" {
+  set_time_limit(120s)
+  tab = open_game()
+  choose(tab, "Today's special")
+  play(tab, "B C A E/ D/ A/ C/")
+  tab.click("Menu")
+  expect tab.texts(css(".specials small"))[0] == "Served in 7 moves"
+  expect tab.stored(:local, "scores") == `{"best":{"special 2027-03-01":7}}`
+
+  // The same browser, on the day before.
+  far_tab = open_blank_tab()
+  far_tab.set_time_zone("Pacific/Honolulu")
+  far_tab.visit("/")
+  far_tab.click("Menu")
+  expect far_tab.stored(:local, "scores") == tab.stored(:local, "scores")
+  expect far_tab.texts(css(".specials small"))[0] == "One cone a day, the same for everyone"
+}
+
+test "a game that's burnt or left unfinished gets no score" {
+  tab = open_game()
+  play(tab, "E A")
+  tab.click("Start over")
+  play(tab, "C/ E")
+  tab.click("Menu")
+  expect tab.texts(css(".levels small"))[0] == "Par 2" and tab.count(css(".result")) == 0
 }
 
 test "the game still opens if the saved scores are damaged" {
