@@ -129,12 +129,14 @@ pub fn Game.verdict(self) -> Verdict? {
   @waiting()[0].judge(@spit.at_knife().cut())
 }
 
+// The game after the step, or none if it isn't allowed.
+pub fn Game.played(take self, step: Step) -> Game? {
+  if @play(step) { self } else { none }
+}
+
 // The game after all of the steps, or none if one of them isn't allowed.
 pub fn Game.after(self, steps: [Step]) -> Game? {
   var game = self
-  for step in steps {
-    if not game.play(step) { return none }
-  }
-
+  for step in steps { game = try game.played(step) }
   game
 }

@@ -33,6 +33,11 @@ pub fn Spit.is_far_side(self, side: Size, knife: Size) -> Bool {
 
 // The sides that would cook if `knife` were turned to the knife.
 pub fn Spit.far_sides(self, knife: Size) -> List<Size> {
+  require knife < @sides.size
+  claim every side: Size {
+    result.has(side) == (side < @sides.size and @is_far_side(side, knife))
+  }
+
   var found = List<Size>()
   for side in 0..@sides.size {
     if @is_far_side(side, knife) { found.push(side) }

@@ -59,8 +59,10 @@ test "the map draws every layer, and how far each exposed piece has cooked" {
 test "each side says what turning to it would cook or burn" {
   tab = open_tab("/")
   expect tab.texts(css(".foot small")) == ["cooks D E", "cooks A E", "cooks A B", "cooks B C"]
+  expect tab.count(css(".risky")) == 0
   tab.click("Turn to E")
   expect tab.texts(css(".foot small")) == ["burns C", "cooks D E", "cooks A E", "cooks A B"]
+  expect tab.texts(css(".column:has(.risky) .head b")) == ["A"]
   expect tab.texts(css(".column:has(.grill) .head b")) == ["B", "C"]
   expect tab.texts(css(".column:has(.knife) .head b")) == ["E"]
 }
