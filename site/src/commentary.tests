@@ -1,4 +1,5 @@
 import ./rules/notation { read_game, read_steps }
+import ./solver/search { solve }
 
 fn after(sides: [Str], steps: Str) -> Game {
   read_game(sides, "p").after(read_steps(steps)) else panic("Not allowed.")
@@ -13,4 +14,22 @@ test "a cut that isn't done is warned of, and is scrap if it's shaved anyway" {
 
 test "both sides are named if both burn" {
   expect commentary(after(["m3", "p", "m3"], "B"), none).starts_with("Sides A and C burnt")
+}
+
+fn advice_after(sides: [Str], steps: Str) -> Text {
+  game = after(sides, steps)
+  advice(game, solve(game, 1000))
+}
+
+test "a hint says not to shave a cut that needs more time at the grill" {
+  expect advice_after(["-", "p1", "-"], "B")
+    == "Don't shave. Turn to A. You can finish in 3 moves in all."
+}
+
+test "a hint mentions shaving only while the side can be shaved" {
+  sides = ["m", "p2", "-"]
+  expect advice_after(sides, "") == "Turn to B. You can finish in 1 move in all."
+  expect advice_after(sides, "B") == "Shave B. You can finish in 1 move in all."
+  expect advice_after(sides, "C") == "Turn to B. You can finish in 2 moves in all."
+  expect advice_after(["-", "p1", "m"], "C/") == "Turn to B. You can finish in 2 moves in all."
 }

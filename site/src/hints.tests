@@ -35,6 +35,30 @@ test "following the hints wins a level at par" {
   expect said(tab) == "Everyone is served." and moves_and_par(tab) == ["5", "5"]
 }
 
+test "doing just what each hint says wins in the moves that it promised" {
+  set_time_limit(120s)
+  tab = open_game()
+  choose(tab, "2. The far side")
+  instructions = [
+    ("Turn to D.", "Turn to D"),
+    ("Don't shave. Turn to E.", "Turn to E"),
+    ("Don't shave. Turn to B.", "Turn to B"),
+    ("Shave B.", "Shave B"),
+    ("Turn to E.", "Turn to E"),
+    ("Shave E.", "Shave E"),
+  ]
+
+  for (words, button) in instructions {
+    tab.click("Hint")
+    expect becomes_true(1s, () => tab.count(css(".suggested")) == 1)
+    expect said(tab) == "{words} You can finish in 4 moves in all."
+    expect tab.name_of(css(".suggested")) == button
+    tab.click(button)
+  }
+
+  expect said(tab) == "Everyone is served." and moves_and_par(tab) == ["4", "4"]
+}
+
 test "a hint says when the game can't be won, though nothing has burnt yet" {
   tab = open_game()
   play(tab, "B A")
