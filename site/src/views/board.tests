@@ -1,7 +1,9 @@
 import test_tabs { BrowserTab, TestColor, css, open_tab, wait }
 import ../draw/map { Column }
 import ../draw/paint { Box }
-import ../rules/notation { read_game }
+import ../helpers { choose, open_game, play }
+import ../menu/levels { levels }
+import ../menu/shift { Shift }
 
 with test_tabs
 
@@ -19,41 +21,168 @@ fn color_in(tab: BrowserTab, box: Box) -> TestColor {
   colors.max_by(color => color.r + color.g + color.b) else TestColor {}
 }
 
-fn lit_pips(tab: BrowserTab, gauge: Box) -> Int {
-  colors = [0.17, 0.5, 0.83].map(
-    down => tab.color_at(css("#map"), gauge.center_x(), gauge.y + gauge.height * down)
-  )
-  colors.count(color => max(color.r, color.g) > 200)
+fn tint_of(pip: TestColor) -> Str {
+  if max(pip.r, pip.g) <= 200 or pip.a < 128 { return "dark" }
+  if pip.g > pip.r { return "green" }
+  if pip.b > 128 { "pale" } else if pip.g > 128 { "orange" } else { "red" }
 }
 
-fn column_of(tab: BrowserTab, side: Size) -> Column {
+// The stage that a gauge shows, as it's written in the levels. Its pips are read from the bottom.
+fn stage_on(tab: BrowserTab, canvas: Str, gauge: Box) -> Text {
+  pips = [0.83, 0.5, 0.17].map(
+    down => tint_of(tab.color_at(canvas, gauge.center_x(), gauge.y + gauge.height * down))
+  )
+
+  match pips.join(" ") {
+    "dark dark dark" => ""
+    "pale dark dark" => "1"
+    "green green dark" => "2"
+    "orange orange orange" => "3"
+    "red red red" => "4"
+    else => "({pips.join(" ")})"
+  }
+}
+
+// Where the map puts a side of a level. A test below checks these places against the buttons.
+fn column_of(tab: BrowserTab, side: Size, level: Size = 0) -> Column {
   size = tab.bounding_box(css("#map"))
   map = Box { x: 0.0, y: 0.0, width: size.width, height: size.height }
-  Column(map, read_game(["- - - -"; 5], "").spit, side)
+  Column(map, Shift(:level(level)).start.spit, side)
 }
 
-// Reads one side of the first level back from the canvas's pixels, in the levels' notation.
-fn drawn_side(tab: BrowserTab, side: Size) -> Text {
-  wait(1s)
-  column = column_of(tab, side)
-  stacks = List.filled_by(4, ring => {
+fn ring_count(level: Size) -> Size { levels[level].sides[0].words().list().size }
+
+// Reads one side back from the canvas's pixels, in the levels' notation.
+fn drawn_side(tab: BrowserTab, side: Size, level: Size = 0) -> Text {
+  column = column_of(tab, side, level: level)
+  stacks = List.filled_by(ring_count(level), ring => {
     layers = List.filled_by(4, layer => hue_of(color_in(tab, column.piece(ring, layer))))
-    "{layers.join("")}{lit_pips(tab, column.gauge(ring))}"
+    "{layers.join("")}{stage_on(tab, css("#map"), column.gauge(ring))}"
   })
 
   stacks.join(" ")
 }
 
+fn open_level(level: Size) -> BrowserTab {
+  tab = open_game()
+  choose(tab, "{level + 1}. {levels[level].name}")
+  wait(1s)
+  tab
+}
+
 test "the map draws every layer, and how far each exposed piece has cooked" {
   set_time_limit(120s)
-  tab = open_tab("/")
-  tab.set_frame_rate(4)
+  tab = open_level(0)
   expect drawn_side(tab, 1) == "mopm1 mmp1 omm1 pm1"
   expect drawn_side(tab, 2) == "momm2 pmmp2 mom2 mm2"
-  tab.click("Turn to C")
-  tab.click("Shave C")
-  expect drawn_side(tab, 2) == "mom0 pmm0 mom2 mm2"
+  play(tab, "C/")
+  wait(1s)
+  expect drawn_side(tab, 2) == "mom pmm mom2 mm2"
   expect drawn_side(tab, 4) == "mpmo2 ommm2 mopm2 mp2"
+}
+
+test "the map of every level reads back as the level is written" {
+  set_time_limit(120s)
+  level = each(0..levels.size)
+  tab = open_level(level)
+  for side, written in levels[level].sides { expect drawn_side(tab, side, level: level) == written }
+}
+
+test "a gauge tells crisp from done, and burnt from crisp" {
+  set_time_limit(120s)
+  tab = open_level(0)
+  play(tab, "E")
+  wait(1s)
+  expect drawn_side(tab, 1) == "mopm2 mmp2 omm2 pm2"
+  expect drawn_side(tab, 2) == "momm3 pmmp3 mom3 mm3"
+  play(tab, "A")
+  wait(1s)
+  column = column_of(tab, 2)
+  for ring, layer in [3, 3, 2, 1] {
+    expect stage_on(tab, css("#map"), column.gauge(ring)) == "4"
+
+    // A burnt piece is black between its markings.
+    piece = column.piece(ring, layer)
+    expect hue_of(tab.color_at(css("#map"), piece.center_x(), piece.y + piece.height * 0.1)) == ""
+  }
+}
+
+test "the key under the map shows each stage's gauge beside its name" {
+  tab = open_game()
+  expect tab.texts(css(".key li")) == ["raw", "seared", "done", "crisp (still done)", "burnt"]
+  gauges = List.filled_by(5, i => {
+    canvas = css(".key li:nth-child({i + 1}) canvas")
+    size = tab.bounding_box(canvas)
+    stage_on(tab, canvas, Box { x: 0.0, y: 0.0, width: size.width, height: size.height })
+  })
+
+  expect gauges == ["", "1", "2", "3", "4"]
+}
+
+// Where an element lies over the map, in the map's own pixels.
+fn place_of(tab: BrowserTab, selector: Str) -> Box {
+  (map, box) = (tab.bounding_box(css("#map")), tab.bounding_box(css(selector)))
+  Box { x: box.x - map.x, y: box.y - map.y, width: box.width, height: box.height }
+}
+
+fn expect_tidy_columns(tab: BrowserTab, level: Size) {
+  head = place_of(tab, ".column:last-child .head")
+  foot = place_of(tab, ".column:last-child .foot")
+  for side in 0..levels[level].sides.size {
+    column = column_of(tab, side, level: level)
+    button = place_of(tab, ".column:nth-of-type({side + 1})")
+    var above = head.bottom()
+    for ring in 0..ring_count(level) {
+      var left = button.x
+      for box in List.filled_by(4, layer => column.piece(ring, layer)) + [column.gauge(ring)] {
+        expect left <= box.x and box.right() <= button.right() and box.width >= 3.0
+        expect above <= box.y and box.bottom() <= foot.y and box.height >= 20.0
+        left = box.right()
+      }
+
+      above = column.piece(ring, 0).bottom()
+    }
+  }
+}
+
+// These levels have three, four and five rings, and five and seven sides.
+test "each side's rings are stacked in order under its button, clear of the words" {
+  set_time_limit(120s)
+  level = each(1, 7, 8, 11)
+  tab = open_level(level)
+  for width in [1280, 360] {
+    tab.resize(width, 800)
+    expect_tidy_columns(tab, level)
+  }
+}
+
+// What the foot of each side's card shows: k for the knife's steel, f for flames, or a dot.
+fn drawn_places(tab: BrowserTab) -> Text {
+  wait(2s)
+  marks = List.filled_by(tab.count(css(".column")), side => {
+    button = place_of(tab, ".column:nth-of-type({side + 1})")
+    color = tab.color_at(css("#map"), button.center_x(), button.bottom() - 6.0)
+    if color.r > 128 { "f" } else if color.b > color.r { "k" } else { "." }
+  })
+
+  marks.join("")
+}
+
+test "the flames are drawn on the two sides opposite the knife, wherever it is" {
+  set_time_limit(120s)
+  tab = open_level(0)
+  expect drawn_places(tab) == "k.ff."
+  for (side, places) in [("B", ".k.ff"), ("C", "f.k.f"), ("D", "ff.k."), ("E", ".ff.k")] {
+    play(tab, side)
+    expect drawn_places(tab) == places
+    tab.click("Undo")
+  }
+
+  choose(tab, "12. Last orders")
+  expect drawn_places(tab) == "k..ff.."
+  play(tab, "D")
+  expect drawn_places(tab) == "f..k..f"
+  expect tab.texts(css(".column:has(.grill) .head b")) == ["A", "G"]
 }
 
 test "each side says what turning to it would cook or burn" {
