@@ -2,13 +2,19 @@ import codec
 import sha256
 import ../draw/map { deepest }
 import ../rules/notation { write_orders, write_side }
-import ../solver/search { moves_in, solve }
+import ../solver/search { can_win_within, moves_in, solve }
 import ./customers { Customer }
 
 test "every level can be won, and its par is the fewest moves" {
   set_time_limit(120s)
   shift = Shift(:level(each(0..levels.size)))
   expect solve(shift.start, 100_000) is :plan(steps) and moves_in(steps) == shift.par
+}
+
+test "trying every sequence of steps wins each level in par, and in no fewer" {
+  set_time_limit(120s)
+  shift = Shift(:level(each(0..levels.size)))
+  expect can_win_within(shift.start, shift.par) and not can_win_within(shift.start, shift.par - 1)
 }
 
 test "each day has its own special" {

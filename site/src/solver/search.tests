@@ -1,13 +1,16 @@
 import random
+import ../menu/levels { levels }
 import ../rules/notation { read_game, read_steps }
 
 // The plain version: it tries every sequence of steps, with no estimate and no memory.
-fn can_win_within(game: Game, moves: Int) -> Bool {
-  if game.status() == :won { return true }
-  if game.after([:shave]) is some(shaved) and can_win_within(shaved, moves) { return true }
-  if moves == 0 { return false }
+pub fn can_win_within(game: Game, moves: Int) -> Bool {
+  if game.status() == :won { return moves >= 0 }
+  if game.played(:shave) is some(shaved) and can_win_within(shaved, moves) { return true }
+
+  // Each plate takes a move of its own.
+  if moves < game.waiting().size { return false }
   for side in 0..game.spit.sides.size {
-    if game.after([:turn(side)]) is some(turned) and can_win_within(turned, moves - 1) {
+    if game.played(:turn(side)) is some(turned) and can_win_within(turned, moves - 1) {
       return true
     }
   }
@@ -40,6 +43,43 @@ test "the search agrees with trying everything" {
         expect not can_win_within(game, 4)
       }
       :undecided => panic("A small game should be settled.")
+    }
+  }
+
+  expect winnable >= 30 and hopeless >= 30
+}
+
+// Follows a level's best plan for a while, and then strays by a step or two, as a player might.
+fn position_in(level: Size, seed: Int) -> Game {
+  var rng = random.new(seed)
+  start = read_game(levels[level].sides, levels[level].orders)
+  :plan(steps) = solve(start, 100_000) else panic("Every level can be won.")
+  var game = start.after(steps[..rng.below(steps.size)]) else panic("A plan can be played.")
+  for _ in 0..rng.between(1, 2) {
+    step = if rng.chance(0.3) { Step.shave } else { :turn(rng.below(game.spit.sides.size)) }
+    _ = game.play(step)
+  }
+
+  game
+}
+
+test "the search agrees with trying everything, part of the way through every level" {
+  set_time_limit(120s)
+  var winnable = 0, hopeless = 0
+  for level in 0..levels.size {
+    for seed in 0..12 {
+      game = position_in(level, 100 * level + seed)
+      match solve(game, 100_000) {
+        :plan(steps) => {
+          winnable += 1
+          expect wins(game, steps) and not can_win_within(game, moves_in(steps) - 1)
+        }
+        :impossible => {
+          hopeless += 1
+          expect not can_win_within(game, levels[level].par + 2 - game.moves)
+        }
+        :undecided => panic("A level should be settled.")
+      }
     }
   }
 
