@@ -2,8 +2,9 @@
 import ./menu/customers { Customer }
 import ./rules/game { Game, Step }
 import ./rules/order { Verdict }
+import ./rules/winning { moves_in }
 import ./solver/estimate { Survey }
-import ./solver/search { Answer, moves_in }
+import ./solver/search { Answer }
 import ./words { letter, list_of }
 
 // `last_cut` is what became of the last step's cut, if that step was a shave.

@@ -2,7 +2,8 @@ import codec
 import sha256
 import ../draw/map { deepest }
 import ../rules/notation { write_orders, write_side }
-import ../solver/search { can_win_within, moves_in, solve }
+import ../rules/winning { moves_in }
+import ../solver/search { can_win_within, solve }
 import ./customers { Customer }
 
 test "every level can be won, and its par is the fewest moves" {

@@ -134,9 +134,21 @@ pub fn Game.played(take self, step: Step) -> Game? {
   if @play(step) { self } else { none }
 }
 
+pub spec fn replayed(game: Game, steps: [Step]) -> Game? {
+  first = steps.first() else return game
+  replayed(try game.played(first), steps[1..])
+}
+
 // The game after all of the steps, or none if one of them isn't allowed.
 pub fn Game.after(self, steps: [Step]) -> Game? {
+  claim result == replayed(self, steps)
+
   var game = self
-  for step in steps { game = try game.played(step) }
+  for at, step in steps {
+    invariant replayed(game, steps[at..]) == replayed(self, steps)
+
+    game = try game.played(step)
+  }
+
   game
 }

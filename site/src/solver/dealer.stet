@@ -4,8 +4,9 @@ import ../rules/game { Game }
 import ../rules/order { Order }
 import ../rules/piece { Ingredient, Piece, Stage }
 import ../rules/side { Side, Stack }
+import ../rules/winning { moves_in }
 import ./estimate { Survey }
-import ./search { moves_in, solve }
+import ./search { solve }
 
 // A proposal that takes longer than this to solve is dropped, which keeps dealing quick.
 const search_budget = 40

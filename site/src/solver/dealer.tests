@@ -1,4 +1,5 @@
-import ./search { can_win_within, wins }
+import ../rules/winning { wins }
+import ./search { can_win_within }
 
 test "a dealt puzzle follows its recipe, and can be won in par" {
   set_time_limit(120s)

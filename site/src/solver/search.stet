@@ -1,6 +1,7 @@
 // Finds the shortest way to finish a game, by A* search. It sets each par and gives the hints.
 import ../rules/game { Game, Step }
 import ../rules/piece { Stage }
+import ../rules/winning { is_win, moves_in, wins }
 import ./estimate { Survey }
 
 pub type Answer = plan(List<Step>) | impossible | undecided
@@ -17,10 +18,6 @@ pub type Search {
   reached: Map<List<Int>, Int> = Map(),
 }
 
-pub fn wins(game: Game, steps: [Step]) -> Bool {
-  game.after(steps) is some(finished) and finished.status() == :won
-}
-
 pub fn Search.new(start: Game) -> Search {
   var search = Search { start, survey: Survey(start) }
   search.add_with_shave(start, [])
@@ -29,7 +26,7 @@ pub fn Search.new(start: Game) -> Search {
 
 // Explores up to `budget` positions. If it's left undecided, another call goes on from there.
 pub fn Search.run(edit self, budget: Int) -> Answer {
-  claim if result is :plan(steps) { wins(@start, steps) }
+  claim if result is :plan(steps) { is_win(@start, steps) }
 
   for _ in 0..budget {
     route = @frontier.pop(is_more_promising) else return :impossible
@@ -87,5 +84,3 @@ fn position_of(game: Game) -> List<Int> {
 
   position
 }
-
-pub fn moves_in(steps: [Step]) -> Int { steps.count(step => step != :shave) }
