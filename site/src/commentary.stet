@@ -2,7 +2,7 @@
 import ./menu/customers { Customer }
 import ./rules/game { Game, Step }
 import ./rules/order { Verdict }
-import ./rules/winning { moves_in }
+import ./rules/winning { is_hopeless, moves_in }
 import ./solver/estimate { Survey }
 import ./solver/search { Answer }
 import ./words { letter, list_of }
@@ -22,6 +22,10 @@ pub fn commentary(game: Game, last_cut: Verdict?) -> Text {
 
 // Whether something has burnt, or a cut that the line needs has been thrown away.
 pub fn is_lost(game: Game) -> Bool {
+  // A player is never told to give up on a game that can be won.
+  claim if result { is_hopeless(game) }
+
+  proof winning.all_wins_count(game)
   game.status() == :burnt or Survey(game).fewest_moves(game) is none
 }
 

@@ -15,6 +15,11 @@ pub fn wins(game: Game, steps: [Step]) -> Bool {
 
 pub fn moves_in(steps: [Step]) -> Int { steps.count(step => step != :shave) }
 
+// No sequence of steps wins.
+pub spec fn is_hopeless(game: Game) -> Bool {
+  every steps: List<Step> { not is_win(game, steps) }
+}
+
 // Whether a cone can fill a line of orders in at most `moves` more moves. Unlike a list of steps,
 // this doesn't depend on how the game got here.
 pub spec fn can_fill(line: [Order], spit: Spit, may_shave: Bool, moves: Int) -> Bool {
@@ -58,12 +63,24 @@ pub spec fn can_win(game: Game, moves: Int) -> Bool {
 }
 
 // The definition misses no way of winning that the rules allow.
-pub proof fn every_win_counts(game: Game, steps: [Step]) {
+pub proof fn all_wins_count(game: Game) {
+  claim every steps: List<Step> {
+    if is_win(game, steps) { can_win(game, moves_in(steps)) }
+  }
+
+  prove every steps: List<Step> {
+    if is_win(game, steps) { can_win(game, moves_in(steps)) }
+  } by {
+    win_counts(game, steps)
+  }
+}
+
+proof fn win_counts(game: Game, steps: [Step]) {
   claim if is_win(game, steps) { can_win(game, moves_in(steps)) }
 
   if steps.size > 0 and game.played(steps[0]) is some(next) {
     step_counts(game, steps[0], moves_in(steps[1..]))
-    every_win_counts(next, steps[1..])
+    win_counts(next, steps[1..])
   }
 }
 

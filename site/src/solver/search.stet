@@ -1,6 +1,7 @@
 // Finds the shortest way to finish a game, by A* search. It sets each par and gives the hints.
 import ../rules/game { Game, Step }
 import ../rules/piece { Stage }
+import ../rules/remnant { follows_from }
 import ../rules/winning { is_win, moves_in, wins }
 import ./estimate { Survey }
 
@@ -17,6 +18,8 @@ pub type Search {
   // The fewest moves to each position so far.
   reached: Map<List<Int>, Int> = Map(),
 }
+  claim @survey.covers(@start)
+  claim every route in @frontier.items() { follows_from(route.game, @start) }
 
 pub fn Search.new(start: Game) -> Search {
   var search = Search { start, survey: Survey(start) }
@@ -52,20 +55,30 @@ fn is_more_promising(a: Route, b: Route) -> Bool {
 }
 
 fn Search.explore(edit self, route: Route) {
+  proved require follows_from(route.game, @start)
+
   for side in 0..route.game.spit.sides.size {
-    var game = route.game
-    if game.play(:turn(side)) { @add_with_shave(game, copy route.steps + [:turn(side)]) }
+    proof remnant.play_leaves_remnants(route.game, :turn(side), @start)
+    if (copy route.game).played(:turn(side)) is some(game) {
+      @add_with_shave(game, copy route.steps + [:turn(side)])
+    }
   }
 }
 
 // Adds both ways for a move to end: with a shave, and without.
 fn Search.add_with_shave(edit self, game: Game, steps: List<Step>) {
+  proved require follows_from(game, @start)
+
   @add(game, steps)
-  if game.after([:shave]) is some(shaved) { @add(shaved, steps + [:shave]) }
+  proof remnant.play_leaves_remnants(game, :shave, @start)
+  if game.played(:shave) is some(shaved) { @add(shaved, steps + [:shave]) }
 }
 
 fn Search.add(edit self, game: Game, steps: List<Step>) {
+  proved require follows_from(game, @start)
+
   if game.status() == :burnt { return }
+  proof estimate.survey_still_covers(@survey, @start, game)
   moves_left = @survey.fewest_moves(game) else return
   position = position_of(game)
   if @reached.get(position) is some(moves) and moves <= game.moves { return }

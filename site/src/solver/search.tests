@@ -97,6 +97,14 @@ test "a buried cut has to be uncovered and then grilled twice" {
   expect solve(game, 100) is :plan(steps) and moves_in(steps) == 4
 }
 
+// The estimate once counted six here, by putting off the hollow's cooking until the pepper was
+// gone.
+test "a piece in a hollow can cook before its cut is uncovered" {
+  game = read_game(["-", "m2p m", "-"], "p mm")
+  expect wins(game, read_steps("C A B/ A B/"))
+  expect Survey(game).fewest_moves(game) is some(moves) and moves <= 5
+}
+
 test "an order that isn't in the cone is impossible" {
   expect solve(read_game(["m", "m", "m"], "o"), 10) == :impossible
 }
