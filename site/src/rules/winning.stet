@@ -7,13 +7,21 @@ pub spec fn is_win(game: Game, steps: [Step]) -> Bool {
   replayed(game, steps) is some(finished) and finished.status() == :won
 }
 
-pub fn wins(game: Game, steps: [Step]) -> Bool {
-  claim result == is_win(game, steps)
+// Each turn is a move, and a shave isn't.
+pub spec fn turns_in(steps: [Step]) -> Int { steps.count(step => step is :turn(_)) }
 
-  game.after(steps) is some(finished) and finished.status() == :won
+pub fn moves_in(steps: [Step]) -> Int {
+  claim result == turns_in(steps)
+
+  steps.count(step => step != :shave)
 }
 
-pub fn moves_in(steps: [Step]) -> Int { steps.count(step => step != :shave) }
+// The steps win, and no others win in fewer moves.
+pub spec fn is_shortest_win(game: Game, steps: [Step]) -> Bool {
+  is_win(game, steps) and every other: List<Step> {
+    if is_win(game, other) { turns_in(steps) <= turns_in(other) }
+  }
+}
 
 // No sequence of steps wins.
 pub spec fn is_hopeless(game: Game) -> Bool {
@@ -65,21 +73,21 @@ pub spec fn can_win(game: Game, moves: Int) -> Bool {
 // The definition misses no way of winning that the rules allow.
 pub proof fn all_wins_count(game: Game) {
   claim every steps: List<Step> {
-    if is_win(game, steps) { can_win(game, moves_in(steps)) }
+    if is_win(game, steps) { can_win(game, turns_in(steps)) }
   }
 
   prove every steps: List<Step> {
-    if is_win(game, steps) { can_win(game, moves_in(steps)) }
+    if is_win(game, steps) { can_win(game, turns_in(steps)) }
   } by {
     win_counts(game, steps)
   }
 }
 
 proof fn win_counts(game: Game, steps: [Step]) {
-  claim if is_win(game, steps) { can_win(game, moves_in(steps)) }
+  claim if is_win(game, steps) { can_win(game, turns_in(steps)) }
 
   if steps.size > 0 and game.played(steps[0]) is some(next) {
-    step_counts(game, steps[0], moves_in(steps[1..]))
+    step_counts(game, steps[0], turns_in(steps[1..]))
     win_counts(next, steps[1..])
   }
 }

@@ -1,5 +1,4 @@
-import ../rules/winning { wins }
-import ./search { can_win_within }
+import ./search { can_win_within, wins }
 
 test "a dealt puzzle follows its recipe, and can be won in par" {
   set_time_limit(120s)

@@ -1,6 +1,11 @@
 import random
 import ../menu/levels { levels }
 import ../rules/notation { read_game, read_steps }
+import ../rules/winning { moves_in }
+
+pub fn wins(game: Game, steps: [Step]) -> Bool {
+  game.after(steps) is some(finished) and finished.status() == :won
+}
 
 // The plain version: it tries every sequence of steps, with no estimate and no memory.
 pub fn can_win_within(game: Game, moves: Int) -> Bool {
@@ -114,4 +119,11 @@ test "a search that runs out of budget says so, and can be taken up again" {
   var search = Search(game)
   expect search.run(2) == :undecided
   expect search.run(100) == solve(game, 100)
+}
+
+test "a search that has found its plan gives the same one when it's run again" {
+  var search = Search(read_game(["-", "pm2", "-"], "p"))
+  answer = search.run(100)
+  expect answer is :plan(_)
+  for _ in 0..20 { expect search.run(100) == answer }
 }
