@@ -7,7 +7,8 @@ const positions_per_pause = 15
 const most_pauses = 100
 
 // `answer` is none while the search is running.
-pub data Hint { game: Game, answer: Answer? }
+pub type Hint { pub readonly game: Game, pub readonly answer: Answer? }
+  claim if @answer is some(answer) { answer.is_true_of(@game) }
 
 var latest: Hint? = none
 

@@ -2,7 +2,9 @@
 import time { Date }
 import ../rules/game { Game }
 import ../rules/notation { read_game }
+import ../rules/winning { is_par, moves_in }
 import ../solver/dealer { Puzzle, deal, house_recipe }
+import ../solver/search { solve }
 import ./levels { levels }
 
 pub type Choice = level(Size) | special(Date) | surprise(seed: Int)
@@ -10,6 +12,12 @@ pub type Choice = level(Size) | special(Date) | surprise(seed: Int)
 pub data Shift { choice: Choice, title: Text, note: Text, start: Game, par: Int }
 
 pub fn Shift.new(choice: Choice) -> Shift {
+  claim result.choice == choice and result.start.moves == 0
+
+  // The page says that par can be done, and that it can't be done in fewer. For the levels, whose
+  // pars are written by hand, see `every_level_has_the_right_par`.
+  claim choice is :level(_) or is_par(result.start, result.par)
+
   match choice {
     :level(index) => {
       level = levels[index]
@@ -29,6 +37,18 @@ pub fn Shift.new(choice: Choice) -> Shift {
   }
 }
 
+fn has_right_par(index: Size) -> Bool {
+  claim if result { is_par(Shift(:level(index)).start, Shift(:level(index)).par) }
+
+  shift = Shift(:level(index))
+  solve(shift.start, 100_000) is :plan(steps) and moves_in(steps) == shift.par
+}
+
+// The build runs the search on each level, so the page doesn't have to.
+const are_pars_right: Bool = List.filled_by(levels.size, has_right_par).all(it => it)
+
+pub proof fn every_level_has_the_right_par() { claim are_pars_right }
+
 pub fn Choice.next_level(self) -> Choice? {
   :level(index) = self else return none
   if index + 1 < levels.size { :level(index + 1) } else { none }
@@ -38,6 +58,7 @@ pub fn Choice.next_level(self) -> Choice? {
 pub fn stars(moves: Int, par: Size) -> Int {
   claim 1 <= result <= 3
   claim (result == 3) == (moves <= par)
+  claim (result == 1) == (moves - par > 2)
 
   if moves <= par { 3 } else if moves <= par + 2 { 2 } else { 1 }
 }

@@ -23,6 +23,11 @@ pub spec fn is_shortest_win(game: Game, steps: [Step]) -> Bool {
   }
 }
 
+// The game can be won in `par` more moves, and not in fewer.
+pub spec fn is_par(game: Game, par: Int) -> Bool {
+  any steps: List<Step> { is_shortest_win(game, steps) and turns_in(steps) == par }
+}
+
 // No sequence of steps wins.
 pub spec fn is_hopeless(game: Game) -> Bool {
   every steps: List<Step> { not is_win(game, steps) }

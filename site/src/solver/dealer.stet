@@ -4,7 +4,7 @@ import ../rules/game { Game }
 import ../rules/order { Order }
 import ../rules/piece { Ingredient, Piece, Stage }
 import ../rules/side { Side, Stack }
-import ../rules/winning { moves_in }
+import ../rules/winning { is_par, moves_in }
 import ./estimate { Survey }
 import ./search { solve }
 
@@ -20,6 +20,8 @@ pub const house_recipe = Recipe { sides: 5, rings: 4, orders: 4, least_par: 7 }
 
 // The same seed always gives the same puzzle.
 pub fn deal(recipe: Recipe, seed: Int) -> Puzzle {
+  claim result.game.moves == 0 and is_par(result.game, result.par)
+
   var rng = random.new(seed)
   loop {
     sides = List.filled_by(recipe.sides, _ => random_side(recipe.rings, edit rng))
