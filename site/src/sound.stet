@@ -14,6 +14,8 @@ var audio: AudioContext? = none
 pub fn toggle() { @muted.set(@is_on) }
 
 pub fn accompany(happening: Happening, status: Status) {
+  claim if not old @is_on { hiss never called and tune never called }
+
   if not @is_on { return }
   if @audio is none and window.supports("AudioContext") { @audio = AudioContext() }
   context = @audio else return

@@ -23,6 +23,9 @@ pub type Game {
   claim @plates.size + (if @is_knife_ready { 1 } else { 0 }) <= @moves
 
 pub fn Game.new(take sides: Sides, take orders: List<Order>) -> Game {
+  claim result.spit.sides == sides and result.spit.facing == 0 and result.orders == orders
+  claim result.moves == 0 and result.plates.is_empty() and not result.allows(:shave)
+
   Game { spit: Spit(sides), orders, plates: [], moves: 0, is_knife_ready: false }
 }
 
@@ -125,6 +128,13 @@ fn Game.shave(edit self) {
 
 // What the first in line would make of the side at the knife, if it can be shaved now.
 pub fn Game.verdict(self) -> Verdict? {
+  claim (result is none) == not @allows(:shave)
+
+  // The page says "Shave it!" just when that would serve someone.
+  claim if @played(:shave) is some(shaved) {
+    (result == :accepted) == (shaved.plates.size > @plates.size)
+  }
+
   if not @allows(:shave) { return none }
   @waiting()[0].judge(@spit.at_knife().cut())
 }

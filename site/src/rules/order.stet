@@ -18,6 +18,9 @@ pub spec fn is_satisfied(order: Order, plate: [Piece]) -> Bool {
 
 pub fn Order.judge(self, cut: [Piece]) -> Verdict {
   claim (result == :accepted) == is_satisfied(self, cut)
+  claim (result != :wrong_ingredients)
+    == (cut.size == @ingredients.size
+      and every i, piece in cut { piece.ingredient == @ingredients[i] })
 
   if not @is_made_of(cut) { return :wrong_ingredients }
   if cut.all(piece => piece.is_done()) { :accepted } else { :not_done }

@@ -21,6 +21,8 @@ pub const house_recipe = Recipe { sides: 5, rings: 4, orders: 4, least_par: 7 }
 // The same seed always gives the same puzzle.
 pub fn deal(recipe: Recipe, seed: Int) -> Puzzle {
   claim result.game.moves == 0 and is_par(result.game, result.par)
+  claim result.game.spit.sides.size == recipe.sides and result.game.orders.size == recipe.orders
+  claim result.par >= recipe.least_par
 
   var rng = random.new(seed)
   loop {
