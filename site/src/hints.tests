@@ -67,6 +67,15 @@ test "a hint says when the game can't be won, though nothing has burnt yet" {
   expect said(tab) == "There's no way to finish from here. Undo a move, and ask again."
 }
 
+test "there's no hint once the game is won or burnt" {
+  tab = open_game()
+  play(tab, each("C/ E/", "E A"))
+  ending = said(tab)
+  tab.press("h")
+  wait(1s)
+  expect said(tab) == ending and tab.is_disabled("Hint")
+}
+
 test "a hint that's still being worked out is dropped if the player moves" {
   set_time_limit(120s)
   tab = open_game()

@@ -1,7 +1,7 @@
 import test_tabs { BrowserTab, TestColor, css, open_tab, wait }
 import ../draw/map { Column }
 import ../draw/paint { Box }
-import ../helpers { choose, open_game, play }
+import ../helpers { choose, moves_and_par, open_game, play }
 import ../menu/levels { levels }
 import ../menu/shift { Shift }
 
@@ -81,11 +81,23 @@ test "the map draws every layer, and how far each exposed piece has cooked" {
   expect drawn_side(tab, 4) == "mpmo2 ommm2 mopm2 mp2"
 }
 
-test "the map of every level reads back as the level is written" {
+test "every level's map, next cuts and tickets read back as the level is written" {
   set_time_limit(120s)
   level = each(0..levels.size)
   tab = open_level(level)
-  for side, written in levels[level].sides { expect drawn_side(tab, side, level: level) == written }
+  for side, written in levels[level].sides {
+    expect drawn_side(tab, side, level: level) == written
+    depths = written.words().list().map(stack => stack.bytes.count(letter => not letter.is_digit()))
+    radius = depths.max() else 0
+    expect outlined_rings(tab, side, radius - 1, level: level)
+      == depths.map(depth => depth == radius)
+    expect has_line_after(tab, side, radius - 1, level: level)
+  }
+
+  tickets = tab.texts(css(".ticket ol"))
+    .map(ticket => ticket.words().list().map(word => word[..1]).join(""))
+  expect tickets.join(" ") == levels[level].orders
+  expect moves_and_par(tab) == ["0", "{levels[level].par}"]
 }
 
 test "a gauge tells crisp from done, and burnt from crisp" {
@@ -205,9 +217,9 @@ test "a side is described for someone who can't see the map" {
 }
 
 // Which rings of a side have a pale outline round the given layer.
-fn outlined_rings(tab: BrowserTab, side: Size, layer: Size) -> List<Bool> {
-  column = column_of(tab, side)
-  List.filled_by(4, ring => {
+fn outlined_rings(tab: BrowserTab, side: Size, layer: Size, level: Size = 0) -> List<Bool> {
+  column = column_of(tab, side, level: level)
+  List.filled_by(ring_count(level), ring => {
     box = column.piece(ring, layer)
     color = tab.color_at(css("#map"), box.center_x(), box.y)
     color.g > 225 and color.b > 200
@@ -227,10 +239,13 @@ test "the map outlines the pieces that the next cut would take" {
 }
 
 // Whether a dashed line runs just outside the given layer, judged beside the bottom ring.
-fn has_line_after(tab: BrowserTab, side: Size, layer: Size) -> Bool {
-  box = column_of(tab, side).piece(3, layer)
-  colors =
-    List.filled_by(9, down => tab.color_at(css("#map"), box.right() + 2.3, box.y + F64(down)))
+fn has_line_after(tab: BrowserTab, side: Size, layer: Size, level: Size = 0) -> Bool {
+  (column, ring) = (column_of(tab, side, level: level), ring_count(level) - 1)
+  box = column.piece(ring, layer)
+
+  // The gap between two layers narrows with the column, and the line is a pixel past its middle.
+  x = (box.right() + column.piece(ring, layer + 1).x) / 2.0 + 1.0
+  colors = List.filled_by(9, down => tab.color_at(css("#map"), x, box.y + F64(down)))
   colors.any(color => color.b > 80)
 }
 

@@ -1,0 +1,41 @@
+import random
+import test_tabs { BrowserTab, css }
+import ./helpers { choose, moves_and_par, open_game, served }
+import ./menu/levels { levels }
+import ./words { describe, letter }
+
+with test_tabs
+
+fn expect_shown(tab: BrowserTab, game: Game) {
+  expect moves_and_par(tab)[0] == "{game.moves}" and served(tab).size == game.plates.size
+  expect tab.texts(css(".column:has(.knife) .head b")) == [letter(game.spit.facing)]
+  for i, side in game.spit.sides {
+    expect tab.attribute(css(".column:nth-of-type({i + 1})"), "aria-description") == describe(side)
+  }
+}
+
+// The model is a plain list of the games so far. A key for a step that's refused changes nothing.
+test "the page keeps to the rules through any mix of keys, Undo and Start over" {
+  set_time_limit(120s)
+  level = each(0, 11)
+  tab = open_game()
+  choose(tab, "{level + 1}. {levels[level].name}")
+  var rng = random.new(level), games: List<Game> = [Shift(:level(level)).start]
+  for _ in 0..80 {
+    latest = copy games[games.size - 1]
+    key = ["a", "b", "c", "d", "e", "f", "g", "s", "s", "s", "z", "z", "z", "z", "r"][rng.below(15)]
+    tab.press(key)
+    match key {
+      "z" => games.truncate(max(games.size - 1, 1))
+      "r" => games.truncate(1)
+      else => {
+        side = Size(key[0] - 'a')
+        step = if key == "s" or side == latest.spit.facing { Step.shave } else { :turn(side) }
+        if latest.played(step) is some(next) { games.push(next) }
+      }
+    }
+
+    expect_shown(tab, games[games.size - 1])
+    expect tab.is_disabled("Undo") == (games.size == 1)
+  }
+}
