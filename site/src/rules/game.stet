@@ -154,11 +154,7 @@ pub fn Game.after(self, steps: [Step]) -> Game? {
   claim result == replayed(self, steps)
 
   var game = self
-  for at, step in steps {
-    invariant replayed(game, steps[at..]) == replayed(self, steps)
-
-    game = try game.played(step)
-  }
+  for step in steps { game = try game.played(step) }
 
   game
 }

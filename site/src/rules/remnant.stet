@@ -32,18 +32,10 @@ pub spec fn follows_from(game: Game, start: Game) -> Bool {
   game.orders == start.orders and are_remnants(game.spit.sides, start.spit.sides)
 }
 
-pub proof fn whole_is_remnant(side: Side) { claim is_remnant(side, side) }
-
 pub proof fn shaving_leaves_remnant(side: Side, whole: Side) {
   require is_remnant(side, whole), side.radius() > 0
   claim side.shaved().radius() == side.radius() - 1
   claim is_remnant(side.shaved(), whole)
-}
-
-pub proof fn grilling_leaves_remnant(side: Side, whole: Side) {
-  require is_remnant(side, whole)
-  claim side.grilled().radius() == side.radius()
-  claim is_remnant(side.grilled(), whole)
 }
 
 pub proof fn remnant_keeps_its_cuts(rest: Side, whole: Side) {

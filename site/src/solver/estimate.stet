@@ -50,8 +50,6 @@ fn places_of(order: Order, sides: [Side]) -> List<Place> {
 
   var places = List<Place>()
   for side, whole in sides {
-    invariant has_every_place(places, order, sides[..side])
-
     var rest = copy whole
     while not rest.is_bare() {
       invariant is_remnant(rest, whole) and has_every_place(places, order, sides[..side])
@@ -61,7 +59,6 @@ fn places_of(order: Order, sides: [Side]) -> List<Place> {
 
       proof remnant.next_cut_is_outermost(rest)
       proof remnant.remnant_keeps_its_cuts(rest, whole)
-      proof remnant.shaving_leaves_remnant(rest, whole)
       if order.is_made_of(rest.cut()) { places.push(Place { side, radius: rest.radius() }) }
       rest = rest.shaved()
     }
@@ -134,7 +131,6 @@ fn earliest_finish(sources: [List<Source>], edit uses: [Use], now: Int) -> Int? 
   shaves = uses.sum(use => use.cuts)
   var best: Int? = none
   for at, source in choices {
-    invariant uses == old uses
     invariant every limit: Int {
       every tried in choices[..at] {
         if can_finish_from(tried, sources[1..], tallies(uses), now, limit) {
@@ -149,9 +145,7 @@ fn earliest_finish(sources: [List<Source>], edit uses: [Use], now: Int) -> Int? 
     // A side can't be trimmed and grilled in the same move, and no move has two shaves.
     trims = source.depth - before.cuts
     move = 1 + max(now, max(before.move + trims + source.heat, shaves + trims))
-    prove move == move_for(source, tallies(uses), now)
     uses[source.side] = Use { cuts: source.depth + 1, move }
-    prove tallies(uses) == tallies_after(source, tallies(old uses), now)
     if earliest_finish(sources[1..], edit uses, move) is some(finish) {
       best = min(finish, best else finish)
     }

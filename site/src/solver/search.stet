@@ -62,8 +62,6 @@ pub fn Search.run(edit self, budget: Int) -> Answer {
   claim result.is_true_of(@start())
 
   for _ in 0..budget {
-    invariant @start() == (old self).start()
-
     proof frontier_has_every_win(self)
     best = @routes.frontier.peek() else return :impossible
 
@@ -95,7 +93,6 @@ fn Search.explore_best(edit self) {
   proved require @routes.frontier.peek() is some(best) and best.game.status() != :won
   claim @start() == (old self).start()
 
-  proof promise_is_an_order(@routes.frontier.items())
   route = @routes.frontier.pop(is_more_promising) else panic("The frontier has a best route.")
   spec popped = @routes
   @routes.explore(route)
@@ -107,6 +104,7 @@ fn Routes.explore(edit self, route: Route) {
   claim @extends(old self) and is_explored(route.game, @seen)
 
   for side in 0..route.game.spit.sides.size {
+    // No win that starts with a turn to an earlier side has been missed.
     invariant @extends(old self) and are_turns_seen(route.game, side, @seen)
 
     spec before = self
@@ -114,10 +112,7 @@ fn Routes.explore(edit self, route: Route) {
     turned = (copy route.game).played(:turn(side))
     if turned is some(game) { @add_with_shave(game, copy route.steps + [:turn(side)]) }
     proof one_more_turn_seen(route.game, side, turned, before, self)
-    proof extends_twice(old self, before, self)
   }
-
-  proof all_turns_seen(route.game, @seen)
 }
 
 // Adds both ways for a move to end: with a shave, and without.
@@ -131,7 +126,6 @@ fn Routes.add_with_shave(edit self, game: Game, steps: List<Step>) {
   shaved = game.played(:shave)
   if shaved is some(next) { @add(next, steps + [:shave]) }
   proof both_endings_seen(game, shaved, unshaved, self)
-  proof extends_twice(old self, unshaved, self)
 }
 
 fn Routes.add(edit self, game: Game, steps: List<Step>) {
@@ -148,7 +142,6 @@ fn Routes.add(edit self, game: Game, steps: List<Step>) {
   }
 
   route = Route { game, steps, bound: game.moves + moves_left }
-  proof promise_is_an_order(@frontier.items() + [route])
   @seen = proof_only(@seen + [game])
   @reached[position] = game.moves
   @frontier.push(route, is_more_promising)

@@ -102,24 +102,9 @@ spec fn is_on_schedule(side: Side, whole: Side, use: Tally, trims: Int, clock: I
     and use.move + trims + max(cooking, 0) <= clock
 }
 
-proof fn waiting_keeps_schedule(
-  side: Side,
-  whole: Side,
-  use: Tally,
-  trims: Int,
-  clock: Int,
-  later: Int,
-) {
-  require is_on_schedule(side, whole, use, trims, clock), clock <= later
-  claim is_on_schedule(side, whole, use, trims, later)
-}
-
 proof fn grilling_keeps_schedule(side: Side, whole: Side, use: Tally, trims: Int, clock: Int) {
   require is_on_schedule(side, whole, use, trims, clock)
   claim is_on_schedule(side.grilled(), whole, use, trims, clock + 1)
-
-  remnant.grilling_leaves_remnant(side, whole)
-  prove heat_at(side.grilled(), side.radius()) >= heat_at(side, side.radius()) - 1
 }
 
 // What a shave uncovers hasn't cooked at all.
@@ -149,10 +134,10 @@ proof fn shaving_keeps_schedule(
     clock + 1,
   )
 
-  remnant.shaving_leaves_remnant(side, whole)
   uncovered_cut_is_cold(side, whole)
 }
 
+// A cut that's served was surveyed, and has had all the trims and heat that it was said to need.
 proof fn served_cut_is_due(
   order: Order,
   side: Side,
@@ -170,15 +155,12 @@ proof fn served_cut_is_due(
 
   remnant.next_cut_is_outermost(side)
   remnant.remnant_keeps_its_cuts(side, whole)
-  prove side.cut().map(piece => piece.ingredient) == order.ingredients
-  prove every ring in side.rings {
-    if ring.layers.size == side.radius() { side.cut().has(ring.layers[side.radius() - 1]) }
-  }
 
   prove heat_at(side, side.radius()) == 0
 }
 
-// A schedule that's following a real game. `clock` is the moves made since the cone was `start`.
+// A schedule that's following a real game. `clock` is the moves made since the cone was `start`,
+// and `trims` has each side's scrap cuts since it last filled an order.
 spec data Schedule {
   start: [Side],
   sources: [List<Source>],
@@ -227,11 +209,7 @@ proof fn follow_turn(plan: Schedule, line: [Order], spit: Spit, may_shave: Bool,
     )
   } by {
     spec (whole, use, trims) = (plan.start[i], plan.uses[i], plan.trims[i])
-    if may_shave and i == spit.facing {
-      waiting_keeps_schedule(side, whole, use, trims, plan.clock - 1, plan.clock)
-    }
 
-    waiting_keeps_schedule(side, whole, use, trims, plan.clock, plan.clock + 1)
     if spit.is_far_side(i, next.facing) {
       grilling_keeps_schedule(side, whole, use, trims, plan.clock)
     }
@@ -289,6 +267,8 @@ proof fn follow_serving(plan: Schedule, line: [Order], spit: Spit, next: Spit, s
     plan.clock - 1,
   )
   prove plan.trims[i] <= plan.trims.sum()
+
+  // The schedule fills this order no later than the real game does.
   prove move <= plan.clock
   shaving_keeps_schedule(
     spit.sides[i],
@@ -300,6 +280,7 @@ proof fn follow_serving(plan: Schedule, line: [Order], spit: Spit, next: Spit, s
   )
 }
 
+// Goes through a win a step at a time, and keeps a schedule level with it or ahead.
 proof fn follow_win(plan: Schedule, line: [Order], spit: Spit, may_shave: Bool, moves: Int) {
   require plan.follows(line, spit, may_shave), can_fill(line, spit, may_shave, moves)
   claim plan.can_finish_in(moves)
@@ -330,9 +311,6 @@ proof fn follow_win(plan: Schedule, line: [Order], spit: Spit, may_shave: Bool, 
         plan.trims[i],
         plan.clock - 1,
       )
-      prove any source in plan.sources[0] {
-        is_source_at(source, plan.start, i, spit.at_knife().radius())
-      }
 
       prove every source in plan.sources[0] {
         if is_source_at(source, plan.start, i, spit.at_knife().radius()) {
@@ -370,13 +348,6 @@ proof fn every_win_is_scheduled(sources: [List<Source>], uses: [Use], line: [Ord
     clock: 0,
   }
 
-  prove every side in spit.sides {
-    is_on_schedule(side, side, Tally { cuts: 0, move: 0 }, 0, 0)
-      and is_on_schedule(side, side, Tally { cuts: 0, move: 0 }, 0, 1)
-  }
-
-  prove plan.follows(line, spit, false)
-  prove Schedule { ..plan, clock: 1 }.follows(line, spit, true)
   prove every moves: Size {
     if can_fill(line, spit, false, moves) { can_finish(sources, tallies(uses), 0, moves) }
   } by {

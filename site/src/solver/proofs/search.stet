@@ -14,6 +14,7 @@ spec fn is_reached(start: Game, steps: [Step], game: Game) -> Bool {
     and follows_from(game, start)
 }
 
+// A route's steps lead to its game, and its bound is never too high.
 spec fn Route.is_sound(self, start: Game) -> Bool {
   is_reached(start, @steps, @game)
     and (if @game.status() == :won { @bound == @game.moves })
@@ -27,7 +28,6 @@ proof fn replay_one_more(start: Game, steps: [Step], game: Game, step: Step) {
   claim replayed(start, steps + [step]) == game.played(step)
 
   if steps.size > 0 and start.played(steps[0]) is some(next) {
-    prove (steps + [step])[1..] == steps[1..] + [step]
     replay_one_more(next, steps[1..], game, step)
   }
 }
@@ -38,10 +38,6 @@ proof fn one_step_on(start: Game, steps: [Step], game: Game, step: Step) {
 
   replay_one_more(start, steps, game, step)
   remnant.play_leaves_remnants(game, step, start)
-}
-
-proof fn promise_is_an_order(routes: [Route]) {
-  claim is_strict_weak_order(routes, is_more_promising)
 }
 
 // Two games with the same position have the same future.
@@ -56,17 +52,6 @@ spec fn position_for(game: Game) -> [Int] {
   [game.spit.facing, game.plates.size] + codes_for(game.spit.sides)
 }
 
-proof fn codes_tell_side(a: Side, b: Side, whole: Side) {
-  require is_remnant(a, whole), is_remnant(b, whole), a.rings.map(code_for) == b.rings.map(code_for)
-  claim a == b
-
-  prove every i, ring in a.rings { ring == b.rings[i] } by {
-    prove code_for(ring) == code_for(b.rings[i])
-    prove ring.layers.size == b.rings[i].layers.size
-    prove every depth, piece in ring.layers { piece == b.rings[i].layers[depth] }
-  }
-}
-
 proof fn codes_tell_sides(a: [Side], b: [Side], whole: [Side]) {
   require remnant.are_remnants(a, whole),
     remnant.are_remnants(b, whole),
@@ -74,24 +59,14 @@ proof fn codes_tell_sides(a: [Side], b: [Side], whole: [Side]) {
   claim a == b
 
   if a.size == 0 { return }
-  count = whole[0].rings.size
   prove codes_for(a) == a[0].rings.map(code_for) + codes_for(a[1..])
   prove codes_for(b) == b[0].rings.map(code_for) + codes_for(b[1..])
-  prove codes_for(a)[..count] == a[0].rings.map(code_for)
-    and codes_for(a)[count..] == codes_for(a[1..])
-  prove codes_for(b)[..count] == b[0].rings.map(code_for)
-    and codes_for(b)[count..] == codes_for(b[1..])
-  codes_tell_side(a[0], b[0], whole[0])
   codes_tell_sides(a[1..], b[1..], whole[1..])
 }
 
 proof fn position_tells_game(a: Game, b: Game, start: Game) {
   require follows_from(a, start), follows_from(b, start), position_for(a) == position_for(b)
   claim a.spit == b.spit and a.waiting() == b.waiting()
-
-  prove position_for(a)[0] == a.spit.facing and position_for(a)[1] == a.plates.size
-  prove position_for(a)[2..] == codes_for(a.spit.sides)
-  prove position_for(b)[2..] == codes_for(b.spit.sides)
 
   codes_tell_sides(a.spit.sides, b.spit.sides, start.spit.sides)
 }
@@ -142,11 +117,6 @@ spec fn Routes.extends(self, before: Routes) -> Bool {
     and every game in @seen { before.seen.has(game) or @is_waiting(game) }
 }
 
-proof fn extends_twice(first: Routes, second: Routes, third: Routes) {
-  require second.extends(first), third.extends(second)
-  claim third.extends(first)
-}
-
 // The same as is_matched, but counting any shave that's left of this move.
 spec fn Routes.leads_on_from(self, game: Game) -> Bool {
   every left: Size {
@@ -163,10 +133,6 @@ proof fn both_endings_seen(game: Game, shaved: Game?, before: Routes, after: Rou
     prove next.waiting() == line_after_shave(game.waiting(), game.spit)
     prove every spit: Spit {
       if is_shaved(game.spit, spit) { spit == next.spit }
-    }
-
-    prove every left: Size {
-      if can_win(game, left) { can_finish(game, left) or can_finish(next, left) }
     }
   }
 }
@@ -204,15 +170,11 @@ proof fn one_more_turn_seen(game: Game, side: Size, turned: Game?, before: Route
   }
 }
 
+// Whether each way to win from this game is matched by one from a game a move further on.
 spec fn is_explored(game: Game, seen: [Game]) -> Bool {
   every left: Size {
     if can_finish(game, left) { left > 0 and has_lead(seen, game.moves + 1, left - 1) }
   }
-}
-
-proof fn all_turns_seen(game: Game, seen: [Game]) {
-  require are_turns_seen(game, game.spit.sides.size, seen), game.status() != :won
-  claim is_explored(game, seen)
 }
 
 proof fn exploring_drops_no_win(before: Search, route: Route, popped: Routes, after: Routes) {
@@ -225,10 +187,6 @@ proof fn exploring_drops_no_win(before: Search, route: Route, popped: Routes, af
   prove every game in popped.seen {
     if is_explored(game, popped.seen) { is_explored(game, after.seen) }
   }
-
-  prove every other in before.routes.frontier.items() {
-    other == route or popped.frontier.items().has(other)
-  }
 }
 
 // What the frontier tells.
@@ -237,6 +195,7 @@ spec fn Search.has_bound(self, moves: Int) -> Bool {
   any route in @routes.frontier.items() { route.bound <= moves }
 }
 
+// An explored game hands its lead to one that's nearer the win, so some lead is still waiting.
 proof fn lead_reaches_frontier(search: Search, moves: Int, left: Size) {
   require has_lead(search.routes.seen, moves, left)
   claim search.has_bound(moves + left)
@@ -268,10 +227,8 @@ proof fn first_win_is_shortest(search: Search, best: Route) {
   require search.routes.frontier.peek() == best, best.game.status() == :won
   claim is_shortest_win(search.start(), best.steps)
 
-  routes = search.routes.frontier.items()
   frontier_has_every_win(search)
-  promise_is_an_order(routes)
-  heap_root_is_minimum(routes, is_more_promising)
-  prove best.is_sound(search.start())
-  prove every route in routes { best.bound <= route.bound }
+
+  // The heap puts the lowest bound first, and a won route's bound is its own moves.
+  prove every route in search.routes.frontier.items() { best.game.moves <= route.bound }
 }
