@@ -141,6 +141,14 @@ pub fn Game.verdict(self) -> Verdict? {
 
 // The game after the step, or none if it isn't allowed.
 pub fn Game.played(take self, step: Step) -> Game? {
+  claim (result is not none) == (old self).allows(step)
+  claim if result is some(next) {
+    next.orders == (old self).orders and match step {
+      :turn(side) => is_turn(old self, next, side)
+      :shave => is_shave(old self, next)
+    }
+  }
+
   if @play(step) { self } else { none }
 }
 
