@@ -44,7 +44,10 @@ Where it's silent, the page decides as follows.
 
 ## What's proved
 
-These hold for every cone and every step, whenever the call returns.
+These hold for every cone and every step, whenever the call returns. Nothing proves that a call does
+return, and no claim says what the page draws.
+
+**The rules**
 
 - A shave takes the outermost piece of just those rings that no other ring on the side sticks out
   past, from top to bottom. The rest of the cone stays as it was.
@@ -52,34 +55,65 @@ These hold for every cone and every step, whenever the call returns.
   other piece.
 - A cut is served exactly when it has the next order's ingredients, in order, and each piece is done
   or crisp. No game ever holds a served plate that's wrong, undercooked or burnt.
-- A turn counts as one move and a shave as none, and a move never has two shaves. While the game is
-  on, a turn to another side is never refused, and nor is its shave unless that side is bare.
+- A turn counts as one move and a shave as none. No shave comes before the first turn, and a move
+  never has two. While the game is on, a turn to another side is never refused, and nor is its shave
+  unless that side is bare.
 - A game is won exactly when everyone is served and nothing is burnt. After a win or a burn, every
   step is refused, and a refused step changes nothing.
-- Fewer moves never earn fewer stars. Recording a score never loses or worsens one that's in the
-  table. Choosing its entry and saving the table are only tested.
 
-That a plan from the search really wins is checked on every call, by playing it through the rules.
+**What the player is told**
+
+- The words for a side start with "burns" exactly when turning to it would end the game. The letters
+  after that word are only tested.
+- A plan from the search wins, and no sequence of steps wins in fewer moves. If the search says that
+  there's no way to finish, there's none. A hint only ever holds such an answer for the position that
+  it was asked about, or else "undecided". That the search does reach an answer is only tested.
+- A game that the commentary takes for lost can't be won. The reverse isn't so: a game can be past
+  saving before the page says that it is.
+- The par of a special or a surprise can be done, and can't be beaten. A level's par is written by
+  hand, so the build runs the search on each of the twelve, and `stet prove` fails if one differs.
+- A cut is judged acceptable before a shave exactly when the shave would serve it.
+
+Putting those answers into sentences is only tested.
+
+**Scores and sound**
+
+- A win earns three stars at par, two within two more moves, and one otherwise, so fewer moves never
+  earn fewer stars.
+- Recording a win keeps the fewest moves for that level or day, and changes no other's score. A
+  surprise has none. The level to go on from is the first that has no score. Recording at the right
+  moment, and saving the table, are only tested.
+- A step starts no sound while the sound is off. This and the hint's claim rest on Stet's
+  experimental model of a page.
 
 ## What's only tested
 
-- That the search finds the *shortest* plan, and is right when it says that there's none. It's
-  compared with trying every sequence of steps, to a depth of four or five moves, on 150 small games.
-  Each level's par, and that of 60 dealt cones, is checked against the search. A hint gives up after
-  1,500 positions, and then says only that it can't see a way.
-- All that the page shows and does: the tickets, the commentary, the buttons and keys, Undo, hints,
-  the menu and the saved scores. The map's layers, gauges and knife line are read back from its
-  pixels, on the first level.
+- **That a day's special never changes.** Everyone gets the same cone, and a saved best belongs to it.
+  The first 59 days of 2027 are pinned, and another day is compared with what the browser deals. A
+  change to the dealer's draws, the estimate, or the search's order or budget can change the cones
+  and keep every proof, so if that test fails, put the change back.
+- **That the search answers in time.** It settles every level, 60 dealt cones, 144 positions part of
+  the way through the levels and 150 small games. Trying every sequence of steps confirms all of
+  those pars, and the other answers to a limited depth. A hint gives up after 1,500 positions, and
+  then says only that it can't see a way.
+- **The map.** Each level's opening layers, gauges, outlines and knife lines are read back from its
+  pixels. So are the gauge of every stage, by its pips and its color, and the flames for each side
+  of the first level and two of the last. The layout is compared with the buttons over it, on a
+  phone and on a desktop.
+- **All else that the page shows and does:** the tickets, the commentary, the hints' words, the
+  buttons and keys, Undo, the menu and the saved scores. Two runs of random keys are compared with a
+  plain list of games.
 
-The picture of the shop has only a spot check, and was otherwise judged by eye. The tests run the
-code for the sounds, but nobody has listened to them.
+The picture of the shop has only a spot check, and was otherwise judged by eye, as were the
+animations. The tests run the code for the sounds, but nobody has listened to them.
 
 ## The code
 
 | In site/src | What it has |
 |-|-|
-| rules/ | The pieces, the spit, the orders and the game, with their claims |
+| rules/ | The pieces, the spit, the orders and the game, with their claims, and what a win is |
 | solver/ | An A* search, its estimate, and the dealer of new cones |
+| solver/proofs/ | Why the estimate is never too high, and why the search's answers are true |
 | menu/ | The levels, the customers, the stars and the scores |
 | draw/ | The map and the shop, on 2D canvases |
 | views/ | The markup round the canvases, and its styles |
