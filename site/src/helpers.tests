@@ -1,4 +1,4 @@
-import test_tabs { BrowserTab, css, open_tab, role }
+import test_tabs { BrowserTab, css, open_tab, role, wait }
 
 // Nothing in the tests depends on smooth drawing, and each frame costs time.
 pub fn open_game() -> BrowserTab {
@@ -27,3 +27,10 @@ pub fn choose(tab: BrowserTab, dish: Str) {
 }
 
 pub fn title(tab: BrowserTab) -> Text { tab.texts(css("main h2")).join("") }
+
+// A hidden tab draws no frames, so hours pass quickly.
+pub fn leave_for(tab: BrowserTab, time: Duration) {
+  tab.hide()
+  wait(time)
+  tab.show()
+}

@@ -1,5 +1,5 @@
 import test_tabs { becomes_true, css, wait }
-import ./helpers { choose, moves_and_par, open_game, play, said }
+import ./helpers { choose, leave_for, moves_and_par, open_game, play, said }
 
 with test_tabs
 
@@ -91,4 +91,16 @@ test "a hint that's still being worked out is dropped if the player moves" {
   tab.click("Hint")
   wait(1s)
   expect said(tab) == "The chef can't see a way to finish from here. Undo a move, and ask again."
+}
+
+test "a hint finds a win that takes a long search" {
+  set_time_limit(120s)
+  tab = open_game()
+  leave_for(tab, 24h)
+  choose(tab, "Today's special")
+  expect tab.has_text(css("hgroup"), "2027-03-02")
+  play(tab, "C A")
+  tab.click("Hint")
+  wait(2s)
+  expect said(tab) == "Don't shave. Turn to B. You can finish in 12 moves in all."
 }
