@@ -30,6 +30,13 @@ fn Hint.side(self) -> Size? {
 pub action ask() {
   restart if running
 
+  await think()
+}
+
+fn think() {
+  // The chef never gives up: a hint that's left showing has a plan, or says that there's none.
+  claim if succeeds and @latest is some(last) { last.answer is some(:plan(_) | :impossible) }
+
   @latest = none
   game = session.game
   if game.status() != :cooking { return }
