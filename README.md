@@ -66,8 +66,10 @@ return, and no claim says what the page draws.
 - The words for a side start with "burns" exactly when turning to it would end the game. The letters
   after that word are only tested.
 - A plan from the search wins, and no sequence of steps wins in fewer moves. If the search says that
-  there's no way to finish, there's none. A hint only ever holds such an answer for the position that
-  it was asked about, or else "undecided". That the search does reach an answer is only tested.
+  there's no way to finish, there's none.
+- A hint never gives up. It ends with one of those two answers, for the position that it was asked
+  about, or else it's taken away. That it does end, and is taken away only when the player moves, is
+  only tested.
 - A game that the commentary takes for lost can't be won. The reverse isn't so: a game can be past
   saving before the page says that it is.
 - The par of a special or a surprise can be done, and can't be beaten. A level's par is written by
@@ -83,7 +85,7 @@ Putting those answers into sentences is only tested.
 - Recording a win keeps the fewest moves for that level or day, and changes no other's score. A
   surprise has none. The level to go on from is the first that has no score. Recording at the right
   moment, and saving the table, are only tested.
-- A step starts no sound while the sound is off. This and the hint's claim rest on Stet's
+- A step starts no sound while the sound is off. This and the hint's claims rest on Stet's
   experimental model of a page.
 
 ## What's only tested
@@ -94,8 +96,8 @@ Putting those answers into sentences is only tested.
   and keep every proof, so if that test fails, put the change back.
 - **That the search answers in time.** It settles every level, 60 dealt cones, 144 positions part of
   the way through the levels and 150 small games. Trying every sequence of steps confirms all of
-  those pars, and the other answers to a limited depth. A hint gives up after 1,500 positions, and
-  then says only that it can't see a way.
+  those pars, and the other answers to a limited depth. After 1,500 positions a hint says that it's
+  still looking. Finding that a big cone can't be won may then take over a minute.
 - **The map.** Each level's opening layers, gauges, outlines and knife lines are read back from its
   pixels. So are the gauge of every stage, by its pips and its color, and the flames for each side
   of the first level and two of the last. The layout is compared with the buttons over it, on a

@@ -59,7 +59,7 @@ fn outlook(game: Game) -> Text {
   }
 }
 
-// The words of a hint. `answer` is none while the search is running.
+// The words of a hint. The search is still running while `answer` is none or undecided.
 pub fn advice(game: Game, answer: Answer?) -> Text {
   found = answer else return "The chef is thinking…"
   match found {
@@ -68,7 +68,7 @@ pub fn advice(game: Game, answer: Answer?) -> Text {
       "{instruction(game, steps[0])} You can finish in {total.with_noun("move", "moves")} in all."
     }
     :impossible => "There's no way to finish from here. Undo a move, and ask again."
-    :undecided => "The chef can't see a way to finish from here. Undo a move, and ask again."
+    :undecided => "The chef hasn't found a way yet, and there may be none. Still looking…"
   }
 }
 

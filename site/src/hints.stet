@@ -4,9 +4,11 @@ import ./session
 import ./solver/search { Answer, Search }
 
 const positions_per_pause = 15
-const most_pauses = 100
 
-// `answer` is none while the search is running.
+// After this many, the player is told that the search is a long one.
+const usual_pauses = 100
+
+// `answer` is none when the search begins, and undecided once it has run for longer than usual.
 pub type Hint { pub readonly game: Game, pub readonly answer: Answer? }
   claim if @answer is some(answer) { answer.is_true_of(@game) }
 
@@ -41,16 +43,20 @@ fn think() {
   game = session.game
   if game.status() != :cooking { return }
   @latest = Hint { game, answer: none }
-  var search = Search(game), answer = Answer.undecided
-  for _ in 0..most_pauses {
+  var search = Search(game), pauses = 0
+  loop {
     answer = search.run(positions_per_pause)
-    if answer != :undecided { break }
+    if answer != :undecided {
+      @latest = Hint { game, answer }
+      return
+    }
+
+    pauses += 1
+    if pauses == usual_pauses { @latest = Hint { game, answer } }
     await sleep(4ms)
     if @hint is none {
       @latest = none
       return
     }
   }
-
-  @latest = Hint { game, answer }
 }

@@ -3,6 +3,8 @@ import ./helpers { choose, leave_for, moves_and_par, open_game, play, said }
 
 with test_tabs
 
+const still_looking = "The chef hasn't found a way yet, and there may be none. Still looking…"
+
 test "a hint names the next step and lights its side, until the game moves on" {
   tab = open_game()
   tab.click("Hint")
@@ -90,7 +92,31 @@ test "a hint that's still being worked out is dropped if the player moves" {
   expect said(tab) == "Side A isn't Mira's order. Shave it for scrap, or turn again."
   tab.click("Hint")
   wait(1s)
-  expect said(tab) == "The chef can't see a way to finish from here. Undo a move, and ask again."
+  expect said(tab) == still_looking
+}
+
+test "a long search is dropped too if the player moves, and doesn't come back" {
+  set_time_limit(120s)
+  tab = open_game()
+  choose(tab, "10. Match day")
+  play(tab, "B A")
+  tab.click("Hint")
+  expect becomes_true(1s, () => said(tab) == still_looking)
+  tab.click("Undo")
+  wait(1s)
+  play(tab, "A")
+  expect said(tab) == "Side A isn't Mira's order. Shave it for scrap, or turn again."
+}
+
+test "a long search of a game that can't be won ends by saying so" {
+  set_time_limit(120s)
+  tab = open_game()
+  choose(tab, "3. Trimmings")
+  play(tab, "E A")
+  tab.click("Hint")
+  expect becomes_true(1s, () => said(tab) == still_looking)
+  wait(5s)
+  expect said(tab) == "There's no way to finish from here. Undo a move, and ask again."
 }
 
 test "a hint finds a win that takes a long search" {
