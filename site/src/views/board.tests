@@ -216,6 +216,17 @@ test "a side is described for someone who can't see the map" {
       + "seared meat over meat over onion; seared meat over pepper."
 }
 
+// All that a screen reader says of a button. Its label takes the place of the words inside it.
+fn read_out(tab: BrowserTab, button: Str) -> Text {
+  "{tab.name_of(button)} {tab.attribute(button, "aria-description") else ""}"
+}
+
+test "someone who can't see the map is warned of a turn that would burn" {
+  tab = open_game()
+  play(tab, "E")
+  expect read_out(tab, "Turn to A").contains("burns C")
+}
+
 // Which rings of a side have a pale outline round the given layer.
 fn outlined_rings(tab: BrowserTab, side: Size, layer: Size, level: Size = 0) -> List<Bool> {
   column = column_of(tab, side, level: level)
