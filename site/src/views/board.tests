@@ -1,9 +1,11 @@
+import random
 import test_tabs { BrowserTab, TestColor, css, open_tab, wait }
 import ../draw/map { Column }
 import ../draw/paint { Box }
 import ../helpers { choose, moves_and_par, open_game, play }
 import ../menu/levels { levels }
 import ../menu/shift { Shift }
+import ../words { letter }
 
 with test_tabs
 
@@ -225,6 +227,29 @@ test "someone who can't see the map is warned of a turn that would burn" {
   tab = open_game()
   play(tab, "E")
   expect read_out(tab, "Turn to A").contains("burns C")
+}
+
+test "whatever a side's button shows is read out too, all through a game" {
+  set_time_limit(120s)
+  level = each(3, 11)
+  tab = open_level(level)
+  side_count = levels[level].sides.size
+  var rng = random.new(level), all_shown = ""
+  for _ in 0..12 {
+    for side in 1..=side_count {
+      button = ".column:nth-of-type({side})"
+      heard = read_out(tab, css(button)).lower_ascii()
+      for phrase in tab.texts(css("{button} :not(:has(*))")) {
+        expect heard.contains(phrase.lower_ascii())
+        all_shown.add("{phrase} ")
+      }
+    }
+
+    is_lost = tab.count(css(".lost")) > 0
+    tab.press(if is_lost { "z" } else { letter(rng.below(side_count)).lower_ascii() })
+  }
+
+  for word in ["burns", "cooks", "grill", "knife", "Shave"] { expect all_shown.contains(word) }
 }
 
 // Which rings of a side have a pale outline round the given layer.
