@@ -29,7 +29,7 @@ test "a side can't be shaved before the first turn, or twice in one move" {
   play(tab, "B/")
   tab.press_in("Shave B", "enter")
   expect tab.attribute("Shave B", "aria-description") is some(side)
-    and side.starts_with("Cut: pepper, pepper, meat.")
+    and side.starts_with("At the knife. Cut: pepper, pepper, meat.")
 }
 
 test "a trimming is scrap, and the game goes on" {

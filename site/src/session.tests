@@ -2,15 +2,16 @@ import random
 import test_tabs { BrowserTab, css }
 import ./helpers { choose, moves_and_par, open_game, served }
 import ./menu/levels { levels }
-import ./words { describe, letter }
+import ./words { describe_column, letter }
 
 with test_tabs
 
 fn expect_shown(tab: BrowserTab, game: Game) {
   expect moves_and_par(tab)[0] == "{game.moves}" and served(tab).size == game.plates.size
   expect tab.texts(css(".column:has(.knife) .head b")) == [letter(game.spit.facing)]
-  for i, side in game.spit.sides {
-    expect tab.attribute(css(".column:nth-of-type({i + 1})"), "aria-description") == describe(side)
+  for i in 0..game.spit.sides.size {
+    expect tab.attribute(css(".column:nth-of-type({i + 1})"), "aria-description")
+      == describe_column(game, i)
   }
 }
 

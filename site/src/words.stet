@@ -49,8 +49,17 @@ pub proof fn warns_of_just_the_turns_that_burn(game: Game, knife: Size) {
   }
 }
 
-// All that the map shows of a side, for someone who can't see it.
-pub fn describe(side: Side) -> Text {
+// All that a side's button and the map under it show, for someone who can't see them.
+pub fn describe_column(game: Game, side: Size) -> Text {
+  spit = game.spit
+  var words = ""
+  if game.allows(:turn(side)) { words.add("This turn {turn_outcome(spit, side)}. ") }
+  if side == spit.facing { words.add("At the knife. ") }
+  if spit.is_far_side(side, spit.facing) { words.add("At the grill. ") }
+  words + describe(spit.sides[side])
+}
+
+fn describe(side: Side) -> Text {
   if side.is_bare() { return "Bare." }
   rings = side.rings.map(ring => {
     exposed = ring.exposed() else return "bare"

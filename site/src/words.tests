@@ -17,3 +17,14 @@ test "a description lists a cut from top to bottom, and says what's bare" {
     == "Cut: pepper, meat. Rings: crisp pepper over meat; bare; done onion; raw meat over pepper."
   expect describe(read_side("- -")) == "Bare."
 }
+
+test "a column's description starts with what its turn would do, and where the side is" {
+  game = read_game(["m", "p", "o", "m3", "-"], "m")
+  expect List.filled_by(5, side => describe_column(game, side)) == [
+    "At the knife. Cut: meat. Rings: raw meat.",
+    "This turn burns D. Cut: pepper. Rings: raw pepper.",
+    "This turn cooks A E. At the grill. Cut: onion. Rings: raw onion.",
+    "This turn cooks A B. At the grill. Cut: meat. Rings: crisp meat.",
+    "This turn cooks B C. Bare.",
+  ]
+}

@@ -5,7 +5,7 @@ import ../draw/map { draw_map }
 import ../draw/paint { begin_frame }
 import ../hints
 import ../session
-import ../words { describe, letter, sides_at_risk, turn_outcome }
+import ../words { describe_column, letter, sides_at_risk, turn_outcome }
 import ./timing { cue_at }
 
 fn animate(canvas: HTMLCanvasElement) {
@@ -25,7 +25,9 @@ pub view Board() {
 
 view SideButton(side: Size) {
   spit = session.game.spit
-  pieces = spit.sides.get(side) else return
+
+  if side >= spit.sides.size { return }
+
   step = session.step_for(side)
   is_allowed = session.game.allows(step)
 
@@ -34,7 +36,7 @@ view SideButton(side: Size) {
     class="plain column"
     class.suggested={hints.suggested_side == side}
     aria-label={if step == :shave { "Shave {letter(side)}" } else { "Turn to {letter(side)}" }}
-    aria-description={describe(pieces)}
+    aria-description={describe_column(session.game, side)}
     aria-disabled={not is_allowed}
     on.click={session.play(session.step_for(side))}
   >

@@ -213,7 +213,7 @@ test "each side says what turning to it would cook or burn" {
 test "a side is described for someone who can't see the map" {
   tab = open_tab("/")
   expect tab.attribute("Turn to B", "aria-description")
-    == "Cut: meat. Rings: "
+    == "This turn cooks D E. Cut: meat. Rings: "
       + "seared meat over pepper over onion over meat; seared pepper over meat over meat; "
       + "seared meat over meat over onion; seared meat over pepper."
 }

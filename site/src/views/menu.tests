@@ -2,7 +2,7 @@ import test_tabs { BrowserTab, css, open_blank_tab, wait }
 import time { Date }
 import ../helpers { choose, moves_and_par, open_game, play, title }
 import ../menu/shift { Shift }
-import ../words { describe }
+import ../words { describe_column }
 
 with test_tabs
 
@@ -97,8 +97,9 @@ test "the browser deals the same special as the tests do" {
   expect orders(tab)
     == ["pepper onion", "pepper pepper pepper", "meat meat", "meat onion meat meat"]
   expect moves_and_par(tab) == ["0", "7"]
-  for i, side in shift.start.spit.sides {
-    expect tab.attribute(css(".column:nth-of-type({i + 1})"), "aria-description") == describe(side)
+  for i in 0..shift.start.spit.sides.size {
+    expect tab.attribute(css(".column:nth-of-type({i + 1})"), "aria-description")
+      == describe_column(shift.start, i)
   }
 }
 
