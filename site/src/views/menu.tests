@@ -1,6 +1,6 @@
 import test_tabs { BrowserTab, css, open_blank_tab, wait }
 import time { Date }
-import ../helpers { choose, moves_and_par, open_game, play, title }
+import ../helpers { choose, leave_for, moves_and_par, open_game, play, title }
 import ../menu/shift { Shift }
 import ../words { describe_column }
 
@@ -86,6 +86,15 @@ test "the special follows the player's calendar, and a surprise is new each time
   far_tab.visit("/")
   choose(far_tab, "Today's special")
   expect far_tab.has_text(css("hgroup"), "2027-02-28") and orders(far_tab) != monday
+}
+
+test "a menu that was left open overnight offers the new day's special" {
+  set_time_limit(120s)
+  tab = open_game()
+  tab.click("Menu")
+  leave_for(tab, 24h)
+  tab.click(css(".dish", showing: "Today's special"))
+  expect tab.has_text(css("hgroup"), "2027-03-02")
 }
 
 // The other tests of the dealer run as native code, and players get its JavaScript.
