@@ -97,6 +97,39 @@ test "a menu that was left open overnight offers the new day's special" {
   expect tab.has_text(css("hgroup"), "2027-03-02")
 }
 
+// The tests' clock starts on March 1 at 09:00 UTC. Each case has a zone, the minutes from then to
+// its next midnight, and the days before and after that.
+test "nothing is called today's once the player's midnight has passed, and a game goes on" {
+  set_time_limit(120s)
+  (zone, minutes, old_day, new_day) = each(
+    ("Pacific/Honolulu", 60, "2027-02-28", "2027-03-01"),
+    ("Asia/Kolkata", 570, "2027-03-01", "2027-03-02"),
+    ("Pacific/Kiritimati", 60, "2027-03-01", "2027-03-02"),
+  )
+
+  is_watching = each(true, false)
+  tab = open_blank_tab()
+  tab.set_time_zone(zone)
+  tab.store(:local, "scores", `{"best":{"special ` + old_day + `":9}}`)
+  tab.visit("/")
+  tab.set_frame_rate(1)
+  choose(tab, "Today's special")
+  play(tab, "B")
+  cone = orders(tab)
+  tab.click("Menu")
+  leave_for(tab, 1m * minutes - 10s)
+  expect title(tab) == "Today's special" and tab.has_text(css("hgroup"), old_day)
+  expect tab.texts(css(".specials [aria-current=true] small")) == ["Served in 9 moves"]
+
+  if is_watching { wait(12s) } else { leave_for(tab, 12s) }
+  expect title(tab) == "The special for {old_day}"
+  expect orders(tab) == cone and moves_and_par(tab)[0] == "1"
+  expect tab.texts(css(".specials small"))[0] == "One cone a day, the same for everyone"
+  expect tab.count(css(".dish[aria-current=true]")) == 0
+  tab.click(css(".dish", showing: "Today's special"))
+  expect title(tab) == "Today's special" and tab.has_text(css("hgroup"), new_day)
+}
+
 // The other tests of the dealer run as native code, and players get its JavaScript.
 test "the browser deals the same special as the tests do" {
   set_time_limit(120s)
