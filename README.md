@@ -40,7 +40,8 @@ Where it's silent, the page decides as follows.
   other win earns one. Undo and hints cost nothing.
 - The browser keeps the best score for each level and special, and the sound switch. It doesn't keep
   a game in progress: a reload opens the first level that hasn't been won, or else the day's special.
-  The day is the one on the player's own calendar.
+  The day is the one on the player's own calendar. A special that's open at midnight can still be
+  finished, and counts for its own day.
 
 ## What's proved
 

@@ -58,7 +58,7 @@ view Page() {
       <section class="play">
         <div class="heading">
           <hgroup>
-            <h2>{session.shift.title}</h2>
+            <h2>{session.title}</h2>
             <p>{session.shift.note}</p>
           </hgroup>
           <dl class="score">

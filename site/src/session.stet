@@ -1,5 +1,6 @@
 // The shift that's being played. Every change to its game goes through the rules.
 import storage
+import tab
 import time
 import extra/undo
 import ./sound
@@ -11,7 +12,10 @@ import ./rules/order { Verdict }
 
 live scores = storage.slot("scores", Scores())
 
-pub var shift = Shift(@scores.value.first_unplayed() else todays_special())
+pub var todays_special = special_by_the_clock()
+
+pub var shift = Shift(@scores.value.first_unplayed() else @todays_special)
+pub live title = if @shift.choice == @todays_special { "Today's special" } else { @shift.title }
 pub var game = @shift.start
 
 // The last step, for the drawings to act out.
@@ -69,8 +73,18 @@ pub fn begin(choice: Choice) {
 }
 
 // The day is the one on the player's own calendar.
-pub fn todays_special() -> Choice {
+fn special_by_the_clock() -> Choice {
   :special(time.date(Clock.now() + 1m * Window.utc_offset_minutes()))
+}
+
+// One long wait for midnight would run late if the device slept or changed its zone.
+task follow_the_calendar {
+  run while tab.visible
+
+  loop {
+    @todays_special = special_by_the_clock()
+    await sleep(1s)
+  }
 }
 
 pub fn new_surprise() -> Choice { :surprise(Random.below(1_000_000_000)) }

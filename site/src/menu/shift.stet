@@ -27,7 +27,7 @@ pub fn Shift.new(choice: Choice) -> Shift {
     :special(day) => {
       Puzzle { game, par } = deal(house_recipe, day.day_number())
       note = "Everyone gets this cone on {day}, and there's a new one the next day."
-      Shift { choice, title: "Today's special", note, start: game, par }
+      Shift { choice, title: "The special for {day}", note, start: game, par }
     }
     :surprise(seed) => {
       Puzzle { game, par } = deal(house_recipe, seed)

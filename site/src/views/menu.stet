@@ -6,8 +6,6 @@ import ../session
 import ./rating { Stars }
 
 pub view Menu(on.close) {
-  var today = session.todays_special()
-
   fn choose(choice: Choice) {
     session.begin(choice)
     on.close()
@@ -37,12 +35,12 @@ pub view Menu(on.close) {
     <div class="specials">
       <button
         class="plain dish"
-        aria-current={session.shift.choice == @today}
-        on.click={choose(@today)}
+        aria-current={session.shift.choice == session.todays_special}
+        on.click={choose(session.todays_special)}
       >
         <b>"Today's special"</b>
         <small>
-          if session.best_for(@today) is some(moves) {
+          if session.best_for(session.todays_special) is some(moves) {
             "Served in {moves} moves"
           } else {
             "One cone a day, the same for everyone"
