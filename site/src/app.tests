@@ -88,6 +88,13 @@ test "the largest cone fits across a phone, and can be played by touch" {
   expect moves_and_par(tab) == ["1", "10"]
 }
 
+test "the rules can be read on a narrow phone" {
+  tab = open_game()
+  tab.resize(320, 568)
+  tab.click("How to play")
+  expect not tab.overflows_horizontally(css("dialog"))
+}
+
 test "clicking about at random never breaks the page" {
   set_time_limit(120s)
   tab = open_game()
