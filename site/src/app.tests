@@ -1,4 +1,4 @@
-import test_tabs { css, open_blank_tab }
+import test_tabs { css, open_blank_tab, wait }
 import ./helpers { choose, moves_and_par, open_game, play, said, served }
 
 with test_tabs
@@ -93,6 +93,30 @@ test "the rules can be read on a narrow phone" {
   tab.resize(320, 568)
   tab.click("How to play")
   expect not tab.overflows_horizontally(css("dialog"))
+}
+
+// These are the narrowest windows for each layout, and the commonest phones.
+test "nothing on any screen is wider than the room that it has" {
+  set_time_limit(120s)
+  tab = open_game()
+  tab.resize(each(320, 360, 375, 701, 961), 700)
+  anything = css("html, body *")
+  play(tab, "C/ E/")
+  wait(2s)
+  expect tab.is_visible("Next cone") and not tab.overflows_horizontally(anything)
+
+  // It has the most sides and the longest line.
+  choose(tab, "12. Last orders")
+  for move in "D/ C/ D/ A/ G/ F G/ D/ C/ G".words() {
+    play(tab, move)
+    expect not tab.overflows_horizontally(anything)
+  }
+
+  for dialog in ["Menu", "How to play"] {
+    tab.click(dialog)
+    expect not tab.overflows_horizontally(anything)
+    tab.click("Close")
+  }
 }
 
 test "clicking about at random never breaks the page" {
