@@ -58,9 +58,9 @@ canvas { position: absolute; width: 100%; height: 100% }
 
 @media (max-width: 700px) {
   .board { min-height: 290px }
-  .column { padding-inline: 3px }
+  .column { padding-inline: 2px }
   .head { justify-content: center; gap: 2px }
   .place span { display: none }
-  .foot b { font-size: 0.8rem }
-  .foot small { font-size: 0.6rem; letter-spacing: -0.03em; white-space: nowrap }
+  .foot b { font-size: min(0.8rem, 3.6vw) }
+  .foot small { font-size: 0.6rem; letter-spacing: -0.03em; white-space: normal; text-wrap: balance }
 }
