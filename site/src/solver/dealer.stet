@@ -18,7 +18,8 @@ pub data Recipe { sides: Size, rings: Size, orders: Size, least_par: Int }
 
 pub const house_recipe = Recipe { sides: 5, rings: 4, orders: 4, least_par: 7 }
 
-// The same seed always gives the same puzzle.
+// The same seed always gives the same puzzle. It draws only by `Rng.below`, which Stet promises to
+// keep the same from one release to the next.
 pub fn deal(recipe: Recipe, seed: Int) -> Puzzle {
   claim result.game.moves == 0 and is_par(result.game, result.par)
   claim result.game.spit.sides.size == recipe.sides and result.game.orders.size == recipe.orders
@@ -49,7 +50,7 @@ fn random_side(ring_count: Size, edit rng: Rng) -> Side {
   rings = List.filled_by(ring_count, ring => {
     deepest = if ring < ring_count - 1 { 4 } else { 3 }
     shallowest = if ring < ring_count / 2 { 3 } else { 2 }
-    random_stack(rng.between(shallowest, deepest), stage, edit rng)
+    random_stack(shallowest + rng.below(deepest - shallowest + 1), stage, edit rng)
   })
 
   Side { rings }
