@@ -11,6 +11,25 @@ Stet, whose pages are experimental, and it has been tried only in Chromium.
     stet prove          # proves the claims
     stet release        # writes the site to site/dist
 
+## Questions for the owner
+
+The brief doesn't settle these. Each says what the page does now, and what it could do.
+
+1. **Should a game in progress be kept?** A reload loses it. So do Start over, its key R, and picking
+   from the menu, even the cone that's being played. They don't ask, Undo can't take them back, and
+   a surprise that's been left can't be dealt again. The page could save the game, and undo those.
+2. **Should the page say sooner that a game is lost?** It says so when a piece burns, or a cut that's
+   needed has gone. On Match day a first turn to B already loses, and only a hint will say so. The
+   page could search after every move, which would also give away more of the puzzle.
+3. **Is a crisp piece done?** It's served as done, so a piece can be served at two stages. If only
+   "done" counted, the levels and their pars would have to be made again.
+4. **Should the specials be written down in advance?** They're dealt in the browser, as surprises
+   are, which stops the page for about 0.3 s on a desktop, and sometimes for 2 s. An upgrade of Stet
+   could change them too (see "What's only tested"). A list would mend both for the specials, but
+   would run out one day.
+5. **Should Play again forget a hint?** The latest hint comes back whenever its position does, so it
+   can show the first move of a replay unasked.
+
 ## How to play
 
 The map has a column for each side of the cone, with each ring's layers running out from the skewer.
@@ -94,7 +113,8 @@ Putting those answers into sentences is only tested.
 - **That a day's special never changes.** Everyone gets the same cone, and a saved best belongs to it.
   The first 59 days of 2027 are pinned, and another day is compared with what the browser deals. A
   change to the dealer's draws, the estimate, or the search's order or budget can change the cones
-  and keep every proof, so if that test fails, put the change back.
+  and keep every proof, so if that test fails, put the change back. So can an upgrade of Stet, which
+  doesn't promise the order in which its Heap gives out ties.
 - **That the search answers in time.** It settles every level, 60 dealt cones, 144 positions part of
   the way through the levels and 150 small games. Trying every sequence of steps confirms all of
   those pars, and the other answers to a limited depth. After 1,500 positions a hint says that it's
@@ -104,8 +124,9 @@ Putting those answers into sentences is only tested.
   of the first level and two of the last. The layout is compared with the buttons over it, on a
   phone and on a desktop.
 - **All else that the page shows and does:** the tickets, the commentary, the hints' words, the
-  buttons and keys, Undo, the menu and the saved scores. Two runs of random keys are compared with a
-  plain list of games.
+  buttons and keys, Undo, the menu, the saved scores and the change of day at midnight. Two runs of
+  random keys are compared with a plain list of games. Whatever a side's button shows is also given
+  to a screen reader, and nothing is wider than its room at five widths from 320 pixels up.
 
 The picture of the shop has only a spot check, and was otherwise judged by eye, as were the
 animations. The tests run the code for the sounds, but nobody has listened to them.
