@@ -111,10 +111,10 @@ Putting those answers into sentences is only tested.
 ## What's only tested
 
 - **That a day's special never changes.** Everyone gets the same cone, and a saved best belongs to it.
-  The first 59 days of 2027 are pinned, and another day is compared with what the browser deals. A
-  change to the dealer's draws, the estimate, or the search's order or budget can change the cones
-  and keep every proof, so if that test fails, put the change back. So can an upgrade of Stet, which
-  doesn't promise the order in which its Heap gives out ties.
+  Every day of 2027 is pinned, and one is compared with what the browser deals. A change to the
+  dealer's draws, the estimate, or the search's order or budget can change the cones and keep every
+  proof, so if those tests fail, put the change back. An upgrade of Stet can change them too, since
+  it doesn't promise the order in which a Heap gives out ties.
 - **That the search answers in time.** It settles every level, 60 dealt cones, 144 positions part of
   the way through the levels and 150 small games. Trying every sequence of steps confirms all of
   those pars, and the other answers to a limited depth. After 1,500 positions a hint says that it's

@@ -45,6 +45,21 @@ test "a day's special never changes" {
     == "e7a45188fefb71bd8e8443894fef637054b91ba76c6d4f898a20811224fa2570"
 }
 
+// A small change to the search can alter just a few days in a year, so these cover all of 2027.
+const monthly_digests: [Str] = [
+  "68726bf716955e5b", "3ba2d26ffe748b75", "7b6d6baf4d6fd920", "9e98a7cae200086d",
+  "bfbaa46e9c5f909b", "36c98a7fe25a1eeb", "b564da02db4cb17e", "0894e02e8325598e",
+  "28cebf9ff715a33c", "9a3d91043624c5d5", "34c80ebb70f25f43", "ae87455255d00e33",
+]
+
+test "no special of 2027 ever changes" {
+  set_time_limit(120s)
+  month = each(1..=12)
+  year = Date { year: 2027, month: 1, day: 1 }.through(Date { year: 2027, month: 12, day: 31 })
+  specials = year.filter(day => day.month == month).map(special_on)
+  expect codec.hex(sha256.sha256(specials.join("\n")))[..16] == monthly_digests[month - 1]
+}
+
 test "only a level before the last has a next one" {
   expect Choice.level(0).next_level() == :level(1)
   expect Choice.level(11).next_level() is none and Choice.surprise(1).next_level() is none
