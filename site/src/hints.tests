@@ -16,6 +16,28 @@ test "a hint names the next step and lights its side, until the game moves on" {
   expect said(tab) == "Shave C. You can finish in 2 moves in all."
 }
 
+test "a hint doesn't come back when its position does" {
+  tab = open_game()
+  tab.click("Hint")
+  match each("Play again", "Menu", "Undo") {
+    "Play again" => {
+      play(tab, "C/ E/")
+      tab.click("Play again")
+    }
+    "Menu" => {
+      play(tab, "C/ E/")
+      choose(tab, "1. First cut")
+    }
+    else => {
+      play(tab, "C")
+      tab.click("Undo")
+    }
+  }
+
+  expect said(tab) == "Mira wants meat, pepper. Turn a side to the knife."
+  expect tab.count(css(".suggested")) == 0
+}
+
 test "a hint counts the moves that were wasted" {
   tab = open_game()
   play(tab, "B")
