@@ -14,6 +14,9 @@ pub type Hint { pub readonly game: Game, pub readonly answer: Answer? }
 
 var latest: Hint? = none
 
+// No hint outlives the position that it was asked about, so none is there to come back.
+tested claim if @latest is some(held) { held.game == session.game }
+
 // A hint shows only for the position that it was asked about, so it can never be stale.
 pub live hint: Hint? = if @latest is some(latest) and latest.game == session.game {
   latest

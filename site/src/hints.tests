@@ -1,5 +1,6 @@
-import test_tabs { becomes_true, css, wait }
-import ./helpers { choose, leave_for, moves_and_par, open_game, play, said }
+import random
+import test_tabs { BrowserTab, becomes_true, css, wait }
+import ./helpers { choose, leave_for, moves_and_par, open_game, play, said, title }
 
 with test_tabs
 
@@ -36,6 +37,28 @@ test "a hint doesn't come back when its position does" {
 
   expect said(tab) == "Mira wants meat, pepper. Turn a side to the knife."
   expect tab.count(css(".suggested")) == 0
+}
+
+// The sides' buttons show which is at the knife, and whether it has been shaved.
+fn position(tab: BrowserTab) -> List<Text> {
+  [title(tab)] + moves_and_par(tab) + tab.texts(css(".column"))
+}
+
+// There are few sides and cones to pick from, so that positions keep coming round again.
+test "a hint shows just when it has been asked for since the position last changed" {
+  set_time_limit(120s)
+  tab = open_game()
+  var rng = random.new(each(1, 2)), has_asked = false
+  actions = ["h", "h", "h", "c", "e", "s", "z", "z", "r", "1. First cut", "2. The far side"]
+  for _ in 0..60 {
+    before = position(tab)
+    action = actions[rng.below(actions.size)]
+    if action.size == 1 { tab.press(action) } else { choose(tab, action) }
+    if action == "h" and tab.is_enabled("Hint") { has_asked = true }
+    if position(tab) != before { has_asked = false }
+    expect tab.count(css(".advice")) == if has_asked { 1 } else { 0 }
+    expect has_asked or tab.count(css(".suggested")) == 0
+  }
 }
 
 test "a hint counts the moves that were wasted" {
