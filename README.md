@@ -27,8 +27,6 @@ The brief doesn't settle these. Each says what the page does now, and what it co
    are, which stops the page for about 0.3 s on a desktop, and sometimes for 2 s. An upgrade of Stet
    could change them too (see "What's only tested"). A list would mend both for the specials, but
    would run out one day.
-5. **Should Play again forget a hint?** The latest hint comes back whenever its position does, so it
-   can show the first move of a replay unasked.
 
 ## How to play
 
@@ -57,6 +55,8 @@ Where it's silent, the page decides as follows.
   scrap, at no cost but the pieces.
 - Par is the fewest moves possible. It earns three stars, up to two more moves earn two, and any
   other win earns one. Undo and hints cost nothing.
+- A hint goes at the next step, Undo, Start over or change of cone, and stays away until it's asked
+  for again.
 - The browser keeps the best score for each level and special, and the sound switch. It doesn't keep
   a game in progress: a reload opens the first level that hasn't been won, or else the day's special.
   The day is the one on the player's own calendar. A special that's open at midnight can still be
@@ -88,8 +88,8 @@ return, and no claim says what the page draws.
 - A plan from the search wins, and no sequence of steps wins in fewer moves. If the search says that
   there's no way to finish, there's none.
 - A hint never gives up. It ends with one of those two answers, for the position that it was asked
-  about, or else it's taken away. That it does end, and is taken away only when the player moves, is
-  only tested.
+  about, or else it's taken away. That it does end, and is taken away just when the position
+  changes, is only tested.
 - A game that the commentary takes for lost can't be won. The reverse isn't so: a game can be past
   saving before the page says that it is.
 - The par of a special or a surprise can be done, and can't be beaten. A level's par is written by

@@ -12,16 +12,16 @@ const usual_pauses = 100
 pub type Hint { pub readonly game: Game, pub readonly answer: Answer? }
   claim if @answer is some(answer) { answer.is_true_of(@game) }
 
-var latest: Hint? = none
+pub var hint: Hint? = none
 
 // No hint outlives the position that it was asked about, so none is there to come back.
-tested claim if @latest is some(held) { held.game == session.game }
+tested claim if @hint is some(held) { held.game == session.game }
 
-// A hint shows only for the position that it was asked about, so it can never be stale.
-pub live hint: Hint? = if @latest is some(latest) and latest.game == session.game {
-  latest
-} else {
-  none
+task forget_when_the_game_changes {
+  restart on session.game
+
+  ask.stop()
+  @hint = none
 }
 
 pub live suggested_side: Size? = if @hint is some(hint) { hint.side() } else { none }
@@ -40,26 +40,22 @@ pub action ask() {
 
 fn think() {
   // The chef never gives up: a hint that's left showing has a plan, or says that there's none.
-  claim if succeeds and @latest is some(last) { last.answer is some(:plan(_) | :impossible) }
+  claim if succeeds and @hint is some(last) { last.answer is some(:plan(_) | :impossible) }
 
-  @latest = none
+  @hint = none
   game = session.game
   if game.status() != :cooking { return }
-  @latest = Hint { game, answer: none }
+  @hint = Hint { game, answer: none }
   var search = Search(game), pauses = 0
   loop {
     answer = search.run(positions_per_pause)
     if answer != :undecided {
-      @latest = Hint { game, answer }
+      @hint = Hint { game, answer }
       return
     }
 
     pauses += 1
-    if pauses == usual_pauses { @latest = Hint { game, answer } }
+    if pauses == usual_pauses { @hint = Hint { game, answer } }
     await sleep(4ms)
-    if @hint is none {
-      @latest = none
-      return
-    }
   }
 }
