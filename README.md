@@ -105,8 +105,9 @@ Putting those answers into sentences is only tested.
 - Recording a win keeps the fewest moves for that level or day, and changes no other's score. A
   surprise has none. The level to go on from is the first that has no score. Recording at the right
   moment, and saving the table, are only tested.
-- A step starts no sound while the sound is off. This and the hint's claims rest on Stet's
-  experimental model of a page.
+- Every step that's played is passed to the sound's code, as the turn or the shave that it is. That
+  code then asks the speaker for a sound if the sound is on, and for none if it's off. This and the
+  hint's claims rest on Stet's experimental model of a page.
 
 ## What's only tested
 
@@ -129,7 +130,8 @@ Putting those answers into sentences is only tested.
   to a screen reader, and nothing is wider than its room at five widths from 320 pixels up.
 
 The picture of the shop has only a spot check, and was otherwise judged by eye, as were the
-animations. The tests run the code for the sounds, but nobody has listened to them.
+animations. The tests count the sounds that a fake speaker is asked for. They run the real
+speaker's code too, but don't check what comes out of it, and nobody has listened to it.
 
 ## The code
 

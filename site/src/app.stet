@@ -4,7 +4,7 @@ import widgets/shortcuts
 import ./hints
 import ./keys { Action, commands }
 import ./session
-import ./sound
+import ./sound { Speaker, WebAudio }
 import ./views/board { Board }
 import ./views/controls { Controls }
 import ./views/help { Help }
@@ -12,6 +12,8 @@ import ./views/line { Line }
 import ./views/menu { Menu }
 import ./views/result { Result }
 import ./views/shop { Shop }
+
+with Speaker = WebAudio {}
 
 type Popup = menu | help
 

@@ -30,13 +30,20 @@ var history = undo.History<Game>.new()
 pub live can_undo = @history.can_undo()
 
 pub fn play(step: Step) {
+  // Every step that's played is given its own sound.
+  claim if (old @game).allows(step) {
+    any sound.accompany(heard) returned _ {
+      if step == :shave { heard is :cut(_) } else { heard == :turn }
+    }
+  }
+
   before = @game
   if not @game.play(step) { return }
   @happening = happening_of(step, before)
   @happened_at = Clock.monotonic()
   @history.record(before)
-  if @game.status() == :won { record_win() }
   sound.accompany(@happening, @game.status())
+  if @game.status() == :won { record_win() }
 }
 
 fn record_win() {

@@ -8,28 +8,30 @@ import ./rules/game { Status }
 live muted = storage.slot("muted", false)
 pub live is_on = not @muted.value
 
-// A browser allows sound only after a click or a key press, so this is made for the first step.
-var audio: AudioContext? = none
+// Each of these starts a sound. Pitches are in hertz, and times in seconds.
+pub port Speaker {
+  hiss(pitch: F64, seconds: F64, volume: F64)
+  tune(pitches: [F64], delay: F64)
+}
 
 pub fn toggle() { @muted.set(@is_on) }
 
 pub fn accompany(happening: Happening, status: Status) {
-  claim if not old @is_on { hiss never called and tune never called }
+  claim if not old @is_on { Speaker.hiss never called and Speaker.tune never called }
+  claim if old @is_on and happening != :nothing { Speaker.hiss called }
 
   if not @is_on { return }
-  if @audio is none and window.supports("AudioContext") { @audio = AudioContext() }
-  context = @audio else return
   match happening {
     :nothing => return
-    :turn => hiss(context, 5200.0, 0.7, 0.07)
+    :turn => Speaker.hiss(5200.0, 0.7, 0.07)
     :cut(cut) => {
-      hiss(context, 2300.0, 0.35, 0.2)
-      tune(context, if cut.verdict == :accepted { bell } else { thud }, 0.4)
+      Speaker.hiss(2300.0, 0.35, 0.2)
+      Speaker.tune(if cut.verdict == :accepted { bell } else { thud }, 0.4)
     }
   }
 
-  if status == :won { tune(context, fanfare, 0.8) }
-  if status == :burnt { tune(context, lament, 0.2) }
+  if status == :won { Speaker.tune(fanfare, 0.8) }
+  if status == :burnt { Speaker.tune(lament, 0.2) }
 }
 
 // Each tune is a list of pitches, in hertz.
@@ -38,7 +40,27 @@ const thud: [F64] = [110.0]
 const fanfare: [F64] = [587.3, 622.3, 740.0, 784.0, 880.0, 1174.7]
 const lament: [F64] = [293.7, 277.2, 233.1, 146.8]
 
-fn tune(context: AudioContext, pitches: [F64], delay: F64) {
+pub data WebAudio {}
+
+pub WebAudio is Speaker {
+  fn hiss(self, pitch: F64, seconds: F64, volume: F64) {
+    if audio_context() is some(context) { start_hiss(context, pitch, seconds, volume) }
+  }
+
+  fn tune(self, pitches: [F64], delay: F64) {
+    if audio_context() is some(context) { start_tune(context, pitches, delay) }
+  }
+}
+
+// A browser allows sound only after a click or a key press, so this is made for the first step.
+var audio: AudioContext? = none
+
+fn audio_context() -> AudioContext? {
+  if @audio is none and window.supports("AudioContext") { @audio = AudioContext() }
+  @audio
+}
+
+fn start_tune(context: AudioContext, pitches: [F64], delay: F64) {
   for i, pitch in pitches {
     start = context.current_time + delay + 0.11 * F64(i)
     tone = OscillatorNode(context, frequency: pitch, type: :triangle)
@@ -48,7 +70,7 @@ fn tune(context: AudioContext, pitches: [F64], delay: F64) {
   }
 }
 
-fn hiss(context: AudioContext, pitch: F64, seconds: F64, volume: F64) {
+fn start_hiss(context: AudioContext, pitch: F64, seconds: F64, volume: F64) {
   source = AudioBufferSourceNode(context, buffer: noise(context, seconds))
   band = BiquadFilterNode(context, frequency: pitch, type: :bandpass)
   source.connect(band)

@@ -12,3 +12,19 @@ test "the sound stays off after a reload, and the game plays without it" {
   play(tab, "C/ E/")
   expect said(tab) == "Everyone is served."
 }
+
+pub type FakeSpeaker {}
+
+pub FakeSpeaker is Speaker {
+  fn hiss(self, _pitch: F64, _seconds: F64, _volume: F64) {}
+  fn tune(self, _pitches: [F64], _delay: F64) {}
+}
+
+test "a turn starts a sound, and so does its shave" with Speaker = FakeSpeaker {} {
+  tab = open_game()
+  tab.click("Turn to C")
+  expect Speaker.hiss.calls.size == 1 and Speaker.tune never called
+  tab.click("Shave C")
+  expect Speaker.hiss.calls.size == 2
+  expect Speaker.tune.calls.map(call => call.args.pitches) == [bell]
+}
