@@ -11,23 +11,6 @@ Stet, whose pages are experimental, and it has been tried only in Chromium.
     stet prove          # proves the claims
     stet release        # writes the site to site/dist
 
-## Questions for the owner
-
-The brief doesn't settle these. Each says what the page does now, and what it could do.
-
-1. **Should a game in progress be kept?** A reload loses it. So do Start over, its key R, and picking
-   from the menu, even the cone that's being played. They don't ask, Undo can't take them back, and
-   a surprise that's been left can't be dealt again. The page could save the game, and undo those.
-2. **Should the page say sooner that a game is lost?** It says so when a piece burns, or a cut that's
-   needed has gone. On Match day a first turn to B already loses, and only a hint will say so. The
-   page could search after every move, which would also give away more of the puzzle.
-3. **Is a crisp piece done?** It's served as done, so a piece can be served at two stages. If only
-   "done" counted, the levels and their pars would have to be made again.
-4. **Should the specials be written down in advance?** They're dealt in the browser, as surprises
-   are, which stops the page for about 0.3 s on a desktop, and sometimes for 2 s. An upgrade of Stet
-   could change them too (see "What's only tested"). A list would mend both for the specials, but
-   would run out one day.
-
 ## How to play
 
 The map has a column for each side of the cone, with each ring's layers running out from the skewer.
@@ -57,10 +40,45 @@ Where it's silent, the page decides as follows.
   other win earns one. Undo and hints cost nothing.
 - A hint goes at the next step, Undo, Start over or change of cone, and stays away until it's asked
   for again.
-- The browser keeps the best score for each level and special, and the sound switch. It doesn't keep
-  a game in progress: a reload opens the first level that hasn't been won, or else the day's special.
-  The day is the one on the player's own calendar. A special that's open at midnight can still be
-  finished, and counts for its own day.
+- The page says that a game is lost when a piece burns, or a cut that's needed has gone. It doesn't
+  search unasked to say so sooner, since that gives away the puzzle.
+- The specials are dealt in the browser, and none may change. The day is the one on the player's own
+  calendar. A special that's open at midnight can still be finished, and counts for its own day.
+- The browser keeps the best score for each level and special, and the sound switch. With the sound
+  on, every step that's played starts a sound.
+
+**Keeping a game**
+
+- Each level, today's special and the latest surprise keep their own unfinished game in the browser.
+  Unfinished means not won, so a burnt game is kept too.
+- A kept game comes back exactly as it stood, and Undo can take back each of its steps. Coming back
+  plays no sound and acts out no step.
+- A reload opens the cone that was open in that tab, and a new tab opens the one that was last
+  opened or played in any. After a win, or on an earlier day's special with no move made, it opens
+  the first level that hasn't been won, or else the day's special. An earlier day's special is kept
+  only until another cone is opened.
+- Opening a cone, by the menu or by Next cone, goes on with its kept game, and otherwise starts
+  afresh. So picking the unfinished cone that's open only closes the menu.
+- The menu marks a kept game that has moves, as in "5 moves in". While the latest surprise is
+  unfinished, even with no move made, it also offers "Back to the surprise". Dealing a new surprise
+  replaces that one.
+- One Undo takes back a Start over on an unfinished game, and further Undos go on back through that
+  game. The chance ends at the next step, reload or change of cone. With no move made, Start over
+  does nothing, so a hint stays. After a win it starts afresh with nothing to undo, as Play again
+  does.
+- Another tab never changes the game on this tab's screen. Tabs on different cones keep both games,
+  and on the same cone the later change is the one kept. A tab that's still on an earlier day's
+  special or a replaced surprise keeps that game through its own reloads, until it opens another.
+- If a kept game can't be read, or the rules couldn't have reached it, that cone starts afresh.
+- With storage full, play goes on, and a game that can't be saved is kept until the page is left.
+  What was saved of it before is dropped, so that an older position never comes back in its place.
+
+Three things must always hold.
+
+1. A game that comes back is the one that the player left on that cone, and never one that the rules
+   couldn't reach.
+2. Keeping, restoring or dropping a game never changes a best score.
+3. A hint shows only if it has been asked for since the position last changed.
 
 ## What's proved
 
