@@ -163,7 +163,7 @@ speaker's code too, but don't check what comes out of it, and nobody has listene
 | views/ | The markup round the canvases, and its styles |
 | session.stet, hints.stet | The game that's being played, and its hint |
 
-The page uses Stet's look, icons, dialog, shortcuts and undo. It leaves out toasts, since its one
-line of commentary has to stay in view, and tooltips, since each side already says what a turn would
-cook, which also works on a phone. It leaves out extra/gestures too, as a side is a plain button and
-nothing is dragged.
+The page uses Stet's look, icons, dialog and shortcuts. It leaves out toasts, since its one line of
+commentary has to stay in view, and tooltips, since each side already says what a turn would cook,
+which also works on a phone. It leaves out extra/gestures too, as a side is a plain button and
+nothing is dragged, and extra/undo, since a game is kept as its steps, which are all that Undo needs.

@@ -72,9 +72,32 @@ test "starting over brings back the whole cone and the whole line" {
   tab = open_game()
   play(tab, "C/ B")
   tab.click("Start over")
-  expect moves_and_par(tab)[0] == "0" and served(tab).is_empty() and tab.is_disabled("Undo")
+  expect moves_and_par(tab)[0] == "0" and served(tab).is_empty()
+  expect tab.is_enabled("Undo") and tab.is_disabled("Start over")
   play(tab, "C/ E/")
   expect said(tab) == "Everyone is served."
+}
+
+test "Undo takes back a Start over, until the next step" {
+  set_time_limit(120s)
+  tab = open_game()
+  choose(tab, "12. Last orders")
+  play(tab, "D/ C/ D/ A/ G/")
+  for key in ["r", "r"] { tab.press(key) }
+  expect moves_and_par(tab)[0] == "0"
+  tab.press("z")
+  expect moves_and_par(tab)[0] == "5" and served(tab) == ["Mira", "Otto"]
+  tab.press("z")
+  expect moves_and_par(tab)[0] == "5" and served(tab) == ["Mira"]
+  for key in ["r", "d", "z"] { tab.press(key) }
+  expect moves_and_par(tab)[0] == "0" and tab.is_disabled("Undo")
+}
+
+test "starting over after a win leaves nothing to undo" {
+  tab = open_game()
+  play(tab, "C/ E/")
+  if each(true, false) { tab.press("r") } else { tab.click("Play again") }
+  expect moves_and_par(tab)[0] == "0" and tab.is_disabled("Undo")
 }
 
 test "the largest cone fits across a phone, and can be played by touch" {

@@ -2,9 +2,9 @@
 import storage
 import tab
 import time
-import extra/undo
 import ./sound
 import ./draw/cue { Cut, Happening }
+import ./menu/attempt { Attempt }
 import ./menu/scores { Scores }
 import ./menu/shift { Choice, Shift }
 import ./rules/game { Game, Step }
@@ -14,9 +14,12 @@ live scores = storage.slot("scores", Scores())
 
 pub var todays_special = special_by_the_clock()
 
-pub var shift = Shift(@scores.value.first_unplayed() else @todays_special)
+var attempt = Attempt(Shift(@scores.value.first_unplayed() else @todays_special))
+
+pub live shift = @attempt.shift
 pub live title = if @shift.choice == @todays_special { "Today's special" } else { @shift.title }
-pub var game = @shift.start
+pub live game = @attempt.game
+pub live can_undo = @attempt.can_undo()
 
 // The last step, for the drawings to act out.
 pub var happening = Happening.nothing
@@ -24,10 +27,6 @@ pub var happened_at = Clock.monotonic()
 
 // What became of the cut, if the last step was a shave.
 pub live last_cut: Verdict? = if @happening is :cut(cut) { cut.verdict } else { none }
-
-var history = undo.History<Game>.new()
-
-pub live can_undo = @history.can_undo()
 
 pub fn play(step: Step) {
   // Every step that's played is given its own sound.
@@ -38,10 +37,9 @@ pub fn play(step: Step) {
   }
 
   before = @game
-  if not @game.play(step) { return }
+  if not @attempt.play(step) { return }
   @happening = happening_of(step, before)
   @happened_at = Clock.monotonic()
-  @history.record(before)
   sound.accompany(@happening, @game.status())
   if @game.status() == :won { record_win() }
 }
@@ -65,18 +63,16 @@ pub fn step_for(side: Size) -> Step {
 }
 
 pub fn take_back() {
-  if @history.undo(edit @game) { @happening = :nothing }
+  if @attempt.undo() { @happening = :nothing }
 }
 
 pub fn start_over() {
-  @game = @shift.start
-  @happening = :nothing
-  @history.clear()
+  if @attempt.start_over() { @happening = :nothing }
 }
 
 pub fn begin(choice: Choice) {
-  @shift = Shift(choice)
-  start_over()
+  @attempt = Attempt(Shift(choice))
+  @happening = :nothing
 }
 
 // The day is the one on the player's own calendar.

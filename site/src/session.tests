@@ -22,21 +22,28 @@ test "the page keeps to the rules through any mix of keys, Undo and Start over" 
   tab = open_game()
   choose(tab, "{level + 1}. {levels[level].name}")
   var rng = random.new(level), games: List<Game> = [Shift(:level(level)).start]
+  var before_start_over: List<Game>? = none
   for _ in 0..80 {
     latest = copy games[games.size - 1]
     key = ["a", "b", "c", "d", "e", "f", "g", "s", "s", "s", "z", "z", "z", "z", "r"][rng.below(15)]
     tab.press(key)
     match key {
-      "z" => games.truncate(max(games.size - 1, 1))
-      "r" => games.truncate(1)
+      "z" => games = before_start_over.take() else games[..max(games.size - 1, 1)]
+      "r" => {
+        if latest.moves > 0 and latest.status() != :won { before_start_over = games }
+        games.truncate(1)
+      }
       else => {
         side = Size(key[0] - 'a')
         step = if key == "s" or side == latest.spit.facing { Step.shave } else { :turn(side) }
-        if latest.played(step) is some(next) { games.push(next) }
+        if latest.played(step) is some(next) {
+          games.push(next)
+          before_start_over = none
+        }
       }
     }
 
     expect_shown(tab, games[games.size - 1])
-    expect tab.is_disabled("Undo") == (games.size == 1)
+    expect tab.is_disabled("Undo") == (games.size == 1 and before_start_over is none)
   }
 }

@@ -28,7 +28,7 @@ pub view Controls() {
       >
         <Icon name={icons.undo_2}/>"Undo"
       </button>
-      <button disabled={not session.can_undo} on.click={session.start_over()}>
+      <button disabled={session.game.moves == 0} on.click={session.start_over()}>
         <Icon name={icons.rotate_ccw}/>"Start over"
       </button>
     </div>

@@ -1,0 +1,63 @@
+// One try at a cone: its game, and the steps that led there, which Undo takes back.
+import ../rules/game { Game, Step, replayed }
+import ./shift { Shift }
+
+// `abandoned` has the steps that Start over took away, for as long as Undo can bring them back.
+pub type Attempt {
+  pub readonly shift: Shift,
+  pub readonly steps: List<Step>,
+  pub readonly game: Game,
+  pub readonly abandoned: List<Step>,
+}
+  // The game is always one that the rules reach from this cone's start.
+  claim replayed(@shift.start, @steps) == @game
+
+pub fn Attempt.new(take shift: Shift) -> Attempt {
+  claim result.shift == shift and result.steps.is_empty() and not result.can_undo()
+
+  Attempt { game: shift.start, shift, steps: [], abandoned: [] }
+}
+
+// Returns false, and changes nothing, if the step isn't allowed.
+pub fn Attempt.play(edit self, step: Step) -> Bool {
+  claim result == (old @game).allows(step) and @shift == old @shift
+  claim if result {
+    (old @game).played(step) == @game and @steps == old @steps + [step] and @abandoned.is_empty()
+  } else {
+    identical(self, old self)
+  }
+
+  if not @game.play(step) { return false }
+  @steps.push(step)
+  @abandoned.clear()
+  true
+}
+
+pub fn Attempt.can_undo(self) -> Bool { not @steps.is_empty() or not @abandoned.is_empty() }
+
+// Takes back the last step, or else a Start over. Returns false if there's neither.
+pub fn Attempt.undo(edit self) -> Bool {
+  claim result == (old self).can_undo() and @shift == old @shift and @abandoned.is_empty()
+  claim @steps
+    == if (old @steps).is_empty() { old @abandoned } else { (old @steps)[..old @steps.size - 1] }
+
+  if not @can_undo() { return false }
+  steps = if @steps.is_empty() { @abandoned[..] } else { @steps[..@steps.size - 1] }
+  game = @shift.start.after(steps) else panic("These steps have been played before.")
+  self = Attempt { shift: @shift, steps, game, abandoned: [] }
+  true
+}
+
+// Returns false, and changes nothing, if no move has been made.
+pub fn Attempt.start_over(edit self) -> Bool {
+  claim result == not (old @steps).is_empty() and @shift == old @shift and @steps.is_empty()
+  claim if not result { identical(self, old self) }
+  claim if result and (old @game).status() == :won { not @can_undo() }
+  claim if result and (old @game).status() != :won { @abandoned == old @steps }
+
+  if @steps.is_empty() { return false }
+  @abandoned = if @game.status() == :won { [] } else { @steps }
+  @steps.clear()
+  @game = @shift.start
+  true
+}

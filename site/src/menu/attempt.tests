@@ -1,0 +1,11 @@
+import ../rules/notation { read_game }
+
+// Nothing is left on this cone to burn, so the turns can go on for ever.
+test "Undo takes back every step of a very long game" {
+  set_time_limit(120s)
+  start = read_game(["-", "-", "-"], "m")
+  var attempt = Attempt(Shift { ..Shift(:level(0)), start })
+  for turn in 1..=1100 { expect attempt.play(:turn(turn % 3)) }
+  for moves in reverse 0..1100 { expect attempt.undo() and attempt.game.moves == moves }
+  expect attempt.game == start and not attempt.undo()
+}
