@@ -19,6 +19,10 @@ pub fn said(tab: BrowserTab) -> Text { tab.texts(css(".controls [role=status]"))
 
 pub fn moves_and_par(tab: BrowserTab) -> List<Text> { tab.texts(css(".score dd")) }
 
+pub fn moves_made(tab: BrowserTab) -> Text { moves_and_par(tab)[0] }
+
+pub fn at_knife(tab: BrowserTab) -> Text { tab.texts(css(".column:has(.knife) .head b")).join("") }
+
 pub fn served(tab: BrowserTab) -> List<Text> { tab.texts(css(".ticket.served h3")) }
 
 pub fn choose(tab: BrowserTab, dish: Str) {

@@ -2,9 +2,11 @@
 import storage
 import tab
 import time
+import ./shelf
 import ./sound
 import ./draw/cue { Cut, Happening }
 import ./menu/attempt { Attempt }
+import ./menu/kept { resume }
 import ./menu/scores { Scores }
 import ./menu/shift { Choice, Shift }
 import ./rules/game { Game, Step }
@@ -14,7 +16,7 @@ live scores = storage.slot("scores", Scores())
 
 pub var todays_special = special_by_the_clock()
 
-var attempt = Attempt(Shift(@scores.value.first_unplayed() else @todays_special))
+var attempt = attempt_at(@scores.value.first_unplayed() else @todays_special)
 
 pub live shift = @attempt.shift
 pub live title = if @shift.choice == @todays_special { "Today's special" } else { @shift.title }
@@ -42,6 +44,7 @@ pub fn play(step: Step) {
   @happened_at = Clock.monotonic()
   sound.accompany(@happening, @game.status())
   if @game.status() == :won { record_win() }
+  shelf.keep(@attempt)
 }
 
 fn record_win() {
@@ -63,16 +66,25 @@ pub fn step_for(side: Size) -> Step {
 }
 
 pub fn take_back() {
-  if @attempt.undo() { @happening = :nothing }
+  if @attempt.undo() { keep_quietly() }
 }
 
 pub fn start_over() {
-  if @attempt.start_over() { @happening = :nothing }
+  if @attempt.start_over() { keep_quietly() }
 }
 
 pub fn begin(choice: Choice) {
-  @attempt = Attempt(Shift(choice))
+  if choice == @shift.choice and @game.status() != :won { return }
+  @attempt = attempt_at(choice)
+  keep_quietly()
+}
+
+fn attempt_at(choice: Choice) -> Attempt { resume(Shift(choice), shelf.find(choice)) }
+
+// Follows a change that isn't a step, and so has nothing to act out.
+fn keep_quietly() {
   @happening = :nothing
+  shelf.keep(@attempt)
 }
 
 // The day is the one on the player's own calendar.

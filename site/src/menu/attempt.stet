@@ -18,6 +18,16 @@ pub fn Attempt.new(take shift: Shift) -> Attempt {
   Attempt { game: shift.start, shift, steps: [], abandoned: [] }
 }
 
+// The attempt that has taken these steps, or none if one of them isn't allowed.
+pub fn Attempt.after(shift: Shift, steps: [Step]) -> Attempt? {
+  claim (result is none) == (replayed(shift.start, steps) is none)
+  claim if result is some(attempt) {
+    attempt.shift == shift and attempt.steps == steps and attempt.abandoned.is_empty()
+  }
+
+  Attempt { shift, steps, game: try shift.start.after(steps), abandoned: [] }
+}
+
 // Returns false, and changes nothing, if the step isn't allowed.
 pub fn Attempt.play(edit self, step: Step) -> Bool {
   claim result == (old @game).allows(step) and @shift == old @shift
@@ -43,8 +53,7 @@ pub fn Attempt.undo(edit self) -> Bool {
 
   if not @can_undo() { return false }
   steps = if @steps.is_empty() { @abandoned[..] } else { @steps[..@steps.size - 1] }
-  game = @shift.start.after(steps) else panic("These steps have been played before.")
-  self = Attempt { shift: @shift, steps, game, abandoned: [] }
+  self = Attempt.after(@shift, steps) else panic("These steps have been played before.")
   true
 }
 

@@ -1,4 +1,5 @@
 // What there is to play: the set levels, a special for each day, and any number of surprises.
+import json { Json }
 import time { Date }
 import ../rules/game { Game }
 import ../rules/notation { read_game }
@@ -8,6 +9,7 @@ import ../solver/search { solve }
 import ./levels { levels }
 
 pub type Choice = level(Size) | special(Date) | surprise(seed: Int)
+pub Choice is Json
 
 pub data Shift { choice: Choice, title: Text, note: Text, start: Game, par: Int }
 

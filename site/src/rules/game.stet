@@ -1,4 +1,5 @@
 // One shift at the spit. A move is a turn, which may be followed by one shave.
+import json { Json }
 import ./order { Order, Verdict, is_satisfied }
 import ./piece { Piece }
 import ./spit { Sides, Spit }
@@ -6,6 +7,7 @@ import ./spit { Sides, Spit }
 pub type Status = cooking | won | burnt
 
 pub type Step = turn(Size) | shave
+pub Step is Json
 
 // The customers are served in order, and `plates` has what each of them was handed.
 pub type Game {

@@ -1,8 +1,10 @@
 // What a customer asks for, and what they make of a cut.
+import json { Json }
 import ./piece { Ingredient, Piece }
 
 // The ingredients are listed from top to bottom, as they come off the cone.
 pub data Order { ingredients: List<Ingredient> }
+pub Order is Json
 
 pub type Verdict = accepted | wrong_ingredients | not_done
 

@@ -1,11 +1,15 @@
 // The pieces that a cone is made of, and how they cook.
+import json { Json }
 
 pub type Ingredient = meat | pepper | onion
+pub Ingredient is Json
 
 // A piece goes through these in order, one for each turn that it spends at the grill.
 pub type Stage = raw | seared | done | crisp | burnt
+pub Stage is Json
 
 pub data Piece { ingredient: Ingredient, stage: Stage = :raw }
+pub Piece is Json
 
 pub table next_stage(stage: Stage) -> Stage {
   :raw             => :seared

@@ -1,8 +1,10 @@
 // One side of the cone: the column of rings that faces the knife or the grill as a whole.
+import json { Json }
 import ./piece { Piece }
 
 // One ring's layers on one side, from the skewer outward. Only the last is exposed.
 pub data Stack { layers: List<Piece> }
+pub Stack is Json
 
 // The number of layers is the radius of the exposed piece.
 pub fn Stack.radius(self) -> Size { @layers.size }
@@ -11,6 +13,7 @@ pub fn Stack.exposed(self) -> Piece? { @layers.last() }
 
 // The rings are listed from top to bottom.
 pub data Side { rings: List<Stack> }
+pub Side is Json
 
 // How far out the knife meets this side. It's zero once the side is bare.
 pub fn Side.radius(self) -> Size {

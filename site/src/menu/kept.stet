@@ -1,0 +1,47 @@
+// What's saved of a game. Anything may be found in storage, so a game only comes back by playing
+// its steps again.
+import json { Json }
+import ../rules/game { Game, Step, replayed }
+import ../rules/order { Order }
+import ../rules/spit { Sides }
+import ./attempt { Attempt }
+import ./levels { levels }
+import ./shift { Choice, Shift }
+
+// `sides` and `orders` are as they were at the start. With them, the steps can be checked without
+// the wait for a deal, and are never played on a cone that a later release has changed.
+pub data KeptGame { choice: Choice, sides: Sides, orders: List<Order>, steps: List<Step> }
+  where if choice is :level(index) { index < levels.size } else { true }
+
+pub KeptGame is Json { is_saved = true }
+
+pub fn KeptGame.new(attempt: Attempt) -> KeptGame {
+  Shift { choice, start, .. } = attempt.shift
+  KeptGame { choice, sides: start.spit.sides, orders: start.orders, steps: attempt.steps }
+}
+
+fn KeptGame.is_of(self, shift: Shift) -> Bool {
+  @choice == shift.choice and @sides == shift.start.spit.sides and @orders == shift.start.orders
+}
+
+// Goes on with the kept game, if it's an unfinished one on this cone, and otherwise starts afresh.
+pub fn resume(shift: Shift, kept: KeptGame?) -> Attempt {
+  claim result.shift == shift and result.abandoned.is_empty()
+  claim if kept is some(found)
+      and found.is_of(shift)
+      and replayed(shift.start, found.steps) is some(game)
+      and game.status() != :won {
+    result.steps == found.steps
+  } else {
+    result.steps.is_empty()
+  }
+
+  if kept is some(found)
+      and found.is_of(shift)
+      and Attempt.after(shift, found.steps) is some(attempt)
+      and attempt.game.status() != :won {
+    return attempt
+  }
+
+  Attempt(shift)
+}
