@@ -7,6 +7,11 @@ pub fn open_game() -> BrowserTab {
   tab
 }
 
+pub fn reload(tab: BrowserTab) {
+  tab.reload()
+  tab.set_frame_rate(4)
+}
+
 // Clicks through moves such as "C B/", where a slash shaves the side that was just turned to.
 pub fn play(tab: BrowserTab, moves: Str) {
   for move in moves.words() {

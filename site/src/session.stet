@@ -16,7 +16,7 @@ live scores = storage.slot("scores", Scores())
 
 pub var todays_special = special_by_the_clock()
 
-var attempt = attempt_at(@scores.value.first_unplayed() else @todays_special)
+var attempt = reopened() else attempt_at(@scores.value.first_unplayed() else @todays_special)
 
 pub live shift = @attempt.shift
 pub live title = if @shift.choice == @todays_special { "Today's special" } else { @shift.title }
@@ -76,7 +76,21 @@ pub fn start_over() {
 pub fn begin(choice: Choice) {
   if choice == @shift.choice and @game.status() != :won { return }
   @attempt = attempt_at(choice)
+  arrive()
+}
+
+task arrive_at_the_first_cone { arrive() }
+
+fn arrive() {
+  shelf.tidy(@todays_special)
   keep_quietly()
+}
+
+fn reopened() -> Attempt? {
+  (choice, kept) = try shelf.left_open()
+  has_moves = kept is some(found) and found.moves_in() > 0
+  if choice.is_special_before(@todays_special) and not has_moves { return none }
+  resume(Shift(choice), kept)
 }
 
 fn attempt_at(choice: Choice) -> Attempt { resume(Shift(choice), shelf.find(choice)) }

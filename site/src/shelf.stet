@@ -7,6 +7,7 @@ import ./menu/kept { KeptGame }
 import ./menu/shift { Choice }
 
 const prefix = "kept/"
+const open_name = "open"
 
 // What storage wouldn't take, which lasts until the page is left.
 var unsaved = Map<Text, Text>()
@@ -19,11 +20,42 @@ fn name_of(choice: Choice) -> Text {
   }
 }
 
+// Saves the game under its cone's name, and as the one that's open, both for this tab and for any
+// new one.
 pub fn keep(attempt: Attempt) {
-  write(name_of(attempt.shift.choice), json.encode(KeptGame(attempt)))
+  text = json.encode(KeptGame(attempt))
+  write(name_of(attempt.shift.choice), text)
+  _ = store(:session, open_name, text)
+  _ = store(:local, open_name, text)
 }
 
-pub fn find(choice: Choice) -> KeptGame? { json.try_decode<KeptGame>(try read(name_of(choice))) }
+pub fn find(choice: Choice) -> KeptGame? { decode(try read(name_of(choice)), choice) }
+
+fn decode(text: Str, choice: Choice) -> KeptGame? {
+  kept = try json.try_decode<KeptGame>(text)
+  if kept.choice == choice { kept } else { none }
+}
+
+// The cone that was open before the page loaded, unless it had been won, and its kept game.
+pub fn left_open() -> (Choice, KeptGame?)? {
+  key = prefix + open_name
+  text = try (Storage.get(:session, key) else Storage.get(:local, key))
+  open = try json.try_decode<KeptGame>(text)
+  if open.is_won() { return none }
+
+  // Another tab may have changed the game since then. If it has dropped it, this copy serves.
+  (open.choice, decode(read(name_of(open.choice)) else text, open.choice))
+}
+
+// Drops the games that the menu no longer leads to.
+pub fn tidy(todays_special: Choice) {
+  for key in Storage.keys(:local) {
+    name = key.strip_prefix(prefix) else continue
+    if name.starts_with("special ") and name < name_of(todays_special) {
+      _ = store(:local, name, none)
+    }
+  }
+}
 
 fn read(name: Str) -> Text? { Storage.get(:local, prefix + name) else @unsaved.get(name) }
 

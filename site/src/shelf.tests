@@ -1,5 +1,7 @@
-import test_tabs { BrowserTab, css }
-import ./helpers { at_knife, choose, moves_made, open_game, play, said, served, title }
+import test_tabs { BrowserTab, TabStorageArea, css }
+import ./helpers {
+  at_knife, choose, leave_for, moves_made, open_game, reload, play, said, served, title,
+}
 
 with test_tabs
 
@@ -58,6 +60,145 @@ test "with storage full, play goes on, and an older position never comes back" {
   is_room_made = each(false, true)
   tab.set_storage_full(not is_room_made)
   play(tab, "E")
-  tab.reload()
+  reload(tab)
   expect moves_made(tab) == if is_room_made { "3" } else { "0" }
+}
+
+test "a reload brings back the open game with its shave, and moves on after a win" {
+  set_time_limit(120s)
+  tab = open_game()
+  choose(tab, "12. Last orders")
+  play(tab, "D/ C/ D/ A/ G")
+  reload(tab)
+  expect title(tab) == "12. Last orders" and moves_made(tab) == "5"
+  expect served(tab) == ["Mira"] and at_knife(tab) == "G"
+  tab.click("Shave G")
+  expect served(tab) == ["Mira", "Otto"]
+  play(tab, "F G/ D/ C/ G/")
+  expect tab.is_visible("Served in 10 moves")
+    and tab.name_of(css(".result .stars")) == "3 of 3 stars"
+  reload(tab)
+  expect title(tab) == "1. First cut"
+}
+
+test "a reload ends the chance to undo a Start over, and keeps a win that was undone" {
+  tab = open_game()
+  play(tab, "C/ E/")
+  tab.press("z")
+  reload(tab)
+  expect title(tab) == "1. First cut" and moves_made(tab) == "2" and served(tab) == ["Mira"]
+  tab.click("Start over")
+  reload(tab)
+  expect title(tab) == "1. First cut" and moves_made(tab) == "0" and tab.is_disabled("Undo")
+}
+
+// Changes each saved copy of the open game.
+fn damage(tab: BrowserTab, from: Str, to: Str) {
+  for (area, key) in [
+    (TabStorageArea.local, "kept/level 1"),
+    (:local, "kept/open"),
+    (:session, "kept/open"),
+  ] {
+    text = tab.stored(area, key) else ""
+    expect text.contains(from)
+    tab.store(area, key, text.replace(from, to))
+  }
+}
+
+test "a burnt game is kept, a damaged one starts afresh, and neither touches the best" {
+  set_time_limit(120s)
+  tab = open_game()
+  play(tab, "C/ E/")
+  tab.click("Play again")
+  play(tab, "E A")
+  reload(tab)
+  expect moves_made(tab) == "2" and said(tab).starts_with("Side C burnt")
+  tab.click("Undo")
+  expect moves_made(tab) == "1" and at_knife(tab) == "E"
+  match each("steps", "cone", "text") {
+    "steps" => damage(tab, `[{"turn":4}]`, `[{"turn":4},"shave","shave"]`)
+    "cone" => damage(tab, `"done"`, `"raw"`)
+    else => tab.store(:local, "kept/level 1", "not a game")
+  }
+
+  reload(tab)
+  expect title(tab) == "1. First cut" and moves_made(tab) == "0" and tab.is_disabled("Undo")
+  expect tab.stored(:local, "scores") == `{"best":{"level 1":2}}`
+}
+
+test "a win that's written into storage earns no score" {
+  tab = open_game()
+  play(tab, "C")
+  damage(tab, `[{"turn":2}]`, `[{"turn":2},"shave",{"turn":4},"shave"]`)
+  reload(tab)
+  expect moves_made(tab) == "0" and tab.stored(:local, "scores") is none
+}
+
+test "an earlier day's special is reopened if it has a move, until another cone is opened" {
+  set_time_limit(120s)
+  tab = open_game()
+  choose(tab, "Today's special")
+  play(tab, "B")
+  leave_for(tab, 24h)
+  reload(tab)
+  expect title(tab) == "The special for 2027-03-01" and moves_made(tab) == "1"
+  expect tab.stored(:local, "kept/special 2027-03-01") is not none
+  if each(true, false) {
+    choose(tab, "Today's special")
+    expect tab.has_text(css("hgroup"), "2027-03-02")
+  } else {
+    tab.click("Undo")
+    reload(tab)
+    expect title(tab) == "1. First cut"
+  }
+
+  expect moves_made(tab) == "0" and tab.stored(:local, "kept/special 2027-03-01") is none
+}
+
+test "tabs on different cones keep both games, and each reloads its own" {
+  set_time_limit(120s)
+  (first, second) = (open_game(), open_game())
+  choose(second, "2. The far side")
+  play(second, "D E")
+  reload(first)
+  expect title(first) == "1. First cut"
+  play(first, "C")
+  reload(second)
+  expect title(second) == "2. The far side" and moves_made(second) == "2"
+  third = open_game()
+  expect title(third) == "2. The far side" and moves_made(third) == "2"
+  choose(third, "1. First cut")
+  expect moves_made(third) == "1"
+}
+
+test "on one cone, the later change is kept, and the other tab's screen stays as it was" {
+  set_time_limit(120s)
+  (first, second) = (open_game(), open_game())
+  play(first, "C/ B")
+  expect moves_made(second) == "0"
+  play(second, "E")
+  choose(first, "1. First cut")
+  first.press("s")
+  first.press("z")
+  play(second, "B D")
+  expect moves_made(first) == "2" and at_knife(first) == "B"
+  reload(first)
+  expect moves_made(first) == "3" and at_knife(first) == "D" and served(first).is_empty()
+}
+
+test "a tab keeps its earlier day's special, though another tab has moved on" {
+  set_time_limit(120s)
+  (first, second) = (open_game(), open_game())
+  choose(first, "Today's special")
+  play(first, "B")
+  second.hide()
+  leave_for(first, 24h)
+  second.show()
+  choose(second, "Today's special")
+  play(second, "C D")
+  reload(first)
+  expect title(first) == "The special for 2027-03-01" and at_knife(first) == "B"
+  play(first, "C")
+  choose(first, "Today's special")
+  expect moves_made(first) == "2" and at_knife(first) == "D"
 }

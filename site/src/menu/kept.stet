@@ -20,6 +20,16 @@ pub fn KeptGame.new(attempt: Attempt) -> KeptGame {
   KeptGame { choice, sides: start.spit.sides, orders: start.orders, steps: attempt.steps }
 }
 
+// It's none if the rules couldn't have reached it.
+fn KeptGame.game(self) -> Game? { Game(@sides, @orders).after(@steps) }
+
+pub fn KeptGame.is_won(self) -> Bool { @game() is some(game) and game.status() == :won }
+
+// It's zero unless there's an unfinished game to go on with.
+pub fn KeptGame.moves_in(self) -> Int {
+  if @game() is some(game) and game.status() != :won { game.moves } else { 0 }
+}
+
 fn KeptGame.is_of(self, shift: Shift) -> Bool {
   @choice == shift.choice and @sides == shift.start.spit.sides and @orders == shift.start.orders
 }

@@ -56,6 +56,10 @@ pub fn Choice.next_level(self) -> Choice? {
   if index + 1 < levels.size { :level(index + 1) } else { none }
 }
 
+pub fn Choice.is_special_before(self, other: Choice) -> Bool {
+  self is :special(day) and other is :special(later) and day < later
+}
+
 // A win earns three stars at par, two within two more moves, and one otherwise.
 pub fn stars(moves: Int, par: Size) -> Int {
   claim 1 <= result <= 3

@@ -172,28 +172,32 @@ test "a game that's burnt or left unfinished gets no score" {
   expect tab.texts(css(".levels small"))[0] == "Par 2" and tab.count(css(".result")) == 0
 }
 
-test "winning the last level offers a surprise, and a reload then opens the day's special" {
+test "winning the last level offers a surprise, and a reload instead opens the day's special" {
   set_time_limit(120s)
-  tab = open_game()
+  tab = open_blank_tab()
   won = List.filled_by(11, index => `"level ` + "{index + 1}" + `":20`)
   tab.store(:local, "scores", `{"best":{` + won.join(",") + `}}`)
-  tab.reload()
+  tab.visit("/")
   tab.set_frame_rate(4)
   expect title(tab) == "12. Last orders"
   play(tab, "D/ C/ D/ A/ G/ F G/ D/ C/ G/")
   expect tab.is_visible("That's par. It can't be done in fewer.")
-  tab.click("Surprise me")
-  expect title(tab) == "Chef's surprise"
+  takes_the_surprise = each(true, false)
+  if takes_the_surprise {
+    tab.click("Surprise me")
+    expect title(tab) == "Chef's surprise"
+  }
+
   tab.reload()
-  expect title(tab) == "Today's special"
+  expect title(tab) == if takes_the_surprise { "Chef's surprise" } else { "Today's special" }
   tab.click("Menu")
   expect rating(tab, ".levels .dish:nth-child(11)") == "1 of 3 stars"
   expect rating(tab, ".levels .dish:nth-child(12)") == "3 of 3 stars"
 }
 
 test "the game still opens if the saved scores are damaged" {
-  tab = open_game()
+  tab = open_blank_tab()
   tab.store(:local, "scores", "not scores")
-  tab.reload()
+  tab.visit("/")
   expect title(tab) == "1. First cut"
 }
