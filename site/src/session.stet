@@ -79,6 +79,12 @@ pub fn begin(choice: Choice) {
   arrive()
 }
 
+pub fn deal_surprise() {
+  seed = Random.below(1_000_000_000)
+  shelf.set_latest_surprise(seed)
+  begin(:surprise(seed))
+}
+
 task arrive_at_the_first_cone { arrive() }
 
 fn arrive() {
@@ -115,5 +121,3 @@ task follow_the_calendar {
     await sleep(1s)
   }
 }
-
-pub fn new_surprise() -> Choice { :surprise(Random.below(1_000_000_000)) }

@@ -6,8 +6,9 @@ import ./menu/attempt { Attempt }
 import ./menu/kept { KeptGame }
 import ./menu/shift { Choice }
 
-const prefix = "kept/"
+pub const prefix = "kept/"
 const open_name = "open"
+const latest_surprise_name = "latest surprise"
 
 // What storage wouldn't take, which lasts until the page is left.
 var unsaved = Map<Text, Text>()
@@ -31,6 +32,8 @@ pub fn keep(attempt: Attempt) {
 
 pub fn find(choice: Choice) -> KeptGame? { decode(try read(name_of(choice)), choice) }
 
+pub fn moves_in(choice: Choice) -> Int { find(choice)?.moves_in() else 0 }
+
 fn decode(text: Str, choice: Choice) -> KeptGame? {
   kept = try json.try_decode<KeptGame>(text)
   if kept.choice == choice { kept } else { none }
@@ -47,13 +50,23 @@ pub fn left_open() -> (Choice, KeptGame?)? {
   (open.choice, decode(read(name_of(open.choice)) else text, open.choice))
 }
 
+pub fn set_latest_surprise(seed: Int) { write(latest_surprise_name, "{seed}") }
+
+fn latest_surprise() -> Choice? { :surprise(try (try read(latest_surprise_name)).to_int()) }
+
+pub fn unfinished_surprise() -> Choice? {
+  choice = try latest_surprise()
+  if find(choice) is some(kept) and kept.is_won() { none } else { choice }
+}
+
 // Drops the games that the menu no longer leads to.
 pub fn tidy(todays_special: Choice) {
+  latest = latest_surprise().map(name_of)
   for key in Storage.keys(:local) {
     name = key.strip_prefix(prefix) else continue
-    if name.starts_with("special ") and name < name_of(todays_special) {
-      _ = store(:local, name, none)
-    }
+    is_earlier = name.starts_with("special ") and name < name_of(todays_special)
+    is_replaced = name.starts_with("surprise ") and name != latest
+    if is_earlier or is_replaced { _ = store(:local, name, none) }
   }
 }
 

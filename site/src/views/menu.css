@@ -22,6 +22,8 @@ h2 { color: var(--amber); font: italic 700 1.6rem var(--font-heading) }
 }
 
 .specials .dish { background: #16302f; border-color: #2b5653 }
+.back { grid-column: 1 / -1 }
 .dish:hover { filter: brightness(1.3) }
 .dish.dish[aria-current="true"] { border-color: var(--amber) }
 small { color: #cdbbaa }
+.progress { color: var(--amber); font-size: 0.85rem }

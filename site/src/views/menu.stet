@@ -1,11 +1,22 @@
 // The dialog in which a cone is chosen.
+import storage
 import widgets/dialog
 import ../menu/levels { levels }
 import ../menu/shift { Choice, stars }
 import ../session
+import ../shelf
 import ./rating { Stars }
 
 pub view Menu(on.close) {
+  var surprise = shelf.unfinished_surprise()
+  live other_tabs =
+    storage.watch(shelf.prefix, on.outside_change: @surprise = shelf.unfinished_surprise())
+
+  fn deal_surprise() {
+    session.deal_surprise()
+    on.close()
+  }
+
   fn choose(choice: Choice) {
     session.begin(choice)
     on.close()
@@ -29,6 +40,7 @@ pub view Menu(on.close) {
             "Par {level.par}" if best is some(moves) { ", best {moves}" }
           </small>
           <Stars count={best.map(moves => stars(moves, level.par)) else 0}/>
+          <Progress key={index} choice={:level(index)}/>
         </button>
       }
     </div>
@@ -46,11 +58,31 @@ pub view Menu(on.close) {
             "One cone a day, the same for everyone"
           }
         </small>
+        <Progress key={session.todays_special} choice={session.todays_special}/>
       </button>
-      <button class="plain dish" on.click={choose(session.new_surprise())}>
+      <button class="plain dish" on.click={deal_surprise()}>
         <b>"Chef's surprise"</b>
         <small>"A new cone every time"</small>
       </button>
+      if @surprise is some(surprise) {
+        <button
+          class="plain dish back"
+          aria-current={session.shift.choice == surprise}
+          on.click={choose(surprise)}
+        >
+          <b>"Back to the surprise"</b>
+          <Progress key={surprise} choice={surprise}/>
+        </button>
+      }
     </div>
   </dialog.Dialog>
+}
+
+view Progress(choice: Choice) {
+  var moves = shelf.moves_in(choice)
+  live other_tabs = storage.watch(shelf.prefix, on.outside_change: @moves = shelf.moves_in(choice))
+
+  if @moves > 0 {
+    <span class="progress">"{@moves.with_noun("move", "moves")} in"</span>
+  }
 }

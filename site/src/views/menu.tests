@@ -1,6 +1,6 @@
-import test_tabs { BrowserTab, css, open_blank_tab, wait }
+import test_tabs { BrowserTab, becomes_true, css, open_blank_tab, wait }
 import time { Date }
-import ../helpers { choose, leave_for, moves_and_par, open_game, play, title }
+import ../helpers { at_knife, choose, leave_for, moves_and_par, open_game, play, reload, title }
 import ../menu/shift { Shift }
 import ../words { describe_column }
 
@@ -9,6 +9,13 @@ with test_tabs
 fn rating(tab: BrowserTab, within: Str) -> Text { tab.name_of(css("{within} .stars")) }
 
 fn orders(tab: BrowserTab) -> List<Text> { tab.texts(css(".ticket ol")) }
+
+// Each marked dish of the open menu, by its name and its mark.
+fn marks(tab: BrowserTab) -> List<Text> { tab.texts(css(".dish:has(.progress) :is(b, .progress)")) }
+
+fn cone(tab: BrowserTab) -> List<Text?> {
+  List.filled_by(5, i => tab.attribute(css(".column:nth-of-type({i + 1})"), "aria-description"))
+}
 
 test "a win at par earns three stars, and leads on to the next level" {
   tab = open_game()
@@ -200,4 +207,124 @@ test "the game still opens if the saved scores are damaged" {
   tab.store(:local, "scores", "not scores")
   tab.visit("/")
   expect title(tab) == "1. First cut"
+}
+
+test "the menu marks each kept game that has moves, until it's won" {
+  set_time_limit(120s)
+  tab = open_game()
+  choose(tab, "2. The far side")
+  play(tab, "D E")
+  choose(tab, "4. Where there's smoke")
+  play(tab, "D/ A")
+  reload(tab)
+  expect title(tab) == "4. Where there's smoke"
+  tab.click("Menu")
+  expect marks(tab) == ["2. The far side", "2 moves in", "4. Where there's smoke", "2 moves in"]
+  tab.click(css(".dish", showing: "4. Where there's smoke"))
+  expect moves_and_par(tab)[0] == "2"
+  choose(tab, "2. The far side")
+  play(tab, "B/ E/")
+  expect tab.is_visible("Served in 4 moves")
+  tab.click("Menu")
+  expect tab.texts(css(".levels small"))[1] == "Par 4, best 4"
+  expect marks(tab) == ["4. Where there's smoke", "2 moves in"]
+  tab.click(css(".dish", showing: "2. The far side"))
+  expect moves_and_par(tab)[0] == "0"
+}
+
+test "the special's mark goes at midnight, and at a reload on the next day" {
+  set_time_limit(120s)
+  tab = open_game()
+  choose(tab, "Today's special")
+  play(tab, "B")
+  tab.click("Menu")
+  expect marks(tab) == ["Today's special", "1 move in"]
+  leave_for(tab, 24h)
+  expect marks(tab).is_empty()
+  reload(tab)
+  tab.click("Menu")
+  expect title(tab) == "The special for 2027-03-01" and marks(tab).is_empty()
+}
+
+test "a game that the rules couldn't have reached has no mark" {
+  set_time_limit(120s)
+  tab = open_game()
+  choose(tab, "Today's special")
+  play(tab, "B")
+  choose(tab, "1. First cut")
+  key = "kept/special 2027-03-01"
+  tab.store(:local, key, tab.stored(:local, key)?.replace(`{"turn":1}`, `{"turn":1},{"turn":1}`))
+  tab.click("Menu")
+  expect marks(tab).is_empty()
+  tab.click(css(".dish", showing: "Today's special"))
+  expect moves_and_par(tab)[0] == "0"
+}
+
+test "Back to the surprise gives the same cone, orders and par, as it was left" {
+  set_time_limit(120s)
+  tab = open_game()
+  choose(tab, "Chef's surprise")
+  play(tab, "B")
+  left = (cone(tab), orders(tab), moves_and_par(tab))
+  choose(tab, "1. First cut")
+  reload(tab)
+  expect title(tab) == "1. First cut"
+  tab.click("Menu")
+  expect marks(tab) == ["Back to the surprise", "1 move in"]
+  tab.click(css(".dish", showing: "Back to the surprise"))
+  expect (cone(tab), orders(tab), moves_and_par(tab)) == left
+  expect moves_and_par(tab)[0] == "1" and at_knife(tab) == "B"
+}
+
+test "the latest surprise is offered from its deal until it's won, and replaces the last" {
+  set_time_limit(120s)
+  tab = open_game()
+  tab.click("Menu")
+  expect not tab.is_visible("Back to the surprise")
+  tab.click(css(".dish", showing: "Chef's surprise"))
+  play(tab, "B")
+  choose(tab, "Chef's surprise")
+  latest = orders(tab)
+  expect tab.stored_keys(:local).count(key => key.starts_with("kept/surprise")) == 1
+  choose(tab, "1. First cut")
+  choose(tab, "Back to the surprise")
+  expect orders(tab) == latest and moves_and_par(tab)[0] == "0"
+
+  while tab.is_enabled("Hint") {
+    tab.click("Hint")
+    expect becomes_true(10s, () => tab.count(css(".suggested")) == 1)
+    tab.click(css(".suggested"))
+  }
+
+  tab.click("Menu")
+  expect not tab.is_visible("Back to the surprise")
+  tab.click("Close")
+  tab.press("r")
+  tab.click("Menu")
+  expect tab.is_visible("Back to the surprise") and marks(tab).is_empty()
+}
+
+test "an open menu follows another tab's games" {
+  set_time_limit(120s)
+  (first, second) = (open_game(), open_game())
+  first.click("Menu")
+  play(second, "C")
+  choose(second, "Chef's surprise")
+  play(second, "B C")
+  expect marks(first) == ["1. First cut", "1 move in", "Back to the surprise", "2 moves in"]
+}
+
+test "tabs on different surprises keep both games, and the menu leads to the later deal" {
+  set_time_limit(120s)
+  (first, second) = (open_game(), open_game())
+  choose(first, "Chef's surprise")
+  play(first, "B")
+  earlier = orders(first)
+  choose(second, "Chef's surprise")
+  play(second, "C D")
+  reload(first)
+  expect orders(first) == earlier and orders(second) != earlier and at_knife(first) == "B"
+  play(first, "C")
+  choose(first, "Back to the surprise")
+  expect orders(first) == orders(second) and at_knife(first) == "D"
 }

@@ -22,7 +22,7 @@ pub view Result() {
         if session.shift.choice.next_level() is some(next) {
           <button class="primary" autofocus on.click={session.begin(next)}>"Next cone"</button>
         } else {
-          <button class="primary" autofocus on.click={session.begin(session.new_surprise())}>
+          <button class="primary" autofocus on.click={session.deal_surprise()}>
             "Surprise me"
           </button>
         }
