@@ -24,7 +24,7 @@ pub live game = @attempt.game
 pub live can_undo = @attempt.can_undo()
 
 // The last step, for the drawings to act out.
-pub var happening = Happening.nothing
+pub var happening = Happening.arrival
 pub var happened_at = Clock.monotonic()
 
 // What became of the cut, if the last step was a shave.
@@ -88,8 +88,9 @@ pub fn deal_surprise() {
 task arrive_at_the_first_cone { arrive() }
 
 fn arrive() {
+  @happening = :arrival
   shelf.tidy(@todays_special)
-  keep_quietly()
+  shelf.keep(@attempt)
 }
 
 fn reopened() -> Attempt? {

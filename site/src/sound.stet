@@ -18,11 +18,11 @@ pub fn toggle() { @muted.set(@is_on) }
 
 pub fn accompany(happening: Happening, status: Status) {
   claim if not old @is_on { Speaker.hiss never called and Speaker.tune never called }
-  claim if old @is_on and happening != :nothing { Speaker.hiss called }
+  claim if old @is_on and happening is :turn | :cut(_) { Speaker.hiss called }
 
   if not @is_on { return }
   match happening {
-    :nothing => return
+    :nothing | :arrival => return
     :turn => Speaker.hiss(5200.0, 0.7, 0.07)
     :cut(cut) => {
       Speaker.hiss(2300.0, 0.35, 0.2)

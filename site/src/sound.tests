@@ -1,5 +1,5 @@
 import test_tabs
-import ./helpers { open_game, play, said }
+import ./helpers { choose, open_game, play, reload, said }
 
 with test_tabs
 
@@ -27,4 +27,16 @@ test "a turn starts a sound, and so does its shave" with Speaker = FakeSpeaker {
   tab.click("Shave C")
   expect Speaker.hiss.calls.size == 2
   expect Speaker.tune.calls.map(call => call.args.pitches) == [bell]
+}
+
+test "a game that comes back plays no sound" with Speaker = FakeSpeaker {} {
+  tab = open_game()
+  play(tab, "C/ B")
+  reload(tab)
+  choose(tab, "2. The far side")
+  choose(tab, "1. First cut")
+  for key in ["r", "z", "z"] { tab.press(key) }
+  expect Speaker.hiss.calls.size == 3 and Speaker.tune.calls.size == 1
+  play(tab, "E")
+  expect Speaker.hiss.calls.size == 4
 }

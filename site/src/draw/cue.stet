@@ -5,7 +5,8 @@ import ../rules/side { Side }
 // `before` is the side as it was when the knife went in.
 pub data Cut { side: Size, before: Side, verdict: Verdict }
 
-pub type Happening = nothing | turn | cut(Cut)
+// After an arrival, a cone has just been opened, and is shown as it stands.
+pub type Happening = nothing | arrival | turn | cut(Cut)
 
 // `age` is the time since the happening. Both times are in seconds.
 pub data Cue { happening: Happening, age: F64, seconds: F64 }

@@ -28,6 +28,7 @@ ol { margin: 0; padding: 0; list-style: none }
 
 .ticket[aria-current="true"] { background: #fffaee }
 .ticket.served { opacity: 0.5; rotate: -2deg }
+.still .ticket { transition: none }
 
 h3 { display: flex; justify-content: space-between; align-items: baseline; font-size: 1em; line-height: 1.6 }
 small { color: #a33d08; font-size: 0.72em; letter-spacing: 0.06em; text-transform: uppercase }
@@ -50,7 +51,7 @@ small { color: #a33d08; font-size: 0.72em; letter-spacing: 0.06em; text-transfor
 }
 
 @media (prefers-reduced-motion: no-preference) {
-  .stamp { animation: stamp 0.3s ease-in }
+  .stamp.fresh { animation: stamp 0.3s ease-in }
 }
 
 @keyframes stamp { from { opacity: 0; scale: 2.2 } }

@@ -8,19 +8,26 @@ import ./swatch { Swatch }
 pub view Line() {
   served = session.game.plates.size
 
-  <ol class="rail" aria-label="Orders">
+  <ol class="rail" class.still={session.happening == :arrival} aria-label="Orders">
     for place, order in session.game.orders key place {
       <Ticket
         customer={Customer.all[place]}
         order={order}
         is_served={place < served}
+        is_just_served={place == served - 1 and session.last_cut == :accepted}
         is_next={place == served}
       />
     }
   </ol>
 }
 
-view Ticket(customer: Customer, order: Order, is_served: Bool, is_next: Bool) {
+view Ticket(
+  customer: Customer,
+  order: Order,
+  is_served: Bool,
+  is_just_served: Bool,
+  is_next: Bool,
+) {
   <li
     class="ticket"
     class.served={is_served}
@@ -36,6 +43,8 @@ view Ticket(customer: Customer, order: Order, is_served: Bool, is_next: Bool) {
         <li><Swatch piece={Piece { ingredient }}/>{ingredient.name}</li>
       }
     </ol>
-    if is_served { <span class="stamp">"Served"</span> }
+    if is_served {
+      <span class="stamp" class.fresh={is_just_served}>"Served"</span>
+    }
   </li>
 }

@@ -1,5 +1,5 @@
 import test_tabs { BrowserTab, css }
-import ../helpers { choose, open_game }
+import ../helpers { choose, open_game, play, reload }
 
 with test_tabs
 
@@ -14,4 +14,20 @@ test "a ticket's pictures match its words, and follow a change of level" {
   expect [pictured(tab, 1), pictured(tab, 2)] == ["meat", "pepper"]
   choose(tab, "3. Trimmings")
   expect [pictured(tab, 1), pictured(tab, 2), pictured(tab, 3)] == ["onion", "pepper", "meat"]
+}
+
+test "a ticket is stamped as it's served, and not again when its game comes back" {
+  tab = open_game()
+  play(tab, "C/")
+  expect tab.count(css(".stamp.fresh")) == 1 and tab.count(css(".rail.still")) == 0
+  if each(true, false) {
+    reload(tab)
+  } else {
+    choose(tab, "2. The far side")
+    choose(tab, "1. First cut")
+  }
+
+  expect tab.count(css(".still .stamp")) == 1 and tab.count(css(".stamp.fresh")) == 0
+  play(tab, "E/")
+  expect tab.texts(css(".ticket:has(.fresh) h3")) == ["Otto"]
 }

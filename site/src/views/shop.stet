@@ -8,11 +8,12 @@ import ./timing { cue_at, prefers_stillness }
 
 fn animate(canvas: HTMLCanvasElement) {
   pen = canvas.get_context("2d") else return
-  var facing = 0.0, last_frame = await Window.next_frame()
+  var facing = F64(session.game.spit.facing), last_frame = await Window.next_frame()
   loop {
     now = await Window.next_frame()
     spit = session.game.spit
-    seconds = if prefers_stillness() { 60.0 } else { (now - last_frame) / 1000.0 }
+    is_still = prefers_stillness() or session.happening == :arrival
+    seconds = if is_still { 60.0 } else { (now - last_frame) / 1000.0 }
     facing = swing(facing, F64(spit.facing), F64(spit.sides.size), seconds)
     last_frame = now
     draw_scene(pen, begin_frame(canvas, pen), session.game, facing, cue_at(now))

@@ -1,5 +1,5 @@
 import test_tabs { BrowserTab, TestColor, css, wait }
-import ../helpers { open_game }
+import ../helpers { choose, open_game }
 
 with test_tabs
 
@@ -34,6 +34,24 @@ test "with reduced motion, the cone is in place by the next frame" {
   tab.set_frame_rate(60)
   tab.set_reduced_motion(true)
   tab.click("Turn to C")
+  wait(50ms)
+  expect shows_pepper_in_front(tab)
+}
+
+test "a game that comes back has its cone in place by the first frame" {
+  set_time_limit(120s)
+  tab = open_game()
+  tab.resize(1280, 800)
+  tab.click("Turn to C")
+  if each(true, false) {
+    tab.reload()
+  } else {
+    choose(tab, "2. The far side")
+    wait(2s)
+    tab.set_frame_rate(60)
+    choose(tab, "1. First cut")
+  }
+
   wait(50ms)
   expect shows_pepper_in_front(tab)
 }
