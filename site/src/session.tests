@@ -1,7 +1,9 @@
+import json
 import random
 import test_tabs { BrowserTab, css }
-import ./helpers { choose, moves_and_par, open_game, served }
+import ./helpers { choose, moves_and_par, open_game, reload, served, title }
 import ./menu/levels { levels }
+import ./solver/search { solve }
 import ./words { describe_column, letter }
 
 with test_tabs
@@ -45,5 +47,109 @@ test "the page keeps to the rules through any mix of keys, Undo and Start over" 
 
     expect_shown(tab, games[games.size - 1])
     expect tab.is_disabled("Undo") == (games.size == 1 and before_start_over is none)
+  }
+}
+
+// What one tab should show. `games` runs from the level's start to the game on the screen.
+data Screen { level: Size, games: List<Game>, before_start_over: List<Game>? = none }
+
+fn Screen.game(self) -> Game { @games[@games.size - 1] }
+
+// What the browser should hold for each level.
+data Browser { unfinished: Map<Size, List<Game>> = Map(), best: Map<Size, Int> = Map() }
+
+fn Browser.open(self, level: Size) -> Screen {
+  Screen { level, games: @unfinished.get(level) else [Shift(:level(level)).start] }
+}
+
+fn Browser.change(edit self, edit screen: Screen, take games: List<Game>) {
+  screen = Screen { level: screen.level, games }
+  (level, latest) = (screen.level, screen.game())
+  if latest.status() == :won {
+    _ = @unfinished.swap_remove(level)
+    @best[level] = min(latest.moves, @best.get(level) else latest.moves)
+  } else {
+    @unfinished[level] = screen.games
+  }
+}
+
+fn take_step(tab: BrowserTab, step: Step, edit screen: Screen, edit browser: Browser) {
+  next = screen.game().played(step) else return
+  tab.press(if step is :turn(side) { letter(side).lower_ascii() } else { "s" })
+  games = screen.games + [next]
+  browser.change(edit screen, games)
+}
+
+type Deed = turn | shave | win | undo | start_over | pick | reload
+
+fn carry_out(
+  tab: BrowserTab,
+  deed: Deed,
+  number: Size,
+  edit screen: Screen,
+  edit browser: Browser,
+) {
+  games = copy screen.games
+  is_won = screen.game().status() == :won
+  match deed {
+    :turn => take_step(tab, :turn(number), edit screen, edit browser)
+    :shave => take_step(tab, :shave, edit screen, edit browser)
+    :win => if solve(screen.game(), 200) is :plan(steps) {
+      for step in steps { take_step(tab, step, edit screen, edit browser) }
+    }
+    :undo => {
+      tab.press("z")
+      earlier = screen.before_start_over.take() else games[..games.size - 1]
+      if not earlier.is_empty() { browser.change(edit screen, earlier) }
+    }
+    :start_over => {
+      tab.press("r")
+      if games.size == 1 { return }
+      browser.change(edit screen, games[..1])
+      if not is_won { screen.before_start_over = games }
+    }
+    :pick => {
+      level = number % 2
+      choose(tab, "{level + 1}. {levels[level].name}")
+      if level != screen.level or is_won { screen = browser.open(level) }
+    }
+    :reload => {
+      reload(tab)
+      var level = screen.level
+      if is_won {
+        level = 0
+        while browser.best.has(level) { level += 1 }
+      }
+
+      screen = browser.open(level)
+    }
+  }
+}
+
+test "two tabs keep to the rules for kept games, through any mix of play, the menu and reloads" {
+  set_time_limit(120s)
+  tabs = [open_game(), open_game()]
+  var rng = random.new(each(1, 2, 3)), browser = Browser {}
+  var screens = [browser.open(0), browser.open(0)]
+  deeds = Deed.all[..] + [Deed.turn, :turn, :undo]
+  for _ in 0..60 {
+    who = rng.below(2)
+    carry_out(
+      tabs[who],
+      deeds[rng.below(deeds.size)],
+      rng.below(5),
+      edit screens[who],
+      edit browser,
+    )
+    for i, tab in tabs {
+      Screen { level, games, before_start_over } = screens[i]
+      expect title(tab) == "{level + 1}. {levels[level].name}"
+      expect_shown(tab, screens[i].game())
+      expect tab.is_disabled("Undo") == (games.size == 1 and before_start_over is none)
+    }
+
+    saved = json.decode<Scores>(tabs[who].stored(:local, "scores") else `{"best":{}}`)
+    expect saved.best
+      == Map.of(browser.best.keys(), level => ("level {level + 1}", browser.best[level]))
   }
 }
