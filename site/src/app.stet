@@ -3,7 +3,9 @@ import icons { Icon }
 import widgets/shortcuts
 import ./hints
 import ./keys { Action, commands }
+import ./menu/scores { Scores }
 import ./session
+import ./shelf
 import ./sound { Speaker, WebAudio }
 import ./views/board { Board }
 import ./views/controls { Controls }
@@ -14,6 +16,14 @@ import ./views/result { Result }
 import ./views/shop { Shop }
 
 with Speaker = WebAudio {}
+
+// Only a step that's played makes a sound or records a score, so a game that comes back does
+// neither.
+claim never uses Speaker except [session.play]
+claim never uses Scores.record except [session.play]
+
+// So the scores aren't written in some other way. `shelf.store` keeps to keys of its own.
+claim never uses Storage.set except [session.record_win, sound.toggle, shelf.store]
 
 type Popup = menu | help
 

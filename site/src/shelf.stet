@@ -78,6 +78,9 @@ fn write(name: Str, text: Str) {
 
 // If this fails, it drops the older text too, which would otherwise come back in place of the new.
 fn store(area: page.StorageArea, name: Str, text: Str?) -> Bool {
+  // No game is ever saved over the scores, and none is dropped along with them.
+  claim before Storage.set(_, changed) { changed.starts_with("kept/") }
+
   key = prefix + name
   if Storage.get(area, key) == text or Storage.set(area, key, text) { return true }
   _ = Storage.set(area, key, none)

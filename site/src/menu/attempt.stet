@@ -11,6 +11,7 @@ pub type Attempt {
 }
   // The game is always one that the rules reach from this cone's start.
   claim replayed(@shift.start, @steps) == @game
+  claim replayed(@shift.start, @abandoned) is not none
 
 pub fn Attempt.new(take shift: Shift) -> Attempt {
   claim result.shift == shift and result.steps.is_empty() and not result.can_undo()
@@ -37,6 +38,7 @@ pub fn Attempt.play(edit self, step: Step) -> Bool {
     identical(self, old self)
   }
 
+  proof one_more_step(@shift.start, @steps, step)
   if not @game.play(step) { return false }
   @steps.push(step)
   @abandoned.clear()
@@ -53,7 +55,14 @@ pub fn Attempt.undo(edit self) -> Bool {
 
   if not @can_undo() { return false }
   steps = if @steps.is_empty() { @abandoned[..] } else { @steps[..@steps.size - 1] }
-  self = Attempt.after(@shift, steps) else panic("These steps have been played before.")
+  if @steps.last() is some(last) {
+    proof one_more_step(@shift.start, steps, last)
+  }
+
+  prove replayed(@shift.start, steps) is not none
+  @game = @shift.start.after(steps) else panic("These steps have been played before.")
+  @steps = steps
+  @abandoned.clear()
   true
 }
 
@@ -69,4 +78,13 @@ pub fn Attempt.start_over(edit self) -> Bool {
   @steps.clear()
   @game = @shift.start
   true
+}
+
+proof fn one_more_step(start: Game, steps: [Step], step: Step) {
+  claim replayed(start, steps + [step])
+    == if replayed(start, steps) is some(game) { game.played(step) } else { none }
+
+  if steps.size > 0 and start.played(steps[0]) is some(next) {
+    one_more_step(next, steps[1..], step)
+  }
 }

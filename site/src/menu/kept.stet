@@ -16,6 +16,12 @@ pub data KeptGame { choice: Choice, sides: Sides, orders: List<Order>, steps: Li
 pub KeptGame is Json { is_saved = true }
 
 pub fn KeptGame.new(attempt: Attempt) -> KeptGame {
+  // An unfinished game comes back as it was left, with each of its steps.
+  claim if attempt.game.status() != :won {
+    back = resume(attempt.shift, result)
+    back.game == attempt.game and back.steps == attempt.steps
+  }
+
   Shift { choice, start, .. } = attempt.shift
   KeptGame { choice, sides: start.spit.sides, orders: start.orders, steps: attempt.steps }
 }
@@ -37,6 +43,7 @@ fn KeptGame.is_of(self, shift: Shift) -> Bool {
 // Goes on with the kept game, if it's an unfinished one on this cone, and otherwise starts afresh.
 pub fn resume(shift: Shift, kept: KeptGame?) -> Attempt {
   claim result.shift == shift and result.abandoned.is_empty()
+  claim result.steps.is_empty() or result.game.status() != :won
   claim if kept is some(found)
       and found.is_of(shift)
       and replayed(shift.start, found.steps) is some(game)
