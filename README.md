@@ -106,7 +106,7 @@ return, and no claim says what the page draws.
 - A plan from the search wins, and no sequence of steps wins in fewer moves. If the search says that
   there's no way to finish, there's none.
 - A hint never gives up. It ends with one of those two answers, for the position that it was asked
-  about, or else it's taken away. That it does end, and is taken away just when the position
+  about, unless it's taken away first. That it does end, and is taken away just when the position
   changes, is only tested.
 - A game that the commentary takes for lost can't be won. The reverse isn't so: a game can be past
   saving before the page says that it is.
@@ -115,6 +115,19 @@ return, and no claim says what the page draws.
 - A cut is judged acceptable before a shave exactly when the shave would serve it.
 
 Putting those answers into sentences is only tested.
+
+**Kept games**
+
+- The game in play is always one that the rules reach from its cone's start, whatever was found in
+  storage.
+- What's saved of an unfinished game brings back that very game, with each of its steps. One that's
+  won, is of another cone, or has a step that the rules refuse, starts afresh. Writing it to
+  storage, finding it again, and choosing the cone at a reload, are only tested.
+- Undo takes back the last step, or else a Start over on an unfinished game. That chance ends at the
+  next step, and a game that comes back doesn't have it. Start over does nothing before the first
+  move, and leaves nothing to undo after a win.
+- Only playing a step can record a score or make a sound, and keeping or dropping a game writes only
+  to keys that begin with "kept/", so never to the scores.
 
 **Scores and sound**
 
@@ -142,10 +155,15 @@ Putting those answers into sentences is only tested.
   pixels. So are the gauge of every stage, by its pips and its color, and the flames for each side
   of the first level and two of the last. The layout is compared with the buttons over it, on a
   phone and on a desktop.
+- **That the right game is kept.** Three random runs of play, the menu and reloads, in two tabs, are
+  compared with a plain model of the levels' games and scores. Specials, surprises, damaged games
+  and full storage have tests of their own.
+- **That no hint shows unasked.** Two random runs say exactly when one shows, and every page test
+  checks after each event that no hint is held for another position.
 - **All else that the page shows and does:** the tickets, the commentary, the hints' words, the
-  buttons and keys, Undo, the menu, the saved scores and the change of day at midnight. Two runs of
-  random keys are compared with a plain list of games. Whatever a side's button shows is also given
-  to a screen reader, and nothing is wider than its room at five widths from 320 pixels up.
+  buttons and keys, the menu and its marks, the saved scores and the change of day at midnight. Two
+  runs of random keys are compared with a plain list of games. Whatever a side's button shows is also
+  given to a screen reader, and nothing is wider than its room at five widths from 320 pixels up.
 
 The picture of the shop has only a spot check, and was otherwise judged by eye, as were the
 animations. The tests count the sounds that a fake speaker is asked for. They run the real
@@ -158,10 +176,11 @@ speaker's code too, but don't check what comes out of it, and nobody has listene
 | rules/ | The pieces, the spit, the orders and the game, with their claims, and what a win is |
 | solver/ | An A* search, its estimate, and the dealer of new cones |
 | solver/proofs/ | Why the estimate is never too high, and why the search's answers are true |
-| menu/ | The levels, the customers, the stars and the scores |
+| menu/ | The levels, the customers, the stars and the scores, a try at a cone, and what's saved of one |
 | draw/ | The map and the shop, on 2D canvases |
 | views/ | The markup round the canvases, and its styles |
 | session.stet, hints.stet | The game that's being played, and its hint |
+| shelf.stet | The kept games, in the browser's storage |
 
 The page uses Stet's look, icons, dialog and shortcuts. It leaves out toasts, since its one line of
 commentary has to stay in view, and tooltips, since each side already says what a turn would cook,

@@ -59,6 +59,7 @@ pub fn Attempt.undo(edit self) -> Bool {
     proof one_more_step(@shift.start, steps, last)
   }
 
+  // So the panic below never happens.
   prove replayed(@shift.start, steps) is not none
   @game = @shift.start.after(steps) else panic("These steps have been played before.")
   @steps = steps
