@@ -17,7 +17,8 @@ The map has a column for each side of the cone, with each ring's layers running 
 The pieces that touch a column's dashed line are its next cut.
 
 **Click a side to turn it to the knife, and click it again to shave it.** Or press its letter. S
-shaves, Z undoes, R starts over, H gives a hint, M opens the menu and ? shows the rules.
+shaves, Z undoes, Backspace rewinds, R starts over, H gives a hint, M opens the menu and ? shows the
+rules.
 
 ## The rules
 
@@ -37,15 +38,53 @@ Where it's silent, the page decides as follows.
 - The line is served from the front, and a ticket is matched from top to bottom. Any other cut is
   scrap, at no cost but the pieces.
 - Par is the fewest moves possible. It earns three stars, up to two more moves earn two, and any
-  other win earns one. Undo and hints cost nothing.
+  other win earns one. Undo, hints and Rewind cost no stars.
 - A hint goes at the next step, Undo, Start over or change of cone, and stays away until it's asked
   for again.
 - The page says that a game is lost when a piece burns, or a cut that's needed has gone. It doesn't
-  search unasked to say so sooner, since that gives away the puzzle.
+  search unasked to say so sooner, since that gives away the puzzle. Wherever it or a hint says that
+  there's no way to finish, it suggests Rewind.
+- Picking the side at the knife, or pressing S, says why if it can't be shaved. That isn't help, and
+  a hint or a Rewind that's under way stays. The reason goes when a hint would, or when help is asked
+  for.
 - The specials are dealt in the browser, and none may change. The day is the one on the player's own
   calendar. A special that's open at midnight can still be finished, and counts for its own day.
 - The browser keeps the best score for each level and special, and the sound switch. With the sound
-  on, every step that's played starts a sound.
+  on, every step that's played starts a sound. The menu shows the stars of each level's best, and of
+  today's special once it's won.
+- In a window that's wider than it's tall and at most 500 pixels high, as on a phone held sideways,
+  the shop is left out, and the map stands beside the tickets, the commentary and the buttons.
+
+**Rewind**
+
+- From a game that can't be won, burnt or not, it goes back to the latest position that can be. From
+  one that was won over par, or can only be, it goes back to the latest that can be won at par.
+  Otherwise it moves nothing, and says "You're on course for par." A turn and its shave are separate
+  steps.
+- It's disabled before the first move and after a win at par, and its key then does nothing. The
+  result card offers it after a win over par.
+- It names the earliest step taken back, and then the best finish. It lights no side and plays no
+  sound. Its words go when a hint would, and each replaces the other.
+- While it searches, the page says so and stays playable. Whatever would take its words away calls it
+  off, and nothing moves. It never guesses or gives up. It takes at least a fifth of a second, so
+  that even a quick one can be called off.
+- The rewound game is the one kept. One Undo takes back the latest Rewind that moved an unfinished
+  game, on the same terms as Start over. If one follows the other, only the later can be taken back.
+
+**The hat**
+
+- A win at par without help earns a chef's hat. Stars and best scores take no account of help.
+- A game is helped from the moment that a hint or Rewind is asked for, even if it's called off, and
+  the page then shows "Helped" by the move count. Undo isn't help, and nor is the key of a button
+  that's disabled.
+- It stays helped through Undo, Start over, reloads and changes of cone, even with no move made.
+  Starting afresh after a win clears that.
+- Help is kept with its game. So asking for it counts as a change to that game, it doesn't mark the
+  one on another tab's screen, and it goes with a game that can't be saved or read.
+- The result card shows the hat if this win earned it, and otherwise says what would have. The menu
+  shows it for each level, and today's special, that has ever earned it. A surprise's isn't kept.
+- Scores and games that were saved before there were hats still open. Such a score has no hat, and
+  such a game counts as not helped.
 
 **Keeping a game**
 
@@ -73,12 +112,16 @@ Where it's silent, the page decides as follows.
 - With storage full, play goes on, and a game that can't be saved is kept until the page is left.
   What was saved of it before is dropped, so that an older position never comes back in its place.
 
-Three things must always hold.
+Six things must always hold.
 
 1. A game that comes back is the one that the player left on that cone, and never one that the rules
    couldn't reach.
 2. Keeping, restoring or dropping a game never changes a best score.
 3. A hint shows only if it has been asked for since the position last changed.
+4. Rewind lands only on a position from this very game, and it's the latest that can be won, or won
+   at par, as promised.
+5. A hat is earned only by a win at par in a game that wasn't helped, and is never lost.
+6. Rewind, and undoing it, never change a best score.
 
 ## What's proved
 
