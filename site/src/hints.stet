@@ -3,10 +3,10 @@ import ./rules/game { Game }
 import ./session
 import ./solver/search { Answer, Search }
 
-const positions_per_pause = 15
+const positions_per_pause = 50
 
 // After this many, the player is told that the search is a long one.
-const usual_pauses = 100
+const usual_pauses = 30
 
 // `answer` is none when the search begins, and undecided once it has run for longer than usual.
 pub type Hint { pub readonly game: Game, pub readonly answer: Answer? }

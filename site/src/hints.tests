@@ -126,42 +126,50 @@ test "there's no hint once the game is won or burnt" {
 test "a hint that's still being worked out is dropped if the player moves" {
   set_time_limit(120s)
   tab = open_game()
-  choose(tab, "10. Match day")
-  play(tab, "B A")
+  choose(tab, "9. The big cone")
+  play(tab, "G B")
   tab.click("Hint")
   expect said(tab) == "The chef is thinking…"
   tab.click("Undo")
   wait(1s)
-  expect said(tab) == "Side B has what Mira wants, but it isn't done yet."
-  play(tab, "A")
-  expect said(tab) == "Side A isn't Mira's order. Shave it for scrap, or turn again."
+  expect said(tab) == "Side G isn't Mira's order. Shave it for scrap, or turn again."
+  play(tab, "B")
+  expect said(tab) == "Side B isn't Mira's order. Shave it for scrap, or turn again."
   tab.click("Hint")
-  wait(1s)
+  wait(250ms)
   expect said(tab) == still_looking
 }
 
 test "a long search is dropped too if the player moves, and doesn't come back" {
   set_time_limit(120s)
   tab = open_game()
-  choose(tab, "10. Match day")
-  play(tab, "B A")
+  choose(tab, "9. The big cone")
+  play(tab, "G B")
   tab.click("Hint")
   expect becomes_true(1s, () => said(tab) == still_looking)
   tab.click("Undo")
   wait(1s)
-  play(tab, "A")
-  expect said(tab) == "Side A isn't Mira's order. Shave it for scrap, or turn again."
+  play(tab, "B")
+  expect said(tab) == "Side B isn't Mira's order. Shave it for scrap, or turn again."
 }
 
 test "a long search of a game that can't be won ends by saying so" {
   set_time_limit(120s)
   tab = open_game()
-  choose(tab, "3. Trimmings")
-  play(tab, "E A")
+  choose(tab, "12. Last orders")
+  play(tab, "G")
   tab.click("Hint")
   expect becomes_true(1s, () => said(tab) == still_looking)
   wait(5s)
   expect said(tab) == "There's no way to finish from here. Undo a move, and ask again."
+}
+
+test "a hint says at once that a first turn to B loses level 10" {
+  tab = open_game()
+  choose(tab, "10. Match day")
+  play(tab, "B")
+  tab.click("Hint")
+  expect said(tab).starts_with("There's no way to finish from here.")
 }
 
 test "a hint finds a win that takes a long search" {
@@ -173,5 +181,5 @@ test "a hint finds a win that takes a long search" {
   play(tab, "C A")
   tab.click("Hint")
   wait(2s)
-  expect said(tab) == "Don't shave. Turn to B. You can finish in 12 moves in all."
+  expect said(tab) == "Don't shave. Turn to E. You can finish in 12 moves in all."
 }

@@ -10,6 +10,7 @@ import ../rules/remnant { follows_from, ingredients_at, is_remnant }
 import ../rules/side { Side, Stack }
 import ../rules/spit { Spit }
 import ../rules/winning { can_fill, is_shaved, is_turned, line_after_shave }
+import ./spoilage { is_spoiled }
 
 part proofs/estimate
 
@@ -93,6 +94,17 @@ pub fn Survey.fewest_moves(self, game: Game) -> Int? {
   prove has_every_source(sources, game.waiting(), sides)
   proof every_win_is_scheduled(sources, uses, game.waiting(), game.spit)
   earliest_finish(sources, edit uses, 0)
+}
+
+// Whether someone in the line wants a plate whose every cut has gone or is spoiled.
+pub fn Survey.has_spoiled_order(self, game: Game) -> Bool {
+  proved require @covers(game)
+
+  @places[game.plates.size..].any(places => places.all(place => is_lost_at(place, game.spit.sides)))
+}
+
+fn is_lost_at(place: Place, sides: [Side]) -> Bool {
+  sides[place.side].radius() < place.radius or is_spoiled(sides[place.side], place.radius)
 }
 
 fn source_at(place: Place, sides: [Side]) -> Source? {

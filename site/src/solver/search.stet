@@ -28,6 +28,7 @@ data Route { game: Game, steps: List<Step>, bound: Int }
 type Routes {
   start: Game,
   survey: Survey,
+  drops_spoiled: Bool,
   frontier: Heap<Route> = Heap(),
 
   // The fewest moves to each position so far.
@@ -48,10 +49,11 @@ pub type Search { routes: Routes }
 
 pub spec fn Search.start(self) -> Game { @routes.start }
 
-pub fn Search.new(start: Game) -> Search {
+// It's far quicker to find that a game is lost if routes with a spoiled order are dropped.
+pub fn Search.new(start: Game, drops_spoiled: Bool = true) -> Search {
   claim result.start() == start
 
-  var routes = Routes { start, survey: Survey(start) }
+  var routes = Routes { start, survey: Survey(start), drops_spoiled }
   routes.add_with_shave(start, [])
   Search { routes }
 }
@@ -77,10 +79,11 @@ pub fn Search.run(edit self, budget: Int) -> Answer {
   :undecided
 }
 
+// This keeps spoiled routes, because the specials depend on just what it settles within a budget.
 pub fn solve(game: Game, budget: Int) -> Answer {
   claim result.is_true_of(game)
 
-  var search = Search(game)
+  var search = Search(game, drops_spoiled: false)
   search.run(budget)
 }
 
@@ -134,6 +137,7 @@ fn Routes.add(edit self, game: Game, steps: List<Step>) {
 
   if game.status() == :burnt { return }
   proof estimate.survey_still_covers(@survey, @start, game)
+  if @drops_spoiled and @survey.has_spoiled_order(game) { return }
   moves_left = @survey.fewest_moves(game) else return
   position = position_of(game)
   if @reached.get(position) is some(moves) and moves <= game.moves {

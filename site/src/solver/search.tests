@@ -23,6 +23,18 @@ pub fn can_win_within(game: Game, moves: Int) -> Bool {
   false
 }
 
+// The answer that a hint gets. It has to be as good as the dealer's, which drops fewer routes.
+fn settle(game: Game) -> Answer {
+  var search = Search(game)
+  answer = search.run(100_000)
+  match solve(game, 100_000) {
+    :plan(steps) => expect answer is :plan(own) and moves_in(own) == moves_in(steps)
+    else => expect answer == :impossible
+  }
+
+  answer
+}
+
 // Small games with two ingredients, of which a fair share can be won.
 fn small_game(seed: Int) -> Game {
   var rng = random.new(seed)
@@ -37,7 +49,7 @@ test "the search agrees with trying everything" {
   var winnable = 0, hopeless = 0
   for seed in 0..150 {
     game = small_game(seed)
-    match solve(game, 100_000) {
+    match settle(game) {
       :plan(steps) => {
         winnable += 1
         expect not can_win_within(game, min(moves_in(steps) - 1, 5))
@@ -74,7 +86,7 @@ test "the search agrees with trying everything, part of the way through every le
   for level in 0..levels.size {
     for seed in 0..12 {
       game = position_in(level, 100 * level + seed)
-      match solve(game, 100_000) {
+      match settle(game) {
         :plan(steps) => {
           winnable += 1
           expect wins(game, steps) and not can_win_within(game, moves_in(steps) - 1)
@@ -126,4 +138,11 @@ test "a search that has found its plan gives the same one when it's run again" {
   answer = search.run(100)
   expect answer is :plan(_)
   for _ in 0..20 { expect search.run(100) == answer }
+}
+
+// The turn cooks side F's hollows to done, while the rest of Otto's cut is still buried and raw.
+test "a game with a spoiled order is settled without exploring it" {
+  start = read_game(levels[9].sides, levels[9].orders)
+  var search = Search(start.after(read_steps("B")) else panic("Not allowed."))
+  expect search.run(1) == :impossible
 }
