@@ -21,6 +21,10 @@ main { display: grid; grid-template-columns: minmax(0, 1fr) minmax(0, 2fr); gap:
 h2 { font-size: 1.35rem }
 hgroup p { margin-top: 2px; color: #cdbbaa; font-size: 0.92rem; line-height: 1.35 }
 
+/* "Helped" hangs under the count, so the map doesn't jump when it appears. */
+.tally { position: relative; align-self: start; padding-bottom: 8px }
+.helped { position: absolute; bottom: -6px; color: var(--amber); font-size: 0.8rem; line-height: 1 }
+
 .score { display: flex; gap: 18px; margin: 0; text-align: center }
 dt { color: #cdbbaa; font-size: 0.7rem; letter-spacing: 0.08em; text-transform: uppercase }
 dd { margin: 0; font: 700 1.8rem/1.1 var(--font-heading); font-variant-numeric: lining-nums }

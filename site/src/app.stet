@@ -73,10 +73,13 @@ view Page() {
             <h2>{session.title}</h2>
             <p>{session.shift.note}</p>
           </hgroup>
-          <dl class="score">
-            <div><dt>"Moves"</dt><dd>{session.game.moves}</dd></div>
-            <div><dt>"Par"</dt><dd>{session.shift.par}</dd></div>
-          </dl>
+          <div class="tally">
+            <dl class="score">
+              <div><dt>"Moves"</dt><dd>{session.game.moves}</dd></div>
+              <div><dt>"Par"</dt><dd>{session.shift.par}</dd></div>
+            </dl>
+            if session.is_helped { <p class="helped">"Helped"</p> }
+          </div>
         </div>
         <Line/>
         <div class="stage">

@@ -26,6 +26,8 @@ pub fn moves_and_par(tab: BrowserTab) -> List<Text> { tab.texts(css(".score dd")
 
 pub fn moves_made(tab: BrowserTab) -> Text { moves_and_par(tab)[0] }
 
+pub fn is_helped(tab: BrowserTab) -> Bool { tab.is_visible("Helped") }
+
 pub fn at_knife(tab: BrowserTab) -> Text { tab.texts(css(".column:has(.knife) .head b")).join("") }
 
 pub fn served(tab: BrowserTab) -> List<Text> { tab.texts(css(".ticket.served h3")) }

@@ -45,6 +45,7 @@ fn think() {
   @hint = none
   game = session.game
   if game.status() != :cooking { return }
+  session.accept_help()
   @hint = Hint { game, answer: none }
   var search = Search(game), pauses = 0
   loop {

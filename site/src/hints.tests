@@ -1,6 +1,8 @@
 import random
 import test_tabs { BrowserTab, becomes_true, css, wait }
-import ./helpers { choose, leave_for, moves_and_par, open_game, play, said, title }
+import ./helpers {
+  choose, is_helped, leave_for, moves_and_par, open_game, play, reload, said, title,
+}
 
 with test_tabs
 
@@ -120,7 +122,7 @@ test "there's no hint once the game is won or burnt" {
   ending = said(tab)
   tab.press("h")
   wait(1s)
-  expect said(tab) == ending and tab.is_disabled("Hint")
+  expect said(tab) == ending and tab.is_disabled("Hint") and not is_helped(tab)
 }
 
 test "a hint that's still being worked out is dropped if the player moves" {
@@ -182,4 +184,34 @@ test "a hint finds a win that takes a long search" {
   tab.click("Hint")
   wait(2s)
   expect said(tab) == "Don't shave. Turn to E. You can finish in 12 moves in all."
+}
+
+test "a game is helped as soon as a hint is asked for, even if that's called off" {
+  tab = open_game()
+  choose(tab, "9. The big cone")
+  play(tab, "G B")
+  expect not is_helped(tab)
+  tab.click("Hint")
+  expect said(tab) == "The chef is thinking…" and is_helped(tab)
+  tab.click("Undo")
+  expect is_helped(tab)
+}
+
+test "a game stays helped until it starts afresh after a win" {
+  set_time_limit(120s)
+  tab = open_game()
+  tab.click("Hint")
+  reload(tab)
+  expect is_helped(tab)
+  play(tab, "C/ E/")
+  for key in ["z", "r"] { tab.press(key) }
+  choose(tab, "2. The far side")
+  expect not is_helped(tab)
+  choose(tab, "1. First cut")
+  play(tab, "C/ E/")
+  expect is_helped(tab)
+  if each(true, false) { tab.click("Play again") } else { choose(tab, "1. First cut") }
+  expect not is_helped(tab)
+  reload(tab)
+  expect title(tab) == "1. First cut" and not is_helped(tab)
 }

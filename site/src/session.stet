@@ -22,6 +22,7 @@ pub live shift = @attempt.shift
 pub live title = if @shift.choice == @todays_special { "Today's special" } else { @shift.title }
 pub live game = @attempt.game
 pub live can_undo = @attempt.can_undo()
+pub live is_helped = @attempt.is_helped
 
 // The last step, for the drawings to act out.
 pub var happening = Happening.arrival
@@ -71,6 +72,11 @@ pub fn take_back() {
 
 pub fn start_over() {
   if @attempt.start_over() { keep_quietly() }
+}
+
+pub fn accept_help() {
+  @attempt.accept_help()
+  shelf.keep(@attempt)
 }
 
 pub fn begin(choice: Choice) {

@@ -1,7 +1,7 @@
 import json
 import random
 import test_tabs { BrowserTab, css }
-import ./helpers { choose, moves_and_par, open_game, reload, served, title }
+import ./helpers { choose, is_helped, moves_and_par, open_game, reload, served, title }
 import ./menu/levels { levels }
 import ./solver/search { solve }
 import ./words { describe_column, letter }
@@ -51,26 +51,36 @@ test "the page keeps to the rules through any mix of keys, Undo and Start over" 
 }
 
 // What one tab should show. `games` runs from the level's start to the game on the screen.
-data Screen { level: Size, games: List<Game>, before_start_over: List<Game>? = none }
+data Screen {
+  level: Size,
+  games: List<Game>,
+  is_helped: Bool = false,
+  before_start_over: List<Game>? = none,
+}
 
 fn Screen.game(self) -> Game { @games[@games.size - 1] }
 
 // What the browser should hold for each level.
-data Browser { unfinished: Map<Size, List<Game>> = Map(), best: Map<Size, Int> = Map() }
+data Browser { unfinished: Map<Size, Screen> = Map(), best: Map<Size, Int> = Map() }
 
 fn Browser.open(self, level: Size) -> Screen {
-  Screen { level, games: @unfinished.get(level) else [Shift(:level(level)).start] }
+  @unfinished.get(level) else Screen { level, games: [Shift(:level(level)).start] }
 }
 
 fn Browser.change(edit self, edit screen: Screen, take games: List<Game>) {
-  screen = Screen { level: screen.level, games }
+  screen = Screen { ..screen, games, before_start_over: none }
   (level, latest) = (screen.level, screen.game())
   if latest.status() == :won {
     _ = @unfinished.swap_remove(level)
     @best[level] = min(latest.moves, @best.get(level) else latest.moves)
   } else {
-    @unfinished[level] = screen.games
+    @unfinished[level] = screen
   }
+}
+
+fn Browser.help(edit self, edit screen: Screen) {
+  screen.is_helped = true
+  @unfinished[screen.level] = Screen { ..screen, before_start_over: none }
 }
 
 fn take_step(tab: BrowserTab, step: Step, edit screen: Screen, edit browser: Browser) {
@@ -80,7 +90,7 @@ fn take_step(tab: BrowserTab, step: Step, edit screen: Screen, edit browser: Bro
   browser.change(edit screen, games)
 }
 
-type Deed = turn | shave | win | undo | start_over | pick | reload
+type Deed = turn | shave | win | undo | start_over | hint | pick | reload
 
 fn carry_out(
   tab: BrowserTab,
@@ -105,8 +115,13 @@ fn carry_out(
     :start_over => {
       tab.press("r")
       if games.size == 1 { return }
+      if is_won { screen.is_helped = false }
       browser.change(edit screen, games[..1])
       if not is_won { screen.before_start_over = games }
+    }
+    :hint => {
+      tab.press("h")
+      if screen.game().status() == :cooking { browser.help(edit screen) }
     }
     :pick => {
       level = number % 2
@@ -142,9 +157,10 @@ test "two tabs keep to the rules for kept games, through any mix of play, the me
       edit browser,
     )
     for i, tab in tabs {
-      Screen { level, games, before_start_over } = screens[i]
+      Screen { level, games, before_start_over, .. } = screens[i]
       expect title(tab) == "{level + 1}. {levels[level].name}"
       expect_shown(tab, screens[i].game())
+      expect is_helped(tab) == screens[i].is_helped
       expect tab.is_disabled("Undo") == (games.size == 1 and before_start_over is none)
     }
 

@@ -8,6 +8,7 @@ pub type Attempt {
   pub readonly steps: List<Step>,
   pub readonly game: Game,
   pub readonly abandoned: List<Step>,
+  pub readonly is_helped: Bool,
 }
   // The game is always one that the rules reach from this cone's start.
   claim replayed(@shift.start, @steps) == @game
@@ -15,23 +16,33 @@ pub type Attempt {
 
 pub fn Attempt.new(take shift: Shift) -> Attempt {
   claim result.shift == shift and result.steps.is_empty() and not result.can_undo()
+  claim not result.is_helped
 
-  Attempt { game: shift.start, shift, steps: [], abandoned: [] }
+  Attempt { game: shift.start, shift, steps: [], abandoned: [], is_helped: false }
 }
 
 // The attempt that has taken these steps, or none if one of them isn't allowed.
-pub fn Attempt.after(shift: Shift, steps: [Step]) -> Attempt? {
+pub fn Attempt.after(shift: Shift, steps: [Step], is_helped: Bool) -> Attempt? {
   claim (result is none) == (replayed(shift.start, steps) is none)
   claim if result is some(attempt) {
     attempt.shift == shift and attempt.steps == steps and attempt.abandoned.is_empty()
   }
 
-  Attempt { shift, steps, game: try shift.start.after(steps), abandoned: [] }
+  claim if result is some(attempt) { attempt.is_helped == is_helped }
+
+  Attempt { shift, steps, game: try shift.start.after(steps), abandoned: [], is_helped }
+}
+
+pub fn Attempt.accept_help(edit self) {
+  claim identical(self, Attempt { ..old self, is_helped: true })
+
+  @is_helped = true
 }
 
 // Returns false, and changes nothing, if the step isn't allowed.
 pub fn Attempt.play(edit self, step: Step) -> Bool {
   claim result == (old @game).allows(step) and @shift == old @shift
+  claim @is_helped == old @is_helped
   claim if result {
     (old @game).played(step) == @game and @steps == old @steps + [step] and @abandoned.is_empty()
   } else {
@@ -50,6 +61,7 @@ pub fn Attempt.can_undo(self) -> Bool { not @steps.is_empty() or not @abandoned.
 // Takes back the last step, or else a Start over. Returns false if there's neither.
 pub fn Attempt.undo(edit self) -> Bool {
   claim result == (old self).can_undo() and @shift == old @shift and @abandoned.is_empty()
+  claim @is_helped == old @is_helped
   claim @steps
     == if (old @steps).is_empty() { old @abandoned } else { (old @steps)[..old @steps.size - 1] }
 
@@ -74,7 +86,11 @@ pub fn Attempt.start_over(edit self) -> Bool {
   claim if result and (old @game).status() == :won { not @can_undo() }
   claim if result and (old @game).status() != :won { @abandoned == old @steps }
 
+  // Only starting afresh after a win clears the help.
+  claim @is_helped == (old @is_helped and not (result and (old @game).status() == :won))
+
   if @steps.is_empty() { return false }
+  if @game.status() == :won { @is_helped = false }
   @abandoned = if @game.status() == :won { [] } else { @steps }
   @steps.clear()
   @game = @shift.start

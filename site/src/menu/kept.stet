@@ -10,20 +10,33 @@ import ./shift { Choice, Shift }
 
 // `sides` and `orders` are as they were at the start. With them, the steps can be checked without
 // the wait for a deal, and are never played on a cone that a later release has changed.
-pub data KeptGame { choice: Choice, sides: Sides, orders: List<Order>, steps: List<Step> }
-  where if choice is :level(index) { index < levels.size } else { true }
+pub data KeptGame {
+  choice: Choice,
+  sides: Sides,
+  orders: List<Order>,
+  steps: List<Step>,
+  is_helped: Bool = false,
+} where if choice is :level(index) { index < levels.size } else { true }
 
 pub KeptGame is Json { is_saved = true }
 
 pub fn KeptGame.new(attempt: Attempt) -> KeptGame {
-  // An unfinished game comes back as it was left, with each of its steps.
+  // An unfinished game comes back as it was left, with each of its steps and any help.
   claim if attempt.game.status() != :won {
     back = resume(attempt.shift, result)
-    back.game == attempt.game and back.steps == attempt.steps
+    back.game == attempt.game
+      and back.steps == attempt.steps
+      and back.is_helped == attempt.is_helped
   }
 
   Shift { choice, start, .. } = attempt.shift
-  KeptGame { choice, sides: start.spit.sides, orders: start.orders, steps: attempt.steps }
+  KeptGame {
+    choice,
+    sides: start.spit.sides,
+    orders: start.orders,
+    steps: attempt.steps,
+    is_helped: attempt.is_helped,
+  }
 }
 
 // It's none if the rules couldn't have reached it.
@@ -48,14 +61,14 @@ pub fn resume(shift: Shift, kept: KeptGame?) -> Attempt {
       and found.is_of(shift)
       and replayed(shift.start, found.steps) is some(game)
       and game.status() != :won {
-    result.steps == found.steps
+    result.steps == found.steps and result.is_helped == found.is_helped
   } else {
-    result.steps.is_empty()
+    result.steps.is_empty() and not result.is_helped
   }
 
   if kept is some(found)
       and found.is_of(shift)
-      and Attempt.after(shift, found.steps) is some(attempt)
+      and Attempt.after(shift, found.steps, found.is_helped) is some(attempt)
       and attempt.game.status() != :won {
     return attempt
   }
