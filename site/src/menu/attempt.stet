@@ -33,6 +33,14 @@ pub fn Attempt.after(shift: Shift, steps: [Step], is_helped: Bool) -> Attempt? {
   Attempt { shift, steps, game: try shift.start.after(steps), abandoned: [], is_helped }
 }
 
+// The game as it stood after this many of the steps.
+pub fn Attempt.game_after(self, count: Size) -> Game {
+  require count <= @steps.size
+  claim replayed(@shift.start, @steps[..count]) == result
+
+  @shift.start.after(@steps[..count]) else panic("These steps have been played before.")
+}
+
 pub fn Attempt.accept_help(edit self) {
   claim identical(self, Attempt { ..old self, is_helped: true })
 
