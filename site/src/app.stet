@@ -41,6 +41,7 @@ fn run(action: Action) {
     :pick(side) => session.play(session.step_for(side))
     :shave => session.play(:shave)
     :undo => session.take_back()
+    :rewind => hints.rewind()
     :start_over => session.start_over()
     :hint => hints.ask()
     :menu => @popup = :menu

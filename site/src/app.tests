@@ -45,13 +45,14 @@ test "throwing away a cut that someone needs is pointed out at once" {
   play(tab, "E/")
   expect served(tab).is_empty()
   expect said(tab)
-    == "That cut is scrap. The cone can no longer fill every order. Undo, or start over."
+    == "That cut is scrap. The cone can no longer fill every order. Rewind to the mistake."
 }
 
 test "a burnt piece stops the game until the turn is undone" {
   tab = open_game()
   play(tab, "E A")
-  expect said(tab) == "Side C burnt, and that ends the shift. Undo the turn, or start over."
+  expect said(tab)
+    == "Side C burnt, and that ends the shift. Rewind to the mistake, or undo the turn."
   tab.press_in("Turn to B", "enter")
   expect moves_and_par(tab)[0] == "2"
   tab.click("Undo")

@@ -1,5 +1,6 @@
 // The line under the map, which says what has just happened and where things stand.
 import ./menu/customers { Customer }
+import ./menu/rewind { Landing }
 import ./rules/game { Game, Step }
 import ./rules/order { Verdict }
 import ./rules/winning { is_hopeless, moves_in }
@@ -11,7 +12,8 @@ import ./words { letter, list_of }
 pub fn commentary(game: Game, last_cut: Verdict?) -> Text {
   match game.status() {
     :won => "Everyone is served."
-    :burnt => "{burnt_sides(game)} burnt, and that ends the shift. Undo the turn, or start over."
+    :burnt =>
+      "{burnt_sides(game)} burnt, and that ends the shift. Rewind to the mistake, or undo the turn."
     :cooking => if last_cut is some(verdict) {
       "{fate_of_cut(game, verdict)} {outlook(game)}"
     } else {
@@ -44,7 +46,7 @@ fn fate_of_cut(game: Game, verdict: Verdict) -> Text {
 
 fn outlook(game: Game) -> Text {
   if is_lost(game) {
-    return "The cone can no longer fill every order. Undo, or start over."
+    return "The cone can no longer fill every order. Rewind to the mistake."
   }
 
   name = Customer.all[game.plates.size].title
@@ -63,13 +65,29 @@ fn outlook(game: Game) -> Text {
 pub fn advice(game: Game, answer: Answer?) -> Text {
   found = answer else return "The chef is thinking…"
   match found {
-    :plan(steps) => {
-      total = game.moves + moves_in(steps)
-      "{instruction(game, steps[0])} You can finish in {total.with_noun("move", "moves")} in all."
-    }
-    :impossible => "There's no way to finish from here. Undo a move, and ask again."
+    :plan(steps) => "{instruction(game, steps[0])} {best_finish(game.moves + moves_in(steps))}"
+    :impossible => "There's no way to finish from here. Rewind to the mistake."
     :undecided => "The chef hasn't found a way yet, and there may be none. Still looking…"
   }
+}
+
+// The words of a Rewind, which is still searching while `landing` is none. After that, `game` is
+// where it landed.
+pub fn hindsight(game: Game, landing: Landing?) -> Text {
+  found = landing else return "The chef is looking back for the mistake…"
+  step = found.mistake else return "You're on course for par."
+  deed = if step is :turn(side) {
+    "Turning to {letter(side)}"
+  } else {
+    "Shaving {letter(game.spit.facing)}"
+  }
+
+  harm = if found.goal == :win { "lost the game" } else { "cost you par" }
+  "{deed} {harm}. {best_finish(found.finish)}"
+}
+
+fn best_finish(moves: Int) -> Text {
+  "You can finish in {moves.with_noun("move", "moves")} in all."
 }
 
 fn instruction(game: Game, step: Step) -> Text {

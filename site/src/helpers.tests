@@ -1,4 +1,4 @@
-import test_tabs { BrowserTab, css, open_tab, role, wait }
+import test_tabs { BrowserTab, becomes_true, css, open_tab, role, wait }
 
 // Nothing in the tests depends on smooth drawing, and each frame costs time.
 pub fn open_game() -> BrowserTab {
@@ -21,6 +21,14 @@ pub fn play(tab: BrowserTab, moves: Str) {
 }
 
 pub fn said(tab: BrowserTab) -> Text { tab.texts(css(".controls [role=status]")).join("") }
+
+pub const looking_back = "The chef is looking back for the mistake…"
+
+// Waits for the Rewind that has just been asked for, and returns its words.
+pub fn rewound(tab: BrowserTab) -> Text {
+  expect said(tab) == looking_back and becomes_true(10s, () => said(tab) != looking_back)
+  said(tab)
+}
 
 pub fn moves_and_par(tab: BrowserTab) -> List<Text> { tab.texts(css(".score dd")) }
 

@@ -1,7 +1,8 @@
 import random
 import test_tabs { BrowserTab, becomes_true, css, wait }
 import ./helpers {
-  choose, is_helped, leave_for, moves_and_par, open_game, play, reload, said, title,
+  at_knife, choose, is_helped, leave_for, looking_back, moves_made, rewound, served, moves_and_par,
+  open_game, play, reload, said, title,
 }
 
 with test_tabs
@@ -113,7 +114,7 @@ test "a hint says when the game can't be won, though nothing has burnt yet" {
   play(tab, "B A")
   tab.click("Hint")
   wait(1s)
-  expect said(tab) == "There's no way to finish from here. Undo a move, and ask again."
+  expect said(tab) == "There's no way to finish from here. Rewind to the mistake."
 }
 
 test "there's no hint once the game is won or burnt" {
@@ -163,7 +164,7 @@ test "a long search of a game that can't be won ends by saying so" {
   tab.click("Hint")
   expect becomes_true(1s, () => said(tab) == still_looking)
   wait(5s)
-  expect said(tab) == "There's no way to finish from here. Undo a move, and ask again."
+  expect said(tab) == "There's no way to finish from here. Rewind to the mistake."
 }
 
 test "a hint says at once that a first turn to B loses level 10" {
@@ -214,4 +215,120 @@ test "a game stays helped until it starts afresh after a win" {
   expect not is_helped(tab)
   reload(tab)
   expect title(tab) == "1. First cut" and not is_helped(tab)
+}
+
+fn rewind_by_button(tab: BrowserTab) -> Text {
+  tab.click(css(".controls button", text: "Rewind"))
+  rewound(tab)
+}
+
+test "Rewind takes back a shave and leaves its turn, and lights no side" {
+  set_time_limit(120s)
+  tab = open_game()
+  choose(tab, "2. The far side")
+  play(tab, "D/ E/ B/")
+  expect rewind_by_button(tab) == "Shaving E lost the game. You can finish in 4 moves in all."
+  expect moves_made(tab) == "2" and is_helped(tab) and at_knife(tab) == "E"
+  expect tab.texts(css(".foot.shave")) == ["Shave"] and tab.count(css(".suggested")) == 0
+  play(tab, "B/ E/")
+  expect tab.is_visible("Served in 4 moves")
+    and tab.name_of(css(".result .stars")) == "3 of 3 stars"
+}
+
+test "Undo takes back the Rewind of a burnt game, until a reload" {
+  set_time_limit(120s)
+  tab = open_game()
+  choose(tab, "7. Second helpings")
+  play(tab, "B/ C/ E/ A C/ B/ E/ A")
+  burnt = said(tab)
+  expect moves_made(tab) == "8" and burnt.contains("burnt")
+  expect rewind_by_button(tab) == "Turning to A lost the game. You can finish in 8 moves in all."
+  expect moves_made(tab) == "3" and served(tab) == ["Mira"]
+  tab.click("Undo")
+  expect moves_made(tab) == "8" and said(tab) == burnt
+  tab.click("Undo")
+  expect moves_made(tab) == "7"
+  _ = rewind_by_button(tab)
+  reload(tab)
+  expect moves_made(tab) == "3" and is_helped(tab) and tab.count(css(".advice")) == 0
+  expect tab.count(css(".foot.shave")) == 0
+  tab.click("Undo")
+  expect moves_made(tab) == "3" and at_knife(tab) == "E" and tab.count(css(".foot.shave")) == 1
+}
+
+test "Rewinds go back to a win, then to par, and then no further" {
+  set_time_limit(120s)
+  tab = open_game()
+  choose(tab, "11. Friday night")
+  play(tab, "E/ F B/ F/")
+  expect rewind_by_button(tab) == "Turning to F lost the game. You can finish in 10 moves in all."
+  expect moves_made(tab) == "3"
+  expect rewind_by_button(tab) == "Turning to F cost you par. You can finish in 9 moves in all."
+  expect moves_made(tab) == "1"
+  expect rewind_by_button(tab) == "You're on course for par." and moves_made(tab) == "1"
+  tab.click("Undo")
+  expect moves_made(tab) == "3" and served(tab) == ["Mira"]
+  tab.click("Undo")
+  expect moves_made(tab) == "3" and at_knife(tab) == "B" and served(tab).is_empty()
+}
+
+test "a step calls off a Rewind, which has still helped" {
+  set_time_limit(120s)
+  tab = open_game()
+  choose(tab, "10. Match day")
+  play(tab, "B")
+  tab.press("backspace")
+  expect said(tab) == looking_back
+  play(tab, "F")
+  wait(1m)
+  expect moves_made(tab) == "2" and at_knife(tab) == "F" and is_helped(tab)
+  tab.press("backspace")
+  expect rewound(tab) == "Turning to B lost the game. You can finish in 8 moves in all."
+  expect moves_made(tab) == "0"
+}
+
+// Each pair of keys comes back to the position that the Rewind was asked about.
+test "a long Rewind is called off by whatever would take its words away" {
+  set_time_limit(120s)
+  tab = open_game()
+  choose(tab, "9. The big cone")
+  play(tab, "G B")
+  tab.press("backspace")
+  wait(300ms)
+  expect said(tab) == looking_back
+  match each("z b", "s z", "r z", "h", "Menu") {
+    "Menu" => for dish in ["1. First cut", "9. The big cone"] { choose(tab, dish) }
+    keys => for key in keys.words() { tab.press(key) }
+  }
+
+  wait(3s)
+  expect moves_made(tab) == "2" and not said(tab).contains("You can finish")
+}
+
+test "a hint and a Rewind's words replace each other, and those don't come back" {
+  tab = open_game()
+  play(tab, "C")
+  tab.click("Hint")
+  expect tab.count(css(".suggested")) == 1
+  expect rewind_by_button(tab) == "You're on course for par." and tab.count(css(".suggested")) == 0
+  tab.click("Hint")
+  expect said(tab) == "Shave C. You can finish in 2 moves in all."
+  play(tab, "B")
+  expect rewind_by_button(tab) == "Turning to B lost the game. You can finish in 2 moves in all."
+  for key in ["s", "z"] { tab.press(key) }
+  expect tab.count(css(".advice")) == 0
+}
+
+test "the key of a disabled button doesn't help, and doesn't call off a Rewind" {
+  tab = open_game()
+  for moves in ["", "C/ E/"] {
+    play(tab, moves)
+    tab.press("backspace")
+    expect tab.is_disabled("Rewind") and not is_helped(tab) and tab.count(css(".advice")) == 0
+  }
+
+  tab.click("Play again")
+  play(tab, "E A")
+  for key in ["backspace", "h"] { tab.press(key) }
+  expect rewound(tab) == "Turning to E lost the game. You can finish in 2 moves in all."
 }

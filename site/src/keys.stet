@@ -2,12 +2,13 @@
 import widgets/shortcuts { Command }
 import ./words { letter }
 
-pub type Action = pick(Size) | shave | undo | start_over | hint | menu | help
+pub type Action = pick(Size) | shave | undo | rewind | start_over | hint | menu | help
 
 pub fn general_commands() -> List<Command<Action>> {
   [
     Command { id: :shave, label: "Shave", keys: "s" },
     Command { id: :undo, label: "Undo", keys: "z" },
+    Command { id: :rewind, label: "Rewind", keys: "backspace" },
     Command { id: :start_over, label: "Start over", keys: "r" },
     Command { id: :hint, label: "Hint", keys: "h" },
     Command { id: :menu, label: "Menu", keys: "m" },

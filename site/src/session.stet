@@ -16,12 +16,13 @@ live scores = storage.slot("scores", Scores())
 
 pub var todays_special = special_by_the_clock()
 
-var attempt = reopened() else attempt_at(@scores.value.first_unplayed() else @todays_special)
+pub var attempt = reopened() else attempt_at(@scores.value.first_unplayed() else @todays_special)
 
 pub live shift = @attempt.shift
 pub live title = if @shift.choice == @todays_special { "Today's special" } else { @shift.title }
 pub live game = @attempt.game
 pub live can_undo = @attempt.can_undo()
+pub live can_rewind = @attempt.can_rewind()
 pub live is_helped = @attempt.is_helped
 
 // The last step, for the drawings to act out.
@@ -72,6 +73,11 @@ pub fn take_back() {
 
 pub fn start_over() {
   if @attempt.start_over() { keep_quietly() }
+}
+
+pub fn go_back_to(kept: Size) {
+  @attempt.go_back_to(kept)
+  keep_quietly()
 }
 
 pub fn accept_help() {

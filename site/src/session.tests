@@ -1,8 +1,9 @@
 import json
 import random
 import test_tabs { BrowserTab, css }
-import ./helpers { choose, is_helped, moves_and_par, open_game, reload, served, title }
+import ./helpers { choose, is_helped, moves_and_par, open_game, reload, rewound, served, title }
 import ./menu/levels { levels }
+import ./menu/rewind { best_finish }
 import ./solver/search { solve }
 import ./words { describe_column, letter }
 
@@ -55,7 +56,7 @@ data Screen {
   level: Size,
   games: List<Game>,
   is_helped: Bool = false,
-  before_start_over: List<Game>? = none,
+  taken_back: List<Game>? = none,
 }
 
 fn Screen.game(self) -> Game { @games[@games.size - 1] }
@@ -68,7 +69,7 @@ fn Browser.open(self, level: Size) -> Screen {
 }
 
 fn Browser.change(edit self, edit screen: Screen, take games: List<Game>) {
-  screen = Screen { ..screen, games, before_start_over: none }
+  screen = Screen { ..screen, games, taken_back: none }
   (level, latest) = (screen.level, screen.game())
   if latest.status() == :won {
     _ = @unfinished.swap_remove(level)
@@ -80,7 +81,7 @@ fn Browser.change(edit self, edit screen: Screen, take games: List<Game>) {
 
 fn Browser.help(edit self, edit screen: Screen) {
   screen.is_helped = true
-  @unfinished[screen.level] = Screen { ..screen, before_start_over: none }
+  @unfinished[screen.level] = Screen { ..screen, taken_back: none }
 }
 
 fn take_step(tab: BrowserTab, step: Step, edit screen: Screen, edit browser: Browser) {
@@ -90,7 +91,7 @@ fn take_step(tab: BrowserTab, step: Step, edit screen: Screen, edit browser: Bro
   browser.change(edit screen, games)
 }
 
-type Deed = turn | shave | win | undo | start_over | hint | pick | reload
+type Deed = turn | shave | win | undo | start_over | rewind | hint | pick | reload
 
 fn carry_out(
   tab: BrowserTab,
@@ -109,7 +110,7 @@ fn carry_out(
     }
     :undo => {
       tab.press("z")
-      earlier = screen.before_start_over.take() else games[..games.size - 1]
+      earlier = screen.taken_back.take() else games[..games.size - 1]
       if not earlier.is_empty() { browser.change(edit screen, earlier) }
     }
     :start_over => {
@@ -117,7 +118,21 @@ fn carry_out(
       if games.size == 1 { return }
       if is_won { screen.is_helped = false }
       browser.change(edit screen, games[..1])
-      if not is_won { screen.before_start_over = games }
+      if not is_won { screen.taken_back = games }
+    }
+    :rewind => {
+      tab.press("backspace")
+      par = levels[screen.level].par
+      if games.size == 1 or is_won and screen.game().moves == par { return }
+      _ = rewound(tab)
+      browser.help(edit screen)
+      is_lost = best_finish(screen.game()) is none
+      latest = games.find_last_where(
+        game => best_finish(game) is some(moves) and (is_lost or moves == par)
+      ) else panic("A level can be won at par.")
+      if latest == games.size - 1 { return }
+      browser.change(edit screen, games[..latest + 1])
+      if not is_won { screen.taken_back = games }
     }
     :hint => {
       tab.press("h")
@@ -141,12 +156,12 @@ fn carry_out(
   }
 }
 
-test "two tabs keep to the rules for kept games, through any mix of play, the menu and reloads" {
+test "two tabs keep to the rules for kept games, through any mix of play, help, the menu and reloads" {
   set_time_limit(120s)
   tabs = [open_game(), open_game()]
   var rng = random.new(each(1, 2, 3)), browser = Browser {}
   var screens = [browser.open(0), browser.open(0)]
-  deeds = Deed.all[..] + [Deed.turn, :turn, :undo]
+  deeds = Deed.all[..] + [Deed.turn, :turn, :turn, :undo]
   for _ in 0..60 {
     who = rng.below(2)
     carry_out(
@@ -157,11 +172,11 @@ test "two tabs keep to the rules for kept games, through any mix of play, the me
       edit browser,
     )
     for i, tab in tabs {
-      Screen { level, games, before_start_over, .. } = screens[i]
+      Screen { level, games, taken_back, .. } = screens[i]
       expect title(tab) == "{level + 1}. {levels[level].name}"
       expect_shown(tab, screens[i].game())
       expect is_helped(tab) == screens[i].is_helped
-      expect tab.is_disabled("Undo") == (games.size == 1 and before_start_over is none)
+      expect tab.is_disabled("Undo") == (games.size == 1 and taken_back is none)
     }
 
     saved = json.decode<Scores>(tabs[who].stored(:local, "scores") else `{"best":{}}`)

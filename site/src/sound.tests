@@ -1,5 +1,5 @@
 import test_tabs
-import ./helpers { choose, open_game, play, reload, said }
+import ./helpers { choose, open_game, play, reload, rewound, said }
 
 with test_tabs
 
@@ -39,4 +39,13 @@ test "a game that comes back plays no sound" with Speaker = FakeSpeaker {} {
   expect Speaker.hiss.calls.size == 3 and Speaker.tune.calls.size == 1
   play(tab, "E")
   expect Speaker.hiss.calls.size == 4
+}
+
+test "a Rewind plays no sound, and nor does undoing it" with Speaker = FakeSpeaker {} {
+  tab = open_game()
+  play(tab, "C/ B")
+  tab.click("Rewind")
+  expect rewound(tab).starts_with("Turning to B cost you par.")
+  tab.click("Undo")
+  expect Speaker.hiss.calls.size == 3 and Speaker.tune.calls.size == 1
 }

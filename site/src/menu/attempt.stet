@@ -2,7 +2,8 @@
 import ../rules/game { Game, Step, replayed }
 import ./shift { Shift }
 
-// `abandoned` has the steps that Start over took away, for as long as Undo can bring them back.
+// `abandoned` has the steps as they were before a Start over or a Rewind, for as long as Undo can
+// bring them back.
 pub type Attempt {
   pub readonly shift: Shift,
   pub readonly steps: List<Step>,
@@ -66,15 +67,19 @@ pub fn Attempt.play(edit self, step: Step) -> Bool {
 
 pub fn Attempt.can_undo(self) -> Bool { not @steps.is_empty() or not @abandoned.is_empty() }
 
-// Takes back the last step, or else a Start over. Returns false if there's neither.
+// Takes back a Start over or a Rewind, or else the last step. Returns false if there's none.
 pub fn Attempt.undo(edit self) -> Bool {
   claim result == (old self).can_undo() and @shift == old @shift and @abandoned.is_empty()
   claim @is_helped == old @is_helped
   claim @steps
-    == if (old @steps).is_empty() { old @abandoned } else { (old @steps)[..old @steps.size - 1] }
+    == if result and (old @abandoned).is_empty() {
+      (old @steps)[..old @steps.size - 1]
+    } else {
+      old @abandoned
+    }
 
   if not @can_undo() { return false }
-  steps = if @steps.is_empty() { @abandoned[..] } else { @steps[..@steps.size - 1] }
+  steps = if @abandoned.is_empty() { @steps[..@steps.size - 1] } else { @abandoned[..] }
   if @steps.last() is some(last) {
     proof one_more_step(@shift.start, steps, last)
   }
@@ -99,10 +104,24 @@ pub fn Attempt.start_over(edit self) -> Bool {
 
   if @steps.is_empty() { return false }
   if @game.status() == :won { @is_helped = false }
-  @abandoned = if @game.status() == :won { [] } else { @steps }
-  @steps.clear()
-  @game = @shift.start
+  @go_back_to(0)
   true
+}
+
+pub fn Attempt.is_won_at_par(self) -> Bool { @game.status() == :won and @game.moves <= @shift.par }
+
+pub fn Attempt.can_rewind(self) -> Bool { not @steps.is_empty() and not @is_won_at_par() }
+
+// Takes back all but the first `kept` steps.
+pub fn Attempt.go_back_to(edit self, kept: Size) {
+  require kept < @steps.size
+  claim @steps == (old @steps)[..kept] and @shift == old @shift and @is_helped == old @is_helped
+  claim if (old @game).status() == :won { @abandoned.is_empty() } else { @abandoned == old @steps }
+
+  game = @game_after(kept)
+  @abandoned = if @game.status() == :won { [] } else { @steps }
+  @steps.truncate(kept)
+  @game = game
 }
 
 proof fn one_more_step(start: Game, steps: [Step], step: Step) {

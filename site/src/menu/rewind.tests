@@ -30,7 +30,7 @@ test "a lost game goes back only as far as any win, and from there to par" {
     == Landing { kept: 2, mistake: none, goal: :par, finish: 9 }
 }
 
-fn best_finish(game: Game) -> Int? {
+pub fn best_finish(game: Game) -> Int? {
   answer = solve(game, 100_000)
   expect answer != :undecided
   if answer is :plan(steps) { game.moves + moves_in(steps) } else { none }

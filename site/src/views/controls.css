@@ -24,6 +24,7 @@ p { display: grid; align-items: center; min-height: 2.7em; font-size: 1rem; line
 @media (max-width: 700px) {
   .controls { flex-direction: column; align-items: stretch; gap: 4px }
   p { font-size: 0.88rem }
-  button { flex: 1 }
+  .buttons { gap: 4px }
+  button { flex: auto; gap: 4px; padding-inline: 4px; font-size: min(0.85rem, 3.8vw) }
   .key { justify-content: space-between; gap: 4px; margin: 0; font-size: 0.75rem }
 }

@@ -1,6 +1,6 @@
 // What's under the map: the commentary, the buttons, and the key to the gauges.
 import icons { Icon }
-import ../commentary { advice, commentary, is_lost }
+import ../commentary { advice, commentary, hindsight, is_lost }
 import ../hints
 import ../rules/piece { Stage }
 import ../session
@@ -12,7 +12,12 @@ pub view Controls() {
   <div class="controls">
     <p role="status" class.lost={@has_lost} class.ready={session.game.verdict() == :accepted}>
       if hints.hint is some(hint) {
-        <span class="advice">{advice(hint.game, hint.answer)}</span>
+        <span class="advice">
+          match hint.advice {
+            :next_step(answer) => "{advice(hint.game, answer)}"
+            :rewind(landing) => "{hindsight(hint.game, landing)}"
+          }
+        </span>
       } else {
         {commentary(session.game, session.last_cut)}
       }
@@ -21,12 +26,11 @@ pub view Controls() {
       <button disabled={session.game.status() != :cooking} on.click={hints.ask()}>
         <Icon name={icons.lightbulb}/>"Hint"
       </button>
-      <button
-        class.primary={@has_lost}
-        disabled={not session.can_undo}
-        on.click={session.take_back()}
-      >
+      <button disabled={not session.can_undo} on.click={session.take_back()}>
         <Icon name={icons.undo_2}/>"Undo"
+      </button>
+      <button class.primary={@has_lost} disabled={not session.can_rewind} on.click={hints.rewind()}>
+        <Icon name={icons.rewind}/>"Rewind"
       </button>
       <button disabled={session.game.moves == 0} on.click={session.start_over()}>
         <Icon name={icons.rotate_ccw}/>"Start over"

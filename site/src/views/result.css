@@ -19,6 +19,7 @@
 
 .rating { display: flex; font-size: 2.8rem }
 h3 { font: 700 1.7rem var(--font-heading) }
+.row { justify-content: center }
 p { margin-bottom: 8px; color: #cdbbaa }
 
 /* The card holds back for a moment, so that the last cut can be seen to fall.

@@ -1,4 +1,5 @@
 // The card that covers the map after a win.
+import ../hints
 import ../menu/shift { stars }
 import ../session
 import ./rating { Stars }
@@ -18,6 +19,7 @@ pub view Result() {
         }
       </p>
       <div class="row">
+        if session.can_rewind { <button on.click={hints.rewind()}>"Rewind"</button> }
         <button on.click={session.start_over()}>"Play again"</button>
         if session.shift.choice.next_level() is some(next) {
           <button class="primary" autofocus on.click={session.begin(next)}>"Next cone"</button>
