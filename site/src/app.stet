@@ -3,6 +3,7 @@ import icons { Icon }
 import widgets/shortcuts
 import ./hints
 import ./keys { Action, commands }
+import ./menu/hats { Hats }
 import ./menu/scores { Scores }
 import ./session
 import ./shelf
@@ -17,12 +18,13 @@ import ./views/shop { Shop }
 
 with Speaker = WebAudio {}
 
-// Only a step that's played makes a sound or records a score, so a game that comes back does
-// neither.
+// Only a step that's played makes a sound or records a score or a hat, so a game that comes back
+// or is rewound does none of those.
 claim never uses Speaker except [session.play]
 claim never uses Scores.record except [session.play]
+claim never uses Hats.record except [session.play]
 
-// So the scores aren't written in some other way. `shelf.store` keeps to keys of its own.
+// So the scores and hats aren't written in some other way. `shelf.store` keeps to keys of its own.
 claim never uses Storage.set except [session.record_win, sound.toggle, shelf.store]
 
 type Popup = menu | help

@@ -233,6 +233,7 @@ test "Rewind takes back a shave and leaves its turn, and lights no side" {
   play(tab, "B/ E/")
   expect tab.is_visible("Served in 4 moves")
     and tab.name_of(css(".result .stars")) == "3 of 3 stars"
+  expect tab.count(css(".hat")) == 0
 }
 
 test "Undo takes back the Rewind of a burnt game, until a reload" {

@@ -6,6 +6,7 @@ import ./shelf
 import ./sound
 import ./draw/cue { Cut, Happening }
 import ./menu/attempt { Attempt }
+import ./menu/hats { Hats }
 import ./menu/kept { resume }
 import ./menu/scores { Scores }
 import ./menu/shift { Choice, Shift }
@@ -13,6 +14,7 @@ import ./rules/game { Game, Step }
 import ./rules/order { Verdict }
 
 live scores = storage.slot("scores", Scores())
+live hats = storage.slot("hats", Hats())
 
 pub var todays_special = special_by_the_clock()
 
@@ -52,9 +54,13 @@ pub fn play(step: Step) {
 fn record_win() {
   (choice, moves) = (@shift.choice, @game.moves)
   @scores.change(it => it.record(choice, moves))
+  won = @attempt
+  @hats.change(it => it.record(won))
 }
 
 pub fn best_for(choice: Choice) -> Int? { @scores.value.best_for(choice) }
+
+pub fn has_hat(choice: Choice) -> Bool { @hats.value.has(choice) }
 
 fn happening_of(step: Step, before: Game) -> Happening {
   if step != :shave { return :turn }

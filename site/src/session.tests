@@ -62,7 +62,11 @@ data Screen {
 fn Screen.game(self) -> Game { @games[@games.size - 1] }
 
 // What the browser should hold for each level.
-data Browser { unfinished: Map<Size, Screen> = Map(), best: Map<Size, Int> = Map() }
+data Browser {
+  unfinished: Map<Size, Screen> = Map(),
+  best: Map<Size, Int> = Map(),
+  hats: Set<Size> = Set(),
+}
 
 fn Browser.open(self, level: Size) -> Screen {
   @unfinished.get(level) else Screen { level, games: [Shift(:level(level)).start] }
@@ -74,6 +78,7 @@ fn Browser.change(edit self, edit screen: Screen, take games: List<Game>) {
   if latest.status() == :won {
     _ = @unfinished.swap_remove(level)
     @best[level] = min(latest.moves, @best.get(level) else latest.moves)
+    if latest.moves == levels[level].par and not screen.is_helped { _ = @hats.add(level) }
   } else {
     @unfinished[level] = screen
   }
@@ -182,5 +187,9 @@ test "two tabs keep to the rules for kept games, through any mix of play, help, 
     saved = json.decode<Scores>(tabs[who].stored(:local, "scores") else `{"best":{}}`)
     expect saved.best
       == Map.of(browser.best.keys(), level => ("level {level + 1}", browser.best[level]))
+    saved_hats = json.decode<Hats>(tabs[who].stored(:local, "hats") else `{"earned":[]}`)
+    for level in 0..levels.size {
+      expect saved_hats.has(:level(level)) == browser.hats.has(level)
+    }
   }
 }

@@ -25,5 +25,6 @@ h2 { color: var(--amber); font: italic 700 1.6rem var(--font-heading) }
 .back { grid-column: 1 / -1 }
 .dish:hover { filter: brightness(1.3) }
 .dish.dish[aria-current="true"] { border-color: var(--amber) }
+.rating { display: flex; gap: 8px }
 small { color: #cdbbaa }
 .progress { color: var(--amber); font-size: 0.85rem }

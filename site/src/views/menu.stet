@@ -5,7 +5,7 @@ import ../menu/levels { levels }
 import ../menu/shift { Choice, stars }
 import ../session
 import ../shelf
-import ./rating { Stars }
+import ./rating { Hat, Stars }
 
 pub view Menu(on.close) {
   var surprise = shelf.unfinished_surprise()
@@ -39,7 +39,10 @@ pub view Menu(on.close) {
           <small>
             "Par {level.par}" if best is some(moves) { ", best {moves}" }
           </small>
-          <Stars count={best.map(moves => stars(moves, level.par)) else 0}/>
+          <span class="rating">
+            <Stars count={best.map(moves => stars(moves, level.par)) else 0}/>
+            if session.has_hat(:level(index)) { <Hat/> }
+          </span>
           <Progress key={index} choice={:level(index)}/>
         </button>
       }
@@ -58,6 +61,7 @@ pub view Menu(on.close) {
             "One cone a day, the same for everyone"
           }
         </small>
+        if session.has_hat(session.todays_special) { <Hat/> }
         <Progress key={session.todays_special} choice={session.todays_special}/>
       </button>
       <button class="plain dish" on.click={deal_surprise()}>

@@ -7,3 +7,7 @@ pub view Stars(count: Int) {
     }
   </span>
 }
+
+pub view Hat() {
+  <span class="hat" role="img" aria-label="Chef's hat"><Icon name={icons.chef_hat}/></span>
+}

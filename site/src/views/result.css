@@ -17,10 +17,14 @@
   box-shadow: 0 16px 48px rgb(0 0 0 / 0.6);
 }
 
-.rating { display: flex; font-size: 2.8rem }
+.rating { display: flex; gap: 0.3em; font-size: 2.8rem }
 h3 { font: 700 1.7rem var(--font-heading) }
-.row { justify-content: center }
-p { margin-bottom: 8px; color: #cdbbaa }
+p { color: #cdbbaa; text-align: center }
+.row { justify-content: center; margin-top: 8px }
+
+@media (max-width: 700px) {
+  .result { gap: 4px; margin-inline: 8px; padding: 14px 12px }
+}
 
 /* The card holds back for a moment, so that the last cut can be seen to fall.
    Until it shows, a stray click can't land on its buttons. */

@@ -1,21 +1,35 @@
 // The card that covers the map after a win.
 import ../hints
+import ../menu/hats { earns_hat }
 import ../menu/shift { stars }
 import ../session
-import ./rating { Stars }
+import ./rating { Hat, Stars }
 
 pub view Result() {
   (moves, par) = (session.game.moves, session.shift.par)
+  has_hat = earns_hat(session.attempt)
 
   <div class="veil">
     <section class="result" aria-label="Result">
-      <div class="rating"><Stars count={stars(moves, par)}/></div>
+      <div class="rating">
+        <Stars count={stars(moves, par)}/>
+        if has_hat { <Hat/> }
+      </div>
       <h3>"Served in {moves.with_noun("move", "moves")}"</h3>
       <p>
         if moves <= par {
           "That's par. It can't be done in fewer."
         } else {
           "It can be done in {par}."
+        }
+      </p>
+      <p>
+        if has_hat {
+          "No help, so you earn a chef's hat."
+        } else if moves <= par {
+          "A win without help would have earned a chef's hat."
+        } else {
+          "A win at par without help would have earned a chef's hat."
         }
       </p>
       <div class="row">

@@ -1,0 +1,41 @@
+// The cones that have earned a chef's hat. They're saved apart from the scores, so that a tab with
+// an older page can't drop them when it records a win.
+import json { Json }
+import ./attempt { Attempt }
+import ./shift { Choice }
+
+pub type Hats { earned: Set<Choice> }
+pub Hats is Json
+
+pub fn Hats.new() -> Hats { Hats { earned: Set() } }
+
+pub fn Hats.has(self, choice: Choice) -> Bool { @earned.has(choice) }
+
+pub fn earns_hat(attempt: Attempt) -> Bool {
+  claim result
+    == (attempt.game.status() == :won
+      and attempt.game.moves <= attempt.shift.par
+      and not attempt.is_helped)
+
+  attempt.is_won_at_par() and not attempt.is_helped
+}
+
+// A surprise never comes round again, so its hat isn't kept.
+pub fn Hats.record(edit self, attempt: Attempt) {
+  spec cone = attempt.shift.choice
+  claim if earns_hat(attempt) and cone is not :surprise(_) {
+    @has(cone)
+  } else {
+    identical(self, old self)
+  }
+
+  // No hat is ever lost, and a win earns none for another cone.
+  claim every choice: Choice {
+    if (old self).has(choice) { @has(choice) }
+  }
+
+  claim every choice: Choice { choice == cone or @has(choice) == (old self).has(choice) }
+
+  choice = attempt.shift.choice
+  if earns_hat(attempt) and choice is not :surprise(_) { _ = @earned.add(choice) }
+}

@@ -1,0 +1,126 @@
+import json
+import test_tabs { BrowserTab, css, open_blank_tab }
+import ../helpers {
+  at_knife, choose, is_helped, leave_for, moves_made, open_game, play, reload, rewound, served,
+  title,
+}
+import ../menu/shift { Shift }
+import ../solver/search { solve }
+import ../words { letter }
+
+with test_tabs
+
+const earned = "No help, so you earn a chef's hat."
+const missed_by_help = "A win without help would have earned a chef's hat."
+const missed_by_moves = "A win at par without help would have earned a chef's hat."
+
+fn expect_card(tab: BrowserTab, words: Str) {
+  expect tab.is_visible(words)
+    and tab.count(css(".result .hat")) == if words == earned { 1 } else { 0 }
+}
+
+fn hats_in_menu(tab: BrowserTab) -> List<Text> {
+  tab.click("Menu")
+  dishes = tab.texts(css(".dish:has(.hat) b"))
+  tab.click("Close")
+  dishes
+}
+
+test "a win over par can be rewound from its card, and only a fresh game then earns the hat" {
+  set_time_limit(120s)
+  tab = open_game()
+  play(tab, "C/ B E/")
+  expect tab.is_visible("Served in 3 moves")
+  expect_card(tab, missed_by_moves)
+  tab.click(css(".result button", text: "Rewind"))
+  expect rewound(tab) == "Turning to B cost you par. You can finish in 2 moves in all."
+  expect moves_made(tab) == "1" and served(tab) == ["Mira"]
+  tab.click("Menu")
+  expect tab.texts(css(".levels small"))[0] == "Par 2, best 3"
+  tab.click("Close")
+  tab.click("Undo")
+  expect moves_made(tab) == "1" and at_knife(tab) == "C" and served(tab).is_empty()
+  tab.click("Shave C")
+  play(tab, "E/")
+  expect tab.is_visible("Served in 2 moves") and hats_in_menu(tab).is_empty()
+  expect_card(tab, missed_by_help)
+  tab.click("Play again")
+  play(tab, "C/ E/")
+  expect_card(tab, earned)
+  expect hats_in_menu(tab) == ["1. First cut"] and tab.is_disabled("Rewind")
+}
+
+test "help can't be shaken off before a win, and can't take away a hat" {
+  set_time_limit(120s)
+  tab = open_game()
+  tab.click("Hint")
+  reload(tab)
+  play(tab, "C")
+  tab.press("r")
+  for dish in ["2. The far side", "1. First cut"] { choose(tab, dish) }
+  expect moves_made(tab) == "0" and is_helped(tab)
+  play(tab, "C/ E/")
+  expect_card(tab, missed_by_help)
+  tab.click("Play again")
+  expect not is_helped(tab)
+  play(tab, "C/ E/")
+  expect_card(tab, earned)
+  tab.click("Play again")
+  tab.click("Hint")
+  play(tab, "C/ E/")
+  expect_card(tab, missed_by_help)
+  reload(tab)
+  expect hats_in_menu(tab) == ["1. First cut"]
+}
+
+test "a screen reader gets the hat, on the card and in the menu" {
+  tab = open_game()
+  play(tab, "C/ E/")
+  expect tab.name_of(css(".result .hat")) == "Chef's hat"
+  tab.click("Menu")
+  expect tab.name_of(css(".levels .dish:nth-child(1)")).contains("Chef's hat")
+  expect not tab.name_of(css(".levels .dish:nth-child(2)")).contains("Chef's hat")
+}
+
+test "a special's hat shows on its own day" {
+  set_time_limit(120s)
+  tab = open_game()
+  choose(tab, "Today's special")
+  play(tab, "B C A E/ D/ A/ C/")
+  expect hats_in_menu(tab) == ["Today's special"]
+  leave_for(tab, 24h)
+  expect hats_in_menu(tab).is_empty()
+}
+
+test "a surprise's hat is on its card, and isn't kept" {
+  set_time_limit(120s)
+  tab = open_game()
+  choose(tab, "Chef's surprise")
+  seed = tab.stored(:local, "kept/latest surprise")?.to_int() else panic("It has been dealt.")
+  :plan(steps) = solve(Shift(:surprise(seed)).start, 1000) else panic("It can be won.")
+  for step in steps {
+    tab.press(if step is :turn(side) { letter(side).lower_ascii() } else { "s" })
+  }
+
+  expect_card(tab, earned)
+  expect hats_in_menu(tab).is_empty()
+}
+
+test "a score from before there were hats has none, and a game from then isn't helped" {
+  tab = open_blank_tab()
+  game = `{"choice":{"level":1},"sides":`
+    + json.encode(Shift(:level(1)).start.spit.sides)
+    + `,"orders":[{"ingredients":["pepper","meat"]},{"ingredients":["meat","meat"]}]`
+    + `,"steps":[{"turn":3},{"turn":4}]}`
+  for key in ["kept/level 2", "kept/open"] { tab.store(:local, key, game) }
+  tab.store(:local, "scores", `{"best":{"level 1":2}}`)
+  tab.visit("/")
+  tab.set_frame_rate(4)
+  tab.click("Menu")
+  expect tab.name_of(css(".levels .dish:nth-child(1) .stars")) == "3 of 3 stars"
+  expect tab.count(css(".hat")) == 0
+  tab.click("Close")
+  expect title(tab) == "2. The far side" and moves_made(tab) == "2" and not is_helped(tab)
+  play(tab, "B/ E/")
+  expect hats_in_menu(tab) == ["2. The far side"]
+}
