@@ -1,5 +1,5 @@
 import test_tabs { css, open_blank_tab, wait }
-import ./helpers { choose, moves_and_par, open_game, play, said, served }
+import ./helpers { choose, is_helped, moves_and_par, open_game, play, said, served }
 
 with test_tabs
 
@@ -30,6 +30,31 @@ test "a side can't be shaved before the first turn, or twice in one move" {
   tab.press_in("Shave B", "enter")
   expect tab.attribute("Shave B", "aria-description") is some(side)
     and side.starts_with("At the knife. Cut: pepper, pepper, meat.")
+}
+
+test "picking the side at the knife says why it can't be shaved, until the game changes" {
+  tab = open_game()
+  tab.point_at("Shave A", 20.0, 100.0)
+  tab.pointer_down()
+  tab.pointer_up()
+  expect said(tab)
+    == "A shave has to follow a turn. Mira wants meat, pepper. Turn a side to the knife."
+  expect moves_and_par(tab)[0] == "0" and not is_helped(tab)
+  play(tab, "C/")
+  expect said(tab).starts_with("Mira takes the plate.")
+  tab.press(each("c", "s"))
+  expect said(tab).starts_with("Only one shave can follow a turn. Otto wants")
+  tab.click("Undo")
+  expect said(tab) == "Side C is just what Mira ordered. Shave it!"
+}
+
+test "a shave that's refused leaves a hint in view" {
+  tab = open_game()
+  for key in ["a", "h"] { tab.press(key) }
+  expect said(tab) == "Turn to C. You can finish in 2 moves in all."
+  tab.press("a")
+  expect said(tab) == "A shave has to follow a turn. Turn to C. You can finish in 2 moves in all."
+  expect tab.texts(css(".suggested .head b")) == ["C"]
 }
 
 test "a trimming is scrap, and the game goes on" {

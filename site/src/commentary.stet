@@ -61,6 +61,18 @@ fn outlook(game: Game) -> Text {
   }
 }
 
+// Why the side at the knife can't be shaved, given that it can't.
+pub fn why_no_shave(game: Game) -> Text {
+  match game.status() {
+    :won => "There's no need to shave."
+    :burnt => "It's too late to shave."
+    :cooking if game.spit.at_knife().is_bare() =>
+      "Side {letter(game.spit.facing)} has nothing left to shave."
+    :cooking if game.moves == 0 => "A shave has to follow a turn."
+    :cooking => "Only one shave can follow a turn."
+  }
+}
+
 // The words of a hint. The search is still running while `answer` is none or undecided.
 pub fn advice(game: Game, answer: Answer?) -> Text {
   found = answer else return "The chef is thinking…"

@@ -16,6 +16,15 @@ test "both sides are named if both burn" {
   expect commentary(after(["m3", "p", "m3"], "B"), none).starts_with("Sides A and C burnt")
 }
 
+test "a shave that's refused has a reason" {
+  sides = ["mm", "p2", "-"]
+  expect why_no_shave(after(sides, "")) == "A shave has to follow a turn."
+  expect why_no_shave(after(["mm", "p", "-"], "C A/")) == "Only one shave can follow a turn."
+  expect why_no_shave(after(sides, "C")) == "Side C has nothing left to shave."
+  expect why_no_shave(after(sides, "C A")) == "It's too late to shave."
+  expect why_no_shave(after(sides, "B/")) == "There's no need to shave."
+}
+
 fn advice_after(sides: [Str], steps: Str) -> Text {
   game = after(sides, steps)
   advice(game, solve(game, 1000))

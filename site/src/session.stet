@@ -34,6 +34,9 @@ pub var happened_at = Clock.monotonic()
 // What became of the cut, if the last step was a shave.
 pub live last_cut: Verdict? = if @happening is :cut(cut) { cut.verdict } else { none }
 
+// Whether a shave has been refused since the game last changed, or was last helped.
+pub var was_shave_refused = false
+
 pub fn play(step: Step) {
   // Every step that's played is given its own sound.
   claim if (old @game).allows(step) {
@@ -43,12 +46,16 @@ pub fn play(step: Step) {
   }
 
   before = @game
-  if not @attempt.play(step) { return }
+  if not @attempt.play(step) {
+    if step == :shave { @was_shave_refused = true }
+    return
+  }
+
   @happening = happening_of(step, before)
   @happened_at = Clock.monotonic()
   sound.accompany(@happening, @game.status())
   if @game.status() == :won { record_win() }
-  shelf.keep(@attempt)
+  keep()
 }
 
 fn record_win() {
@@ -88,7 +95,7 @@ pub fn go_back_to(kept: Size) {
 
 pub fn accept_help() {
   @attempt.accept_help()
-  shelf.keep(@attempt)
+  keep()
 }
 
 pub fn begin(choice: Choice) {
@@ -108,7 +115,7 @@ task arrive_at_the_first_cone { arrive() }
 fn arrive() {
   @happening = :arrival
   shelf.tidy(@todays_special)
-  shelf.keep(@attempt)
+  keep()
 }
 
 fn reopened() -> Attempt? {
@@ -123,6 +130,12 @@ fn attempt_at(choice: Choice) -> Attempt { resume(Shift(choice), shelf.find(choi
 // Follows a change that isn't a step, and so has nothing to act out.
 fn keep_quietly() {
   @happening = :nothing
+  keep()
+}
+
+// Follows every change to the attempt.
+fn keep() {
+  @was_shave_refused = false
   shelf.keep(@attempt)
 }
 

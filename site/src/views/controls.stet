@@ -1,6 +1,6 @@
 // What's under the map: the commentary, the buttons, and the key to the gauges.
 import icons { Icon }
-import ../commentary { advice, commentary, hindsight, is_lost }
+import ../commentary { advice, commentary, hindsight, is_lost, why_no_shave }
 import ../hints
 import ../rules/piece { Stage }
 import ../session
@@ -11,16 +11,24 @@ pub view Controls() {
 
   <div class="controls">
     <p role="status" class.lost={@has_lost} class.ready={session.game.verdict() == :accepted}>
-      if hints.hint is some(hint) {
-        <span class="advice">
-          match hint.advice {
-            :next_step(answer) => "{advice(hint.game, answer)}"
-            :rewind(landing) => "{hindsight(hint.game, landing)}"
+      <span>
+        if session.was_shave_refused { <b>"{why_no_shave(session.game)} "</b> }
+        if hints.hint is some(hint) {
+          <span class="advice">
+            match hint.advice {
+              :next_step(answer) => "{advice(hint.game, answer)}"
+              :rewind(landing) => "{hindsight(hint.game, landing)}"
+            }
+          </span>
+        } else {
+          {
+            commentary(
+              session.game,
+              if session.was_shave_refused { none } else { session.last_cut },
+            )
           }
-        </span>
-      } else {
-        {commentary(session.game, session.last_cut)}
-      }
+        }
+      </span>
     </p>
     <div class="buttons">
       <button disabled={session.game.status() != :cooking} on.click={hints.ask()}>
