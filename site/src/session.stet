@@ -18,6 +18,9 @@ live hats = storage.slot("hats", Hats())
 
 pub var todays_special = special_by_the_clock()
 
+// This takes a deal, so it's read only for the stars of a special that has been won.
+pub live todays_par = Shift(@todays_special).par
+
 pub var attempt = reopened() else attempt_at(@scores.value.first_unplayed() else @todays_special)
 
 pub live shift = @attempt.shift

@@ -39,10 +39,7 @@ pub view Menu(on.close) {
           <small>
             "Par {level.par}" if best is some(moves) { ", best {moves}" }
           </small>
-          <span class="rating">
-            <Stars count={best.map(moves => stars(moves, level.par)) else 0}/>
-            if session.has_hat(:level(index)) { <Hat/> }
-          </span>
+          <Rating choice={:level(index)} count={best.map(moves => stars(moves, level.par)) else 0}/>
           <Progress key={index} choice={:level(index)}/>
         </button>
       }
@@ -54,14 +51,12 @@ pub view Menu(on.close) {
         on.click={choose(session.todays_special)}
       >
         <b>"Today's special"</b>
-        <small>
-          if session.best_for(session.todays_special) is some(moves) {
-            "Served in {moves} moves"
-          } else {
-            "One cone a day, the same for everyone"
-          }
-        </small>
-        if session.has_hat(session.todays_special) { <Hat/> }
+        if session.best_for(session.todays_special) is some(moves) {
+          <small>"Served in {moves} moves"</small>
+          <Rating choice={session.todays_special} count={stars(moves, session.todays_par)}/>
+        } else {
+          <small>"One cone a day, the same for everyone"</small>
+        }
         <Progress key={session.todays_special} choice={session.todays_special}/>
       </button>
       <button class="plain dish" on.click={deal_surprise()}>
@@ -80,6 +75,13 @@ pub view Menu(on.close) {
       }
     </div>
   </dialog.Dialog>
+}
+
+view Rating(choice: Choice, count: Int) {
+  <span class="rating">
+    <Stars count={count}/>
+    if session.has_hat(choice) { <Hat/> }
+  </span>
 }
 
 view Progress(choice: Choice) {

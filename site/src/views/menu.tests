@@ -170,6 +170,25 @@ test "a special's best shows on its own day, and on no other" {
   expect far_tab.texts(css(".specials small"))[0] == "One cone a day, the same for everyone"
 }
 
+// The pars on these two days are 7 and 8.
+test "a won special has stars in the menu, by its own day's par" {
+  set_time_limit(120s)
+  tab = open_game()
+  tab.click("Menu")
+  expect tab.count(css(".specials .stars")) == 0
+  for (best, count) in [(10, 1), (8, 2), (7, 3)] {
+    tab.store(
+      :local,
+      "scores",
+      `{"best":{"special 2027-03-02":8,"special 2027-03-01":` + "{best}" + `}}`,
+    )
+    expect rating(tab, ".specials") == "{count} of 3 stars"
+  }
+
+  leave_for(tab, 24h)
+  expect rating(tab, ".specials") == "3 of 3 stars"
+}
+
 test "a game that's burnt or left unfinished gets no score" {
   tab = open_game()
   play(tab, "E A")
