@@ -14,6 +14,9 @@ pub const deepest = 4
 const top_margin = 40.0
 const bottom_margin = 58.0
 
+// Room for the skewer, the dashed line, and three clear pixels between that and the gauges.
+const least_spare_width = 6.75
+
 // Where one side's parts go.
 pub data Column { card: Box, ring_count: Size }
 
@@ -28,8 +31,13 @@ fn Column.rings(self) -> Box {
   Box { ..@card, y: @card.y + top_margin, height }.inset(@card.width * 0.07, 0.0)
 }
 
+fn Column.gauge_width(self) -> F64 { (@rings().width * 0.085).clamp(4.0, 10.0) }
+
 // The layers share what's left of the width after the skewer and the gauges.
-fn Column.layer_width(self) -> F64 { @rings().width * 0.79 / F64(deepest) }
+fn Column.layer_width(self) -> F64 {
+  room = min(@rings().width * 0.79, @rings().width - @gauge_width() - least_spare_width)
+  max(room, 0.0) / F64(deepest)
+}
 
 fn Column.x_at(self, radius: Int) -> F64 { @rings().x + 2.0 + F64(radius) * @layer_width() }
 
@@ -41,7 +49,7 @@ pub fn Column.piece(self, ring: Size, layer: Size) -> Box {
 
 pub fn Column.gauge(self, ring: Size) -> Box {
   row = @piece(ring, 0)
-  width = (@rings().width * 0.085).clamp(4.0, 10.0)
+  width = @gauge_width()
   Box { ..row, x: @rings().right() - width, width }.inset(0.0, max(row.height / 2.0 - 17.0, 2.0))
 }
 

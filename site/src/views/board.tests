@@ -170,6 +170,24 @@ test "each side's rings are stacked in order under its button, clear of the word
   }
 }
 
+// Side C has a ring of the greatest depth, so its line is as far out as any can be.
+test "a gauge is clear of the dashed line, however narrow the column" {
+  set_time_limit(120s)
+  tab = open_level(11)
+  tab.resize(each(320, 360, 701), 800)
+  wait(1s)
+  gauge = column_of(tab, 2, level: 11).gauge(1)
+  has_line = List.filled_by(6, back => {
+    colors = List.filled_by(
+      9,
+      down => tab.color_at(css("#map"), gauge.x - 1.0 - F64(back), gauge.y + F64(down)),
+    )
+    colors.any(color => color.b > 50)
+  })
+
+  expect not has_line[..2].has(true) and has_line[2..].has(true)
+}
+
 // What the foot of each side's card shows: k for the knife's steel, f for flames, or a dot.
 fn drawn_places(tab: BrowserTab) -> Text {
   wait(2s)
