@@ -33,11 +33,32 @@ dd { margin: 0; font: 700 1.8rem/1.1 var(--font-heading); font-variant-numeric: 
   main { grid-template: auto 1fr / minmax(0, 1fr); gap: 8px }
 }
 
-@media (max-width: 700px) {
+@media (max-width: 700px), (max-height: 500px) and (orientation: landscape) {
   .page { gap: 8px; padding: 8px }
   .play { gap: 8px }
   .heading, .score { gap: 10px }
   h1 { font-size: 1.25rem }
   h2 { font-size: 1.1rem }
   hgroup p { font-size: 0.8rem }
+}
+
+/* On a phone held sideways, the map stands beside everything else, and the shop is left out. */
+@media (max-height: 500px) and (orientation: landscape) {
+  .page { gap: 4px; padding-block: 4px 6px }
+  main { grid-template: 1fr / minmax(0, 1fr) }
+
+  .play {
+    display: grid;
+    grid-template:
+      "heading stage" auto
+      "rail stage" auto
+      "controls stage" 1fr
+      "controls key" auto / minmax(0, 3fr) minmax(0, 4fr);
+    gap: 4px 10px;
+  }
+
+  .heading { grid-area: heading }
+  .tally { margin-bottom: 4px }
+  .stage { grid-area: stage }
+  hgroup p { font-size: 0.72rem; line-height: 1.25 }
 }

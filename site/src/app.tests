@@ -137,6 +137,31 @@ test "the largest cone fits across a phone, and can be played by touch" {
   expect moves_and_par(tab) == ["1", "10"]
 }
 
+test "on a phone held sideways, all that's needed to play is in view at once" {
+  set_time_limit(120s)
+  tab = open_game()
+  (width, height) = each((800, 380), (667, 375), (932, 430))
+  tab.resize(width, height)
+
+  // These have the longest note, the longest tickets on five sides, and the most of everything.
+  for (dish, tickets, sides) in [
+    ("1. First cut", 2, 5), ("8. Tall order", 4, 5), ("12. Last orders", 5, 7),
+  ] {
+    choose(tab, dish)
+    tab.press("a")
+    boxes =
+      tab.bounding_boxes(css(".ticket, .column, .controls p, .controls button, .heading, .key"))
+    expect boxes.size == tickets + sides + 7 and not tab.overflows_horizontally(css("html, body *"))
+    for i, box in boxes {
+      expect box.x >= 0.0 and box.x + box.width <= F64(width) and box.width >= 40.0
+      expect box.y >= 0.0 and box.y + box.height <= F64(height) and box.height >= 15.0
+      expect not boxes[..i].any(other => other.overlaps(box))
+    }
+
+    expect tab.bounding_box(css("body")).height <= F64(height)
+  }
+}
+
 test "the rules can be read on a narrow phone" {
   tab = open_game()
   tab.resize(320, 568)
@@ -150,9 +175,12 @@ test "nothing on any screen is wider than the room that it has" {
   tab = open_game()
   tab.resize(each(320, 360, 375, 701, 961), 700)
   anything = css("html, body *")
-  play(tab, "C/ E/")
-  wait(2s)
-  expect tab.is_visible("Next cone") and not tab.overflows_horizontally(anything)
+  for moves in ["C/ B E/", "C/ E/"] {
+    tab.press("r")
+    play(tab, moves)
+    wait(2s)
+    expect tab.is_visible("Next cone") and not tab.overflows_horizontally(anything)
+  }
 
   // It has the most sides and the longest line.
   choose(tab, "12. Last orders")

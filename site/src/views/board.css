@@ -56,11 +56,15 @@ canvas { position: absolute; width: 100%; height: 100% }
   .column:hover .foot.shave { background: white }
 }
 
-@media (max-width: 700px) {
+@media (max-width: 700px), (max-height: 500px) and (orientation: landscape) {
   .board { min-height: 290px }
   .column { padding-inline: 2px }
   .head { justify-content: center; gap: 2px }
   .place span { display: none }
   .foot b { font-size: min(0.8rem, 3.6vw) }
   .foot small { font-size: 0.6rem; letter-spacing: -0.03em; white-space: normal; text-wrap: balance }
+}
+
+@media (max-height: 500px) and (orientation: landscape) {
+  .board { min-height: 240px }
 }

@@ -164,8 +164,8 @@ test "each side's rings are stacked in order under its button, clear of the word
   set_time_limit(120s)
   level = each(1, 7, 8, 11)
   tab = open_level(level)
-  for width in [1280, 360] {
-    tab.resize(width, 800)
+  for (width, height) in [(1280, 800), (360, 800), (800, 380)] {
+    tab.resize(width, height)
     expect_tidy_columns(tab, level)
   }
 }

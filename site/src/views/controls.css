@@ -21,10 +21,17 @@ p { display: grid; align-items: center; min-height: 2.7em; font-size: 1rem; line
 
 .key li { display: flex; gap: 5px; align-items: center; margin: 0 }
 
-@media (max-width: 700px) {
+@media (max-width: 700px), (max-height: 500px) and (orientation: landscape) {
   .controls { flex-direction: column; align-items: stretch; gap: 4px }
   p { font-size: 0.88rem }
   .buttons { gap: 4px }
   button { flex: auto; gap: 4px; padding-inline: 4px; font-size: min(0.85rem, 3.8vw) }
   .key { justify-content: space-between; gap: 4px; margin: 0; font-size: 0.75rem }
+}
+
+@media (max-height: 500px) and (orientation: landscape) {
+  .controls { grid-area: controls; justify-content: end }
+  p { font-size: 0.82rem; line-height: 1.25 }
+  button { font-size: min(0.85rem, 1.6vw) }
+  .key { grid-area: key }
 }

@@ -56,11 +56,16 @@ small { color: #a33d08; font-size: 0.72em; letter-spacing: 0.06em; text-transfor
 
 @keyframes stamp { from { opacity: 0; scale: 2.2 } }
 
-@media (max-width: 700px) {
+@media (max-width: 700px), (max-height: 500px) and (orientation: landscape) {
   .rail { gap: 4px; padding-inline: 4px }
   .ticket { flex-basis: 96px; padding-inline: min(5px, 1vw); font-size: min(0.74rem, 3.2vw) }
   .ticket li { gap: 3px }
 
   /* Where "next" has no room beside the name, it wraps out of sight. */
   h3 { flex-wrap: wrap; column-gap: 2px; height: 1.6em; overflow: hidden }
+}
+
+@media (max-height: 500px) and (orientation: landscape) {
+  .rail { grid-area: rail }
+  .ticket { padding-inline: min(5px, 0.45vw); font-size: min(0.74rem, 1.4vw) }
 }

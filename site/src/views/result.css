@@ -22,7 +22,7 @@ h3 { font: 700 1.7rem var(--font-heading) }
 p { color: #cdbbaa; text-align: center }
 .row { justify-content: center; margin-top: 8px }
 
-@media (max-width: 700px) {
+@media (max-width: 700px), (max-height: 500px) and (orientation: landscape) {
   .result { gap: 4px; margin-inline: 8px; padding: 14px 12px }
 }
 
