@@ -25,6 +25,9 @@ canvas { position: absolute; width: 100%; height: 100% }
   user-select: none;
 }
 
+/* An amber ring would look like a hint, which Backspace would put on the side that was a mistake. */
+.column:focus-visible { outline: 2px dotted #fffaee }
+
 .column[aria-disabled="true"] { cursor: default }
 
 .head { display: flex; justify-content: space-between; align-items: center; height: 26px }

@@ -1,7 +1,7 @@
-.controls { display: flex; gap: 8px 16px; justify-content: space-between; align-items: center }
+.controls { display: flex; flex-wrap: wrap; gap: 8px 16px; justify-content: space-between; align-items: center }
 
 /* There's room for two lines, so the map doesn't jump when the words change. */
-p { display: grid; align-items: center; min-height: 2.7em; font-size: 1rem; line-height: 1.35 }
+p { display: grid; flex: 1 1 20rem; align-items: center; min-height: 2.7em; font-size: 1rem; line-height: 1.35 }
 .ready { color: var(--fresh) }
 .advice { color: var(--amber) }
 .lost { color: var(--alarm) }
@@ -22,8 +22,8 @@ p { display: grid; align-items: center; min-height: 2.7em; font-size: 1rem; line
 .key li { display: flex; gap: 5px; align-items: center; margin: 0 }
 
 @media (max-width: 700px), (max-height: 500px) and (orientation: landscape) {
-  .controls { flex-direction: column; align-items: stretch; gap: 4px }
-  p { font-size: 0.88rem }
+  .controls { flex-flow: column; align-items: stretch; gap: 4px }
+  p { flex: none; font-size: 0.88rem }
   .buttons { gap: 4px }
   button { flex: auto; gap: 4px; padding-inline: 4px; font-size: min(0.85rem, 3.8vw) }
   .key { justify-content: space-between; gap: 4px; margin: 0; font-size: 0.75rem }
