@@ -162,6 +162,16 @@ test "on a phone held sideways, all that's needed to play is in view at once" {
   }
 }
 
+test "How to play explains Rewind, its key and the hat" {
+  tab = open_game()
+  tab.click("How to play")
+  for words in ["Rewind goes back to your mistake", "without help earns a chef's hat"] {
+    expect tab.has_text(css("dialog"), words)
+  }
+
+  expect tab.has_text(css("dialog .keys"), "Rewind")
+}
+
 test "the rules can be read on a narrow phone" {
   tab = open_game()
   tab.resize(320, 568)

@@ -5,6 +5,7 @@ h2 { color: var(--amber); font: italic 700 1.6rem var(--font-heading) }
 
 ol { display: grid; gap: 8px; margin: 12px 0; padding-inline-start: 1.3em }
 li { margin: 0 }
+ol ~ p { margin-bottom: 12px }
 li::marker, b { color: var(--amber) }
 
 .stages { display: flex; flex-wrap: wrap; gap: 8px; justify-content: space-evenly; margin-block: 10px 4px }

@@ -3,6 +3,7 @@ import widgets/dialog
 import widgets/shortcuts
 import ../keys { general_commands }
 import ../rules/piece { Piece, Stage }
+import ./rating { Hat }
 import ./swatch { Gauge, Swatch }
 
 pub view Help(on.close) {
@@ -43,6 +44,18 @@ pub view Help(on.close) {
         "Any other cut is scrap."
       </li>
     </ol>
+    <p>
+      <b>"Rewind goes back to your mistake, and names it. "</b>
+      "If the game can't be won, that's the latest position that can be. "
+      "If it can only be won over par, it's the latest that can be won at par. "
+      "One Undo takes back the Rewind of an unfinished game."
+    </p>
+    <p>
+      <Hat/>
+      <b>" A win at par without help earns a chef's hat. "</b>
+      "Once you ask for a hint or Rewind, the game stays helped until you've won it and start afresh. "
+      "Undo isn't help, and help never costs a star."
+    </p>
     <section class="wide-only">
       <h3>"Keys"</h3>
       <p>"Press a side's letter to pick it."</p>
