@@ -10,7 +10,7 @@ import ../rules/remnant { follows_from, ingredients_at, is_remnant }
 import ../rules/side { Side, Stack }
 import ../rules/spit { Spit }
 import ../rules/winning { can_fill, is_shaved, is_turned, line_after_shave }
-import ./spoilage { is_spoiled }
+import ./spoilage { cannot_serve, is_spoiled }
 
 part proofs/estimate
 
@@ -99,7 +99,11 @@ pub fn Survey.fewest_moves(self, game: Game) -> Int? {
 // Whether someone in the line wants a plate whose every cut has gone or is spoiled.
 pub fn Survey.has_spoiled_order(self, game: Game) -> Bool {
   proved require @covers(game)
+  claim every moves: Size {
+    if result { not can_fill(game.waiting(), game.spit, false, moves) }
+  }
 
+  proof lost_places_leave_no_win(self, game)
   @places[game.plates.size..].any(places => places.all(place => is_lost_at(place, game.spit.sides)))
 }
 

@@ -361,6 +361,31 @@ proof fn every_win_is_scheduled(sources: [List<Source>], uses: [Use], line: [Ord
   }
 }
 
+proof fn lost_places_leave_no_win(survey: Survey, game: Game) {
+  require survey.covers(game)
+  claim every i in game.plates.size..game.orders.size {
+    every moves: Size {
+      if every place in survey.places[i] {
+        place.side < game.spit.sides.size and is_lost_at(place, game.spit.sides)
+      } {
+        not can_fill(game.waiting(), game.spit, false, moves)
+      }
+    }
+  }
+
+  prove every i in game.plates.size..game.orders.size {
+    every moves: Size {
+      if every place in survey.places[i] {
+        place.side < game.spit.sides.size and is_lost_at(place, game.spit.sides)
+      } {
+        not can_fill(game.waiting(), game.spit, false, moves)
+      }
+    }
+  } by {
+    spoilage.spoiled_order_is_never_filled(game.orders[i], game.waiting(), game.spit, false, moves)
+  }
+}
+
 // One survey serves for a whole search.
 pub proof fn survey_still_covers(survey: Survey, start: Game, game: Game) {
   require survey.covers(start), follows_from(game, start)
