@@ -1,7 +1,7 @@
 // Finds how far back a Rewind goes. A step can lose a win or a par but never gain one, so each
 // search halves the positions that are still in doubt.
-import ../rules/game { Step }
-import ../rules/winning { moves_in }
+import ../rules/game { Game, Step, replayed }
+import ../rules/winning { is_hopeless, is_par, is_win, moves_in, turns_in }
 import ../solver/search { Search }
 import ./attempt { Attempt }
 
@@ -12,19 +12,53 @@ pub type Goal = win | par
 // is the step that came next, and is none if there's nothing to take back.
 pub data Landing { kept: Size, mistake: Step?, goal: Goal, finish: Int }
 
+// No way of playing the cone that begins with this many of the attempt's steps reaches the goal.
+spec fn is_too_late(attempt: Attempt, count: Int, goal: Goal) -> Bool {
+  require 0 <= count <= attempt.steps.size
+
+  start = attempt.shift.start
+  every win: List<Step> {
+    if is_win(start, win) and count <= win.size and win[..count] == attempt.steps[..count] {
+      goal == :par and start.moves + turns_in(win) > attempt.shift.par
+    }
+  }
+}
+
+// It's a position from this very game, it has the right goal and reaches it, and `finish` is its
+// best.
+spec fn Landing.is_in_time(self, attempt: Attempt) -> Bool {
+  @kept <= attempt.steps.size
+    and @mistake == attempt.steps.get(@kept)
+    and (@goal == :win) == is_hopeless(attempt.game)
+    and replayed(attempt.shift.start, attempt.steps[..@kept]) is some(game)
+    and is_par(game, @finish - game.moves)
+    and (@goal == :win or @finish <= attempt.shift.par)
+}
+
 // `latest` is the latest position that's known to reach the goal, and none from `too_late` on does.
 // `search` is of the position after `probe` steps, which lies between them.
 pub type Review {
-  attempt: Attempt,
+  pub readonly attempt: Attempt,
   goal: Goal,
   latest: Landing?,
   too_late: Int,
   probe: Size,
   search: Search,
 }
+  claim @probe <= @attempt.steps.size and 0 <= @too_late <= @attempt.steps.size + 1
+  claim replayed(@attempt.shift.start, @attempt.steps[..@probe]) == @search.start()
+  claim if @goal == :win {
+    is_hopeless(@attempt.game)
+  } else {
+    @probe == @attempt.steps.size or not is_hopeless(@attempt.game)
+  }
+  claim @too_late == @attempt.steps.size + 1 or is_too_late(@attempt, @too_late, @goal)
+  claim if @latest is some(landing) { landing.goal == @goal and landing.is_in_time(@attempt) }
 
 // The game as it stands is searched first, since that decides the goal.
 pub fn Review.new(attempt: Attempt) -> Review {
+  claim result.attempt == attempt
+
   probe = attempt.steps.size
   Review {
     attempt,
@@ -38,6 +72,14 @@ pub fn Review.new(attempt: Attempt) -> Review {
 
 // Explores up to `budget` positions. If there's no answer yet, another call goes on from there.
 pub fn Review.run(edit self, budget: Int) -> Landing? {
+  claim @attempt == old @attempt
+  claim if result is some(landing) {
+    landing.is_in_time(@attempt) and every later in landing.kept + 1..=@attempt.steps.size {
+      is_too_late(@attempt, later, landing.goal)
+    }
+  }
+
+  proof wins_go_through(@attempt.shift.start, @attempt.steps[..@probe], @search.start())
   match @search.run(budget) {
     :undecided => return none
     :impossible => {
@@ -55,11 +97,26 @@ pub fn Review.run(edit self, budget: Int) -> Landing? {
   }
 
   first_in_doubt = if @latest is some(landing) { landing.kept + 1 } else { 0 }
-  if first_in_doubt == @too_late {
+  if first_in_doubt >= @too_late {
     return @latest else panic("Every cone can be won at par from its start.")
   }
 
   @probe = (first_in_doubt + @too_late) / 2
   @search = Search(@attempt.game_after(@probe))
   none
+}
+
+// A win that begins with these steps goes on as a win of the game that they lead to.
+proof fn wins_go_through(start: Game, steps: [Step], game: Game) {
+  require replayed(start, steps) == game
+  claim every win: List<Step> {
+    if is_win(start, win) and steps.size <= win.size and win[..steps.size] == steps {
+      is_win(game, win[steps.size..])
+        and start.moves + turns_in(win) == game.moves + turns_in(win[steps.size..])
+    }
+  }
+
+  if steps.size > 0 and start.played(steps[0]) is some(next) {
+    wins_go_through(next, steps[1..], game)
+  }
 }
