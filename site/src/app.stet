@@ -27,6 +27,10 @@ claim never uses Hats.record except [session.play]
 // So the scores and hats aren't written in some other way. `shelf.store` keeps to keys of its own.
 claim never uses Storage.set except [session.record_win, sound.toggle, shelf.store]
 
+// No help is given without marking the game first.
+claim before hints.think() { session.accept_help called }
+claim before hints.look_back() { session.accept_help called }
+
 type Popup = menu | help
 
 var popup: Popup? = none

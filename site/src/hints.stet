@@ -1,6 +1,7 @@
 // The chef's help: a hint at the best next step, or a Rewind to the mistake. Each searches a little
 // at a time so that the page keeps moving, and each replaces the other.
 import ./menu/rewind { Landing, Review }
+import ./menu/scores { Scores }
 import ./rules/game { Game }
 import ./session
 import ./solver/search { Answer, Search }
@@ -87,6 +88,11 @@ fn think() {
 fn look_back() {
   // Nor does a Rewind give up.
   claim if succeeds and @hint is some(last) { last.advice is :rewind(some(_)) }
+  claim before session.go_back_to(kept) {
+    any Review.run(_, _) returned some(found) { found.kept == kept }
+  }
+
+  claim never uses Scores.record
 
   @hint = Hint { game: session.game, advice: :rewind(none) }
   var review = Review(session.attempt)

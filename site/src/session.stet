@@ -84,6 +84,8 @@ pub fn step_for(side: Size) -> Step {
 }
 
 pub fn take_back() {
+  claim never uses Scores.record
+
   if @attempt.undo() { keep_quietly() }
 }
 
@@ -97,6 +99,8 @@ pub fn go_back_to(kept: Size) {
 }
 
 pub fn accept_help() {
+  claim @attempt.is_helped
+
   @attempt.accept_help()
   keep()
 }
