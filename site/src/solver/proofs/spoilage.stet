@@ -13,7 +13,6 @@ proof fn shaving_mends_nothing(side: Side, order: Order) {
   require cannot_serve(side, order), side.radius() > 0
   claim cannot_serve(side.shaved(), order)
 
-  remnant.shaving_leaves_remnant(side, side)
   remnant.remnant_keeps_its_cuts(side.shaved(), side)
 }
 
