@@ -45,8 +45,7 @@ Where it's silent, the page decides as follows.
   search unasked to say so sooner, since that gives away the puzzle. Wherever it or a hint says that
   there's no way to finish, it suggests Rewind.
 - Picking the side at the knife, or pressing S, says why if it can't be shaved. That isn't help, and
-  a hint or a Rewind that's under way stays. The reason goes when a hint would, or when help is asked
-  for.
+  a hint or a Rewind stays. The reason goes when a hint would, or when help is asked for.
 - The specials are dealt in the browser, and none may change. The day is the one on the player's own
   calendar. A special that's open at midnight can still be finished, and counts for its own day.
 - The browser keeps the best score for each level and special, and the sound switch. With the sound
@@ -159,18 +158,32 @@ return, and no claim says what the page draws.
 
 Putting those answers into sentences is only tested.
 
+**Rewind and the hat**
+
+- Rewind's answer is a position from the very game that it was asked about. If that game can't be
+  won, it's the latest that can be, and otherwise the latest that can be won at par. The step that's
+  named is the one that came next, and the finish that's promised can be done and can't be beaten.
+- A Rewind never gives up, and goes back only to its search's answer. That the search ends, and is
+  called off if the game changes meanwhile, is only tested.
+- Neither a Rewind nor Undo can record a score.
+- Every hint and Rewind marks the game as helped before it searches. No step, Undo, Rewind or Start
+  over of an unfinished game clears that, and Start over after a win does.
+- Recording a game adds its cone's hat exactly when it's won at par, wasn't helped and isn't a
+  surprise. It adds no other hat and takes none away, and only playing a step can record one.
+  Recording at the right moment, and saving the hats, are only tested.
+
 **Kept games**
 
 - The game in play is always one that the rules reach from its cone's start, whatever was found in
   storage.
-- What's saved of an unfinished game brings back that very game, with each of its steps. One that's
-  won, is of another cone, or has a step that the rules refuse, starts afresh. Writing it to
-  storage, finding it again, and choosing the cone at a reload, are only tested.
-- Undo takes back the last step, or else a Start over on an unfinished game. That chance ends at the
-  next step, and a game that comes back doesn't have it. Start over does nothing before the first
-  move, and leaves nothing to undo after a win.
+- What's saved of an unfinished game brings back that very game, with each of its steps and whether
+  it was helped. One that's won, is of another cone, or has a step that the rules refuse, starts
+  afresh. Writing it to storage, finding it again, and choosing the cone at a reload, are only tested.
+- Undo takes back the latest Start over or Rewind of an unfinished game, and otherwise the last step.
+  That chance ends at the next step, and a game that comes back doesn't have it. Start over does
+  nothing before the first move, and leaves nothing to undo after a win.
 - Only playing a step can record a score or make a sound, and keeping or dropping a game writes only
-  to keys that begin with "kept/", so never to the scores.
+  to keys that begin with "kept/", so never to the scores or the hats.
 
 **Scores and sound**
 
@@ -193,20 +206,26 @@ Putting those answers into sentences is only tested.
 - **That the search answers in time.** It settles every level, 60 dealt cones, 144 positions part of
   the way through the levels and 150 small games. Trying every sequence of steps confirms all of
   those pars, and the other answers to a limited depth. After 1,500 positions a hint says that it's
-  still looking. Finding that a big cone can't be won may then take over a minute.
+  still looking. A hint or Rewind sees at once that a cut would burn before it was done, as on level
+  10 after B. Other dead ends on a big cone take longer: about 13 seconds on level 11 after D, which
+  is the slowest within two moves of a level's start, and more on a slow device.
+- **Rewind, against a plain version.** On 240 games it lands where asking for a hint after each Undo
+  would, and a made-up game of 5,000 steps takes it at most 15 searches.
 - **The map.** Each level's opening layers, gauges, outlines and knife lines are read back from its
   pixels. So are the gauge of every stage, by its pips and its color, and the flames for each side
   of the first level and two of the last. The layout is compared with the buttons over it, on a
-  phone and on a desktop.
-- **That the right game is kept.** Three random runs of play, the menu and reloads, in two tabs, are
-  compared with a plain model of the levels' games and scores. Specials, surprises, damaged games
-  and full storage have tests of their own.
+  phone held either way and on a desktop, and the gap between the dashed line and a gauge is read
+  back at three widths.
+- **That the right game is kept.** Three random runs of play, help, the menu and reloads, in two tabs,
+  are compared with a plain model of the levels' games, scores and hats. Specials, surprises, damaged
+  games, full storage and what was saved before there were hats have tests of their own.
 - **That no hint shows unasked.** Two random runs say exactly when one shows, and every page test
   checks after each event that no hint is held for another position.
 - **All else that the page shows and does:** the tickets, the commentary, the hints' words, the
   buttons and keys, the menu and its marks, the saved scores and the change of day at midnight. Two
   runs of random keys are compared with a plain list of games. Whatever a side's button shows is also
-  given to a screen reader, and nothing is wider than its room at five widths from 320 pixels up.
+  given to a screen reader, and nothing is wider than its room at five widths from 320 pixels up. On
+  three phones held sideways, the tickets, map, commentary and buttons all fit without scrolling.
 
 The picture of the shop has only a spot check, and was otherwise judged by eye, as were the
 animations. The tests count the sounds that a fake speaker is asked for. They run the real
@@ -217,12 +236,12 @@ speaker's code too, but don't check what comes out of it, and nobody has listene
 | In site/src | What it has |
 |-|-|
 | rules/ | The pieces, the spit, the orders and the game, with their claims, and what a win is |
-| solver/ | An A* search, its estimate, and the dealer of new cones |
-| solver/proofs/ | Why the estimate is never too high, and why the search's answers are true |
-| menu/ | The levels, the customers, the stars and the scores, a try at a cone, and what's saved of one |
+| solver/ | An A* search, its estimate, the cuts that are spoiled, and the dealer of new cones |
+| solver/proofs/ | Why the estimate is never too high, a spoiled cut stays so, and the search's answers are true |
+| menu/ | The levels, the customers, the stars, scores and hats, a try at a cone, how far to rewind it, and what's saved of it |
 | draw/ | The map and the shop, on 2D canvases |
 | views/ | The markup round the canvases, and its styles |
-| session.stet, hints.stet | The game that's being played, and its hint |
+| session.stet, hints.stet | The game that's being played, and its hint or Rewind |
 | shelf.stet | The kept games, in the browser's storage |
 
 The page uses Stet's look, icons, dialog and shortcuts. It leaves out toasts, since its one line of
