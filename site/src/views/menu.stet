@@ -56,6 +56,7 @@ pub view Menu(on.close) {
           <Rating choice={session.todays_special} count={stars(moves, session.todays_par)}/>
         } else {
           <small>"One cone a day, the same for everyone"</small>
+          if session.has_hat(session.todays_special) { <Hat/> }
         }
         <Progress key={session.todays_special} choice={session.todays_special}/>
       </button>

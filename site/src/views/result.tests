@@ -82,11 +82,13 @@ test "a screen reader gets the hat, on the card and in the menu" {
   expect not tab.name_of(css(".levels .dish:nth-child(2)")).contains("Chef's hat")
 }
 
-test "a special's hat shows on its own day" {
+test "a special's hat shows on its own day, even if the scores are damaged" {
   set_time_limit(120s)
   tab = open_game()
   choose(tab, "Today's special")
   play(tab, "B C A E/ D/ A/ C/")
+  expect hats_in_menu(tab) == ["Today's special"]
+  tab.store(:local, "scores", "not scores")
   expect hats_in_menu(tab) == ["Today's special"]
   leave_for(tab, 24h)
   expect hats_in_menu(tab).is_empty()
