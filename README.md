@@ -67,8 +67,8 @@ Where it's silent, the page decides as follows.
 - While it searches, the page says so and stays playable. Whatever would take its words away calls it
   off, and nothing moves. It never guesses or gives up. It takes at least a fifth of a second, so
   that even a quick one can be called off.
-- The rewound game is the one kept. One Undo takes back the latest Rewind that moved an unfinished
-  game, on the same terms as Start over. If one follows the other, only the later can be taken back.
+- The rewound game is the one kept. One Undo takes back the latest Rewind that moved a game, won or
+  not, on the same terms as Start over. If one follows the other, only the later can be taken back.
 
 **The hat**
 
@@ -77,7 +77,9 @@ Where it's silent, the page decides as follows.
   the page then shows "Helped" by the move count. Undo isn't help, and nor is the key of a button
   that's disabled.
 - It stays helped through Undo, Start over, reloads and changes of cone, even with no move made.
-  Starting afresh after a win clears that.
+  Starting afresh after a win clears that, but if Undo brings the win back, its help comes with it.
+- A hint between Play again and its Undo stays too, so the game is helped from there on. The win
+  came before that hint, so its card is as it was, with any hat. Play again clears this help as well.
 - Help is kept with its game. So asking for it counts as a change to that game, it doesn't mark the
   one on another tab's screen, and it goes with a game that can't be saved or read.
 - The result card shows the hat if this win earned it, and otherwise says what would have. The menu
@@ -100,10 +102,14 @@ Where it's silent, the page decides as follows.
 - The menu marks a kept game that has moves, as in "5 moves in". While the latest surprise is
   unfinished, even with no move made, it also offers "Back to the surprise". Dealing a new surprise
   replaces that one.
-- One Undo takes back a Start over on an unfinished game, and further Undos go on back through that
-  game. The chance ends at the next step, reload or change of cone. With no move made, Start over
-  does nothing, so a hint stays. After a win it starts afresh with nothing to undo, as Play again
-  does.
+- One Undo takes back a Start over or Play again, whether or not the game was won, and further Undos
+  go on back through that game. The chance ends at the next step, reload or change of cone. With no
+  move made, Start over does nothing, so the chance stays, and so does a hint.
+- A won game comes back with its cone, move count, served tickets and result card, with no sound and
+  no step acted out. It's then a win like any other to Rewind, Play again, a reload and the menu. Its
+  card shows at once and leaves the focus alone, so that Enter on Undo can't land on Next cone.
+- Picking a won cone in the menu starts it afresh with nothing to undo, and Next cone and Surprise me
+  can't be undone.
 - Another tab never changes the game on this tab's screen. Tabs on different cones keep both games,
   and on the same cone the later change is the one kept. A tab that's still on an earlier day's
   special or a replaced surprise keeps that game through its own reloads, until it opens another.
@@ -111,7 +117,7 @@ Where it's silent, the page decides as follows.
 - With storage full, play goes on, and a game that can't be saved is kept until the page is left.
   What was saved of it before is dropped, so that an older position never comes back in its place.
 
-Six things must always hold.
+Eight things must always hold.
 
 1. A game that comes back is the one that the player left on that cone, and never one that the rules
    couldn't reach.
@@ -121,6 +127,8 @@ Six things must always hold.
    at par, as promised.
 5. A hat is earned only by a win at par in a game that wasn't helped, and is never lost.
 6. Rewind, and undoing it, never change a best score.
+7. Undo brings back only the game that the player just left on this cone, with the very steps taken.
+8. Bringing back a won game never changes a best score.
 
 ## What's proved
 
