@@ -1,5 +1,8 @@
 import test_tabs { css, open_blank_tab, wait }
-import ./helpers { choose, is_helped, moves_and_par, open_game, play, said, served }
+import ./helpers {
+  at_knife, can_shave, card, choose, is_helped, moves_and_par, moves_made, open_game, play, said,
+  served,
+}
 
 with test_tabs
 
@@ -119,11 +122,32 @@ test "Undo takes back a Start over, until the next step" {
   expect moves_and_par(tab)[0] == "0" and tab.is_disabled("Undo")
 }
 
-test "starting over after a win leaves nothing to undo" {
+test "Undo brings back a won game with its card, and then takes back its last shave" {
+  set_time_limit(120s)
   tab = open_game()
-  play(tab, "C/ E/")
-  if each(true, false) { tab.press("r") } else { tab.click("Play again") }
-  expect moves_and_par(tab)[0] == "0" and tab.is_disabled("Undo")
+  play(tab, "C/ B E/")
+  tab.click(each("Play again", "Start over"))
+  expect moves_made(tab) == "0" and card(tab) is none and tab.is_enabled("Undo")
+  tab.click("Undo")
+  expect card(tab) == "Served in 3 moves" and served(tab) == ["Mira", "Otto"]
+  expect tab.name_of(css(".result .stars")) == "2 of 3 stars" and not is_helped(tab)
+  tab.click("Undo")
+  expect moves_made(tab) == "3" and at_knife(tab) == "E" and can_shave(tab) and card(tab) is none
+}
+
+test "a second Start over leaves a win to bring back, and Undo goes on through all of it" {
+  set_time_limit(120s)
+  tab = open_game()
+  choose(tab, "2. The far side")
+  play(tab, "D E B/ E/")
+  for key in ["r", "r", "z"] { tab.press(key) }
+  expect card(tab) == "Served in 4 moves" and tab.is_disabled("Rewind")
+  for moves in ["4", "3", "3", "2", "1", "0"] {
+    tab.press("z")
+    expect moves_made(tab) == moves
+  }
+
+  expect tab.is_disabled("Undo")
 }
 
 test "the largest cone fits across a phone, and can be played by touch" {

@@ -40,6 +40,11 @@ pub fn at_knife(tab: BrowserTab) -> Text { tab.texts(css(".column:has(.knife) .h
 
 pub fn served(tab: BrowserTab) -> List<Text> { tab.texts(css(".ticket.served h3")) }
 
+// The result card's heading, if there's a card.
+pub fn card(tab: BrowserTab) -> Text? { tab.texts(css(".result h3")).first() }
+
+pub fn can_shave(tab: BrowserTab) -> Bool { tab.count(css(".foot.shave")) == 1 }
+
 pub fn choose(tab: BrowserTab, dish: Str) {
   tab.click("Menu")
   tab.click(css(".dish", showing: dish))

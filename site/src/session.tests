@@ -33,7 +33,7 @@ test "the page keeps to the rules through any mix of keys, Undo and Start over" 
     match key {
       "z" => games = before_start_over.take() else games[..max(games.size - 1, 1)]
       "r" => {
-        if latest.moves > 0 and latest.status() != :won { before_start_over = games }
+        if latest.moves > 0 { before_start_over = games }
         games.truncate(1)
       }
       else => {
@@ -57,6 +57,7 @@ data Screen {
   games: List<Game>,
   is_helped: Bool = false,
   taken_back: List<Game>? = none,
+  was_taken_back_helped: Bool = false,
 }
 
 fn Screen.game(self) -> Game { @games[@games.size - 1] }
@@ -74,14 +75,17 @@ fn Browser.open(self, level: Size) -> Screen {
 
 fn Browser.change(edit self, edit screen: Screen, take games: List<Game>) {
   screen = Screen { ..screen, games, taken_back: none }
-  (level, latest) = (screen.level, screen.game())
-  if latest.status() == :won {
-    _ = @unfinished.swap_remove(level)
-    @best[level] = min(latest.moves, @best.get(level) else latest.moves)
-    if latest.moves == levels[level].par and not screen.is_helped { _ = @hats.add(level) }
+  if screen.game().status() == :won {
+    _ = @unfinished.swap_remove(screen.level)
   } else {
-    @unfinished[level] = screen
+    @unfinished[screen.level] = screen
   }
+}
+
+fn Browser.record_win(edit self, screen: Screen) {
+  (level, moves) = (screen.level, screen.game().moves)
+  @best[level] = min(moves, @best.get(level) else moves)
+  if moves == levels[level].par and not screen.is_helped { _ = @hats.add(level) }
 }
 
 fn Browser.help(edit self, edit screen: Screen) {
@@ -94,6 +98,7 @@ fn take_step(tab: BrowserTab, step: Step, edit screen: Screen, edit browser: Bro
   tab.press(if step is :turn(side) { letter(side).lower_ascii() } else { "s" })
   games = screen.games + [next]
   browser.change(edit screen, games)
+  if next.status() == :won { browser.record_win(screen) }
 }
 
 type Deed = turn | shave | win | undo | start_over | rewind | hint | pick | reload
@@ -115,15 +120,17 @@ fn carry_out(
     }
     :undo => {
       tab.press("z")
+      if screen.taken_back is not none and screen.was_taken_back_helped { screen.is_helped = true }
       earlier = screen.taken_back.take() else games[..games.size - 1]
       if not earlier.is_empty() { browser.change(edit screen, earlier) }
     }
     :start_over => {
       tab.press("r")
       if games.size == 1 { return }
+      screen.was_taken_back_helped = screen.is_helped
       if is_won { screen.is_helped = false }
       browser.change(edit screen, games[..1])
-      if not is_won { screen.taken_back = games }
+      screen.taken_back = games
     }
     :rewind => {
       tab.press("backspace")
@@ -137,7 +144,8 @@ fn carry_out(
       ) else panic("A level can be won at par.")
       if latest == games.size - 1 { return }
       browser.change(edit screen, games[..latest + 1])
-      if not is_won { screen.taken_back = games }
+      screen.taken_back = games
+      screen.was_taken_back_helped = true
     }
     :hint => {
       tab.press("h")

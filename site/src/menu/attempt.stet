@@ -2,36 +2,38 @@
 import ../rules/game { Game, Step, replayed }
 import ./shift { Shift }
 
-// `abandoned` has the steps as they were before a Start over or a Rewind, for as long as Undo can
-// bring them back.
+// A game as it was before a Start over or a Rewind.
+pub data Abandoned { steps: List<Step>, is_helped: Bool }
+
+// `abandoned` is held for as long as Undo can bring it back.
 pub type Attempt {
   pub readonly shift: Shift,
   pub readonly steps: List<Step>,
   pub readonly game: Game,
-  pub readonly abandoned: List<Step>,
+  pub readonly abandoned: Abandoned?,
   pub readonly is_helped: Bool,
 }
   // The game is always one that the rules reach from this cone's start.
   claim replayed(@shift.start, @steps) == @game
-  claim replayed(@shift.start, @abandoned) is not none
+  claim if @abandoned is some(left) { replayed(@shift.start, left.steps) is not none }
 
 pub fn Attempt.new(take shift: Shift) -> Attempt {
   claim result.shift == shift and result.steps.is_empty() and not result.can_undo()
   claim not result.is_helped
 
-  Attempt { game: shift.start, shift, steps: [], abandoned: [], is_helped: false }
+  Attempt { game: shift.start, shift, steps: [], abandoned: none, is_helped: false }
 }
 
 // The attempt that has taken these steps, or none if one of them isn't allowed.
 pub fn Attempt.after(shift: Shift, steps: [Step], is_helped: Bool) -> Attempt? {
   claim (result is none) == (replayed(shift.start, steps) is none)
   claim if result is some(attempt) {
-    attempt.shift == shift and attempt.steps == steps and attempt.abandoned.is_empty()
+    attempt.shift == shift and attempt.steps == steps and attempt.abandoned is none
   }
 
   claim if result is some(attempt) { attempt.is_helped == is_helped }
 
-  Attempt { shift, steps, game: try shift.start.after(steps), abandoned: [], is_helped }
+  Attempt { shift, steps, game: try shift.start.after(steps), abandoned: none, is_helped }
 }
 
 // The game as it stood after this many of the steps.
@@ -53,7 +55,7 @@ pub fn Attempt.play(edit self, step: Step) -> Bool {
   claim result == (old @game).allows(step) and @shift == old @shift
   claim @is_helped == old @is_helped
   claim if result {
-    (old @game).played(step) == @game and @steps == old @steps + [step] and @abandoned.is_empty()
+    (old @game).played(step) == @game and @steps == old @steps + [step] and @abandoned is none
   } else {
     identical(self, old self)
   }
@@ -61,25 +63,25 @@ pub fn Attempt.play(edit self, step: Step) -> Bool {
   proof one_more_step(@shift.start, @steps, step)
   if not @game.play(step) { return false }
   @steps.push(step)
-  @abandoned.clear()
+  @abandoned = none
   true
 }
 
-pub fn Attempt.can_undo(self) -> Bool { not @steps.is_empty() or not @abandoned.is_empty() }
+pub fn Attempt.can_undo(self) -> Bool { not @steps.is_empty() or @abandoned is not none }
 
 // Takes back a Start over or a Rewind, or else the last step. Returns false if there's none.
 pub fn Attempt.undo(edit self) -> Bool {
-  claim result == (old self).can_undo() and @shift == old @shift and @abandoned.is_empty()
-  claim @is_helped == old @is_helped
-  claim @steps
-    == if result and (old @abandoned).is_empty() {
-      (old @steps)[..old @steps.size - 1]
-    } else {
-      old @abandoned
-    }
+  claim result == (old self).can_undo() and @shift == old @shift and @abandoned is none
+  claim if (old @abandoned) is some(left) {
+    @steps == left.steps and @is_helped == (old @is_helped or left.is_helped)
+  } else if result {
+    @steps == (old @steps)[..old @steps.size - 1] and @is_helped == old @is_helped
+  } else {
+    identical(self, old self)
+  }
 
   if not @can_undo() { return false }
-  steps = if @abandoned.is_empty() { @steps[..@steps.size - 1] } else { @abandoned[..] }
+  steps = if @abandoned is some(left) { left.steps[..] } else { @steps[..@steps.size - 1] }
   if @steps.last() is some(last) {
     proof one_more_step(@shift.start, steps, last)
   }
@@ -88,7 +90,7 @@ pub fn Attempt.undo(edit self) -> Bool {
   prove replayed(@shift.start, steps) is not none
   @game = @shift.start.after(steps) else panic("These steps have been played before.")
   @steps = steps
-  @abandoned.clear()
+  if @abandoned.take() is some(left) and left.is_helped { @is_helped = true }
   true
 }
 
@@ -96,15 +98,17 @@ pub fn Attempt.undo(edit self) -> Bool {
 pub fn Attempt.start_over(edit self) -> Bool {
   claim result == not (old @steps).is_empty() and @shift == old @shift and @steps.is_empty()
   claim if not result { identical(self, old self) }
-  claim if result and (old @game).status() == :won { not @can_undo() }
-  claim if result and (old @game).status() != :won { @abandoned == old @steps }
+  claim if result {
+    @abandoned == Abandoned { steps: old @steps, is_helped: old @is_helped }
+  }
 
   // Only starting afresh after a win clears the help.
   claim @is_helped == (old @is_helped and not (result and (old @game).status() == :won))
 
   if @steps.is_empty() { return false }
-  if @game.status() == :won { @is_helped = false }
+  was_won = @game.status() == :won
   @go_back_to(0)
+  if was_won { @is_helped = false }
   true
 }
 
@@ -116,10 +120,10 @@ pub fn Attempt.can_rewind(self) -> Bool { not @steps.is_empty() and not @is_won_
 pub fn Attempt.go_back_to(edit self, kept: Size) {
   require kept < @steps.size
   claim @steps == (old @steps)[..kept] and @shift == old @shift and @is_helped == old @is_helped
-  claim if (old @game).status() == :won { @abandoned.is_empty() } else { @abandoned == old @steps }
+  claim @abandoned == Abandoned { steps: old @steps, is_helped: old @is_helped }
 
   game = @game_after(kept)
-  @abandoned = if @game.status() == :won { [] } else { @steps }
+  @abandoned = Abandoned { steps: @steps, is_helped: @is_helped }
   @steps.truncate(kept)
   @game = game
 }

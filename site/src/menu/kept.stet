@@ -55,7 +55,7 @@ fn KeptGame.is_of(self, shift: Shift) -> Bool {
 
 // Goes on with the kept game, if it's an unfinished one on this cone, and otherwise starts afresh.
 pub fn resume(shift: Shift, kept: KeptGame?) -> Attempt {
-  claim result.shift == shift and result.abandoned.is_empty()
+  claim result.shift == shift and result.abandoned is none
   claim result.steps.is_empty() or result.game.status() != :won
   claim if kept is some(found)
       and found.is_of(shift)

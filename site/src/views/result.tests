@@ -1,8 +1,8 @@
 import json
-import test_tabs { BrowserTab, css, open_blank_tab }
+import test_tabs { BrowserTab, css, open_blank_tab, wait }
 import ../helpers {
-  at_knife, choose, is_helped, leave_for, moves_made, open_game, play, reload, rewound, served,
-  title,
+  at_knife, can_shave, card, choose, is_helped, leave_for, moves_made, open_game, play, reload,
+  rewound, said, served, title,
 }
 import ../menu/shift { Shift }
 import ../solver/search { solve }
@@ -39,6 +39,10 @@ test "a win over par can be rewound from its card, and only a fresh game then ea
   expect tab.texts(css(".levels small"))[0] == "Par 2, best 3"
   tab.click("Close")
   tab.click("Undo")
+  expect card(tab) == "Served in 3 moves" and said(tab) == "Everyone is served." and is_helped(tab)
+  tab.click("Undo")
+  expect moves_made(tab) == "3" and at_knife(tab) == "E" and can_shave(tab)
+  for _ in 0..3 { tab.click("Undo") }
   expect moves_made(tab) == "1" and at_knife(tab) == "C" and served(tab).is_empty()
   tab.click("Shave C")
   play(tab, "E/")
@@ -48,6 +52,46 @@ test "a win over par can be rewound from its card, and only a fresh game then ea
   play(tab, "C/ E/")
   expect_card(tab, earned)
   expect hats_in_menu(tab) == ["1. First cut"] and tab.is_disabled("Rewind")
+}
+
+test "a win that was brought back can be rewound, and a Start over then takes the Rewind's Undo" {
+  set_time_limit(120s)
+  tab = open_game()
+  play(tab, "C/ B E/")
+  for button in ["Play again", "Undo"] { tab.click(button) }
+  tab.click(css(".result button", text: "Rewind"))
+  expect rewound(tab) == "Turning to B cost you par. You can finish in 2 moves in all."
+  expect moves_made(tab) == "1"
+  for key in ["r", "z"] { tab.press(key) }
+  expect moves_made(tab) == "1" and served(tab) == ["Mira"]
+  tab.press("z")
+  expect moves_made(tab) == "1" and at_knife(tab) == "C" and can_shave(tab)
+}
+
+test "a helped win comes back helped, so playing its last shave again earns no hat" {
+  set_time_limit(120s)
+  tab = open_game()
+  tab.click("Hint")
+  play(tab, "C/ E/")
+  tab.click("Play again")
+  expect not is_helped(tab)
+  tab.click("Undo")
+  expect is_helped(tab)
+  expect_card(tab, missed_by_help)
+  for key in ["z", "s"] { tab.press(key) }
+  expect_card(tab, missed_by_help)
+  expect hats_in_menu(tab).is_empty()
+  for key in ["r", "z", "r"] { tab.press(key) }
+  play(tab, "C/ E/")
+  expect_card(tab, earned)
+}
+
+test "a Rewind that Play again called off has still helped the win, and doesn't start again" {
+  tab = open_game()
+  play(tab, "C/ B E/")
+  for key in ["backspace", "r", "z"] { tab.press(key) }
+  wait(1s)
+  expect card(tab) == "Served in 3 moves" and said(tab) == "Everyone is served." and is_helped(tab)
 }
 
 test "help can't be shaken off before a win, and can't take away a hat" {
