@@ -1,4 +1,7 @@
 import test_tabs { BrowserTab, becomes_true, css, open_tab, role, wait }
+import ./menu/shift { Shift }
+import ./solver/search { solve }
+import ./words { letter }
 
 // Nothing in the tests depends on smooth drawing, and each frame costs time.
 pub fn open_game() -> BrowserTab {
@@ -48,6 +51,15 @@ pub fn can_shave(tab: BrowserTab) -> Bool { tab.count(css(".foot.shave")) == 1 }
 pub fn choose(tab: BrowserTab, dish: Str) {
   tab.click("Menu")
   tab.click(css(".dish", showing: dish))
+}
+
+pub fn win_a_surprise(tab: BrowserTab) {
+  choose(tab, "Chef's surprise")
+  seed = tab.stored(:local, "kept/latest surprise")?.to_int() else panic("It has been dealt.")
+  :plan(steps) = solve(Shift(:surprise(seed)).start, 1000) else panic("It can be won.")
+  for step in steps {
+    tab.press(if step is :turn(side) { letter(side).lower_ascii() } else { "s" })
+  }
 }
 
 pub fn title(tab: BrowserTab) -> Text { tab.texts(css("main h2")).join("") }

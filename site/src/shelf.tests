@@ -1,6 +1,6 @@
 import test_tabs { BrowserTab, TabStorageArea, css }
 import ./helpers {
-  at_knife, choose, leave_for, moves_made, open_game, reload, play, said, served, title,
+  at_knife, card, choose, leave_for, moves_made, open_game, reload, play, said, served, title,
 }
 
 with test_tabs
@@ -90,6 +90,69 @@ test "a reload ends the chance to undo a Start over, and keeps a win that was un
   tab.click("Start over")
   reload(tab)
   expect title(tab) == "1. First cut" and moves_made(tab) == "0" and tab.is_disabled("Undo")
+}
+
+test "the chance to bring back a win ends at a step, a reload or a change of cone" {
+  set_time_limit(120s)
+  tab = open_game()
+  choose(tab, "2. The far side")
+  for ending in ["step", "reload", "pick the won cone", "change of cone"] {
+    play(tab, "D E B/ E/")
+    if ending != "pick the won cone" { tab.click("Play again") }
+    expect tab.is_enabled("Undo")
+    match ending {
+      "step" => for button in ["Turn to D", "Undo"] { tab.click(button) }
+      "reload" => reload(tab)
+      "pick the won cone" => choose(tab, "2. The far side")
+      else => for dish in ["1. First cut", "2. The far side"] { choose(tab, dish) }
+    }
+
+    expect title(tab) == "2. The far side" and moves_made(tab) == "0" and tab.is_disabled("Undo")
+  }
+}
+
+test "the menu and a reload take a win that was brought back as won, and the best stays" {
+  set_time_limit(120s)
+  tab = open_game()
+  play(tab, "C/ E/")
+  tab.click("Play again")
+  play(tab, "C/ B E/")
+  tab.press("r")
+  tab.click("Undo")
+  expect card(tab) == "Served in 3 moves"
+  tab.click("Menu")
+  expect tab.texts(css(".levels small"))[0] == "Par 2, best 2" and tab.count(css(".progress")) == 0
+  reload(tab)
+  expect title(tab) == "2. The far side"
+}
+
+test "a special's win comes back, even after midnight, and isn't recorded again" {
+  set_time_limit(120s)
+  tab = open_game()
+  choose(tab, "Today's special")
+  play(tab, "B C A E/ D/ A/ C/")
+  tab.click("Play again")
+
+  // Recording the win again would beat this.
+  worse = `{"best":{"special 2027-03-01":9}}`
+  tab.store(:local, "scores", worse)
+  leave_for(tab, each(1s, 24h))
+  tab.click("Undo")
+  expect card(tab) == "Served in 7 moves" and tab.stored(:local, "scores") == worse
+}
+
+test "Undo brings back this tab's own win, whatever another has played on the cone since" {
+  set_time_limit(120s)
+  (first, second) = (open_game(), open_game())
+  play(first, "C/ B E/")
+  first.click("Play again")
+  play(second, "B C/")
+  first.click("Undo")
+  expect card(first) == "Served in 3 moves" and moves_made(second) == "2" and card(second) is none
+  for knife in ["E", "B", "C", "C", "A"] {
+    first.click("Undo")
+    expect at_knife(first) == knife
+  }
 }
 
 // Changes each saved copy of the open game.

@@ -1,6 +1,8 @@
 import test_tabs { BrowserTab, becomes_true, css, open_blank_tab, wait }
 import time { Date }
-import ../helpers { at_knife, choose, leave_for, moves_and_par, open_game, play, reload, title }
+import ../helpers {
+  at_knife, card, choose, leave_for, moves_and_par, open_game, play, reload, title, win_a_surprise,
+}
 import ../menu/shift { Shift }
 import ../words { describe_column }
 
@@ -321,6 +323,21 @@ test "the latest surprise is offered from its deal until it's won, and replaces 
   tab.press("r")
   tab.click("Menu")
   expect tab.is_visible("Back to the surprise") and marks(tab).is_empty()
+}
+
+test "a surprise's win comes back, and the menu then stops offering it" {
+  set_time_limit(120s)
+  tab = open_game()
+  win_a_surprise(tab)
+  moves = moves_and_par(tab)[0]
+  for button in ["Play again", "Menu"] { tab.click(button) }
+  expect tab.is_visible("Back to the surprise")
+  for button in ["Close", "Undo"] { tab.click(button) }
+  expect card(tab) == "Served in {moves} moves"
+  tab.click("Menu")
+  expect not tab.is_visible("Back to the surprise")
+  for button in ["Close", "Surprise me"] { tab.click(button) }
+  expect card(tab) is none and tab.is_disabled("Undo")
 }
 
 test "an open menu follows another tab's games" {

@@ -2,11 +2,9 @@ import json
 import test_tabs { BrowserTab, css, open_blank_tab, wait }
 import ../helpers {
   at_knife, can_shave, card, choose, is_helped, leave_for, moves_made, open_game, play, reload,
-  rewound, said, served, title,
+  rewound, said, served, title, win_a_surprise,
 }
 import ../menu/shift { Shift }
-import ../solver/search { solve }
-import ../words { letter }
 
 with test_tabs
 
@@ -141,13 +139,7 @@ test "a special's hat shows on its own day, even if the scores are damaged" {
 test "a surprise's hat is on its card, and isn't kept" {
   set_time_limit(120s)
   tab = open_game()
-  choose(tab, "Chef's surprise")
-  seed = tab.stored(:local, "kept/latest surprise")?.to_int() else panic("It has been dealt.")
-  :plan(steps) = solve(Shift(:surprise(seed)).start, 1000) else panic("It can be won.")
-  for step in steps {
-    tab.press(if step is :turn(side) { letter(side).lower_ascii() } else { "s" })
-  }
-
+  win_a_surprise(tab)
   expect_card(tab, earned)
   expect hats_in_menu(tab).is_empty()
 }
