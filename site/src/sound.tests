@@ -49,3 +49,15 @@ test "a Rewind plays no sound, and nor does undoing it" with Speaker = FakeSpeak
   tab.click("Undo")
   expect Speaker.hiss.calls.size == 3 and Speaker.tune.calls.size == 1
 }
+
+test "a win that's brought back plays no sound" with Speaker = FakeSpeaker {} {
+  tab = open_game()
+  play(tab, "C/ B E/")
+  expect Speaker.hiss.calls.size == 5 and Speaker.tune.calls.size == 3
+  for button in ["Play again", "Undo"] { tab.click(button) }
+  tab.press("backspace")
+  expect rewound(tab).starts_with("Turning to B cost you par.")
+  tab.click("Undo")
+  expect said(tab) == "Everyone is served."
+  expect Speaker.hiss.calls.size == 5 and Speaker.tune.calls.size == 3
+}

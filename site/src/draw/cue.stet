@@ -5,7 +5,7 @@ import ../rules/side { Side }
 // `before` is the side as it was when the knife went in.
 pub data Cut { side: Size, before: Side, verdict: Verdict }
 
-// After an arrival, a cone has just been opened, and is shown as it stands.
+// After an arrival, a cone has just been opened or a win brought back, and is shown as it stands.
 pub type Happening = nothing | arrival | turn | cut(Cut)
 
 // `age` is the time since the happening. Both times are in seconds.

@@ -31,3 +31,10 @@ test "a ticket is stamped as it's served, and not again when its game comes back
   play(tab, "E/")
   expect tab.texts(css(".ticket:has(.fresh) h3")) == ["Otto"]
 }
+
+test "a win that's brought back has its tickets stamped already" {
+  tab = open_game()
+  play(tab, "C/ E/")
+  for key in ["r", "z"] { tab.press(key) }
+  expect tab.count(css(".still .stamp")) == 2 and tab.count(css(".stamp.fresh")) == 0
+}

@@ -9,7 +9,10 @@ pub view Result() {
   (moves, par) = (session.game.moves, session.shift.par)
   has_hat = earns_hat(session.attempt)
 
-  <div class="veil">
+  // A card that Undo brings back leaves the focus alone, or a second Enter would leave the cone.
+  is_fresh = session.happening != :arrival
+
+  <div class="veil" class.fresh={is_fresh}>
     <section class="result" aria-label="Result">
       <div class="rating">
         <Stars count={stars(moves, par)}/>
@@ -36,9 +39,11 @@ pub view Result() {
         if session.can_rewind { <button on.click={hints.rewind()}>"Rewind"</button> }
         <button on.click={session.start_over()}>"Play again"</button>
         if session.shift.choice.next_level() is some(next) {
-          <button class="primary" autofocus on.click={session.begin(next)}>"Next cone"</button>
+          <button class="primary" autofocus={is_fresh} on.click={session.begin(next)}>
+            "Next cone"
+          </button>
         } else {
-          <button class="primary" autofocus on.click={session.deal_surprise()}>
+          <button class="primary" autofocus={is_fresh} on.click={session.deal_surprise()}>
             "Surprise me"
           </button>
         }

@@ -66,6 +66,19 @@ test "a win that was brought back can be rewound, and a Start over then takes th
   expect moves_made(tab) == "1" and at_knife(tab) == "C" and can_shave(tab)
 }
 
+test "a card that's brought back doesn't wait for a cut to fall, or take the focus from Undo" {
+  set_time_limit(120s)
+  tab = open_game()
+  if each(true, false) { play(tab, "C/ E/") } else { win_a_surprise(tab) }
+  tab.click("Play again")
+  tab.press_in("Undo", "enter")
+  expect card(tab) is not none and tab.count(css(".veil.fresh")) == 0
+  tab.press("enter")
+  expect card(tab) is none and can_shave(tab)
+  tab.press("s")
+  expect tab.count(css(".veil.fresh")) == 1 and tab.is_focused(css(".result .primary"))
+}
+
 test "a helped win comes back helped, so playing its last shave again earns no hat" {
   set_time_limit(120s)
   tab = open_game()
