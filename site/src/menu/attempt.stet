@@ -5,13 +5,15 @@ import ./shift { Shift }
 // A game as it was before a Start over or a Rewind.
 pub data Abandoned { steps: List<Step>, is_helped: Bool }
 
-// `abandoned` is held for as long as Undo can bring it back.
+// `abandoned` is held for as long as Undo can bring it back. `was_last_step_helped` is whether
+// help came before the latest step that was played, since a win can come back after a later hint.
 pub type Attempt {
   pub readonly shift: Shift,
   pub readonly steps: List<Step>,
   pub readonly game: Game,
   pub readonly abandoned: Abandoned?,
   pub readonly is_helped: Bool,
+  pub readonly was_last_step_helped: Bool,
 }
   // The game is always one that the rules reach from this cone's start.
   claim replayed(@shift.start, @steps) == @game
@@ -21,7 +23,7 @@ pub fn Attempt.new(take shift: Shift) -> Attempt {
   claim result.shift == shift and result.steps.is_empty() and not result.can_undo()
   claim not result.is_helped
 
-  Attempt { game: shift.start, shift, steps: [], abandoned: none, is_helped: false }
+  Attempt { game: shift.start, shift, steps: [], abandoned: none, is_helped: false, was_last_step_helped: false }
 }
 
 // The attempt that has taken these steps, or none if one of them isn't allowed.
@@ -33,7 +35,7 @@ pub fn Attempt.after(shift: Shift, steps: [Step], is_helped: Bool) -> Attempt? {
 
   claim if result is some(attempt) { attempt.is_helped == is_helped }
 
-  Attempt { shift, steps, game: try shift.start.after(steps), abandoned: none, is_helped }
+  Attempt { shift, steps, game: try shift.start.after(steps), abandoned: none, is_helped, was_last_step_helped: is_helped }
 }
 
 // The game as it stood after this many of the steps.
@@ -54,6 +56,7 @@ pub fn Attempt.accept_help(edit self) {
 pub fn Attempt.play(edit self, step: Step) -> Bool {
   claim result == (old @game).allows(step) and @shift == old @shift
   claim @is_helped == old @is_helped
+  claim if result { @was_last_step_helped == @is_helped }
   claim if result {
     (old @game).played(step) == @game and @steps == old @steps + [step] and @abandoned is none
   } else {
@@ -64,6 +67,7 @@ pub fn Attempt.play(edit self, step: Step) -> Bool {
   if not @game.play(step) { return false }
   @steps.push(step)
   @abandoned = none
+  @was_last_step_helped = @is_helped
   true
 }
 

@@ -11,13 +11,14 @@ pub fn Hats.new() -> Hats { Hats { earned: Set() } }
 
 pub fn Hats.has(self, choice: Choice) -> Bool { @earned.has(choice) }
 
+// Help that comes after the winning step doesn't count against it.
 pub fn earns_hat(attempt: Attempt) -> Bool {
   claim result
     == (attempt.game.status() == :won
       and attempt.game.moves <= attempt.shift.par
-      and not attempt.is_helped)
+      and not attempt.was_last_step_helped)
 
-  attempt.is_won_at_par() and not attempt.is_helped
+  attempt.is_won_at_par() and not attempt.was_last_step_helped
 }
 
 // A surprise never comes round again, so its hat isn't kept.

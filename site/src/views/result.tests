@@ -97,6 +97,20 @@ test "a helped win comes back helped, so playing its last shave again earns no h
   expect_card(tab, earned)
 }
 
+test "a hint after Play again leaves the win its hat, and counts against any later win" {
+  set_time_limit(120s)
+  (moves, words) = each(("C/ E/", earned), ("C/ B E/", missed_by_moves))
+  tab = open_game()
+  play(tab, moves)
+  for button in ["Play again", "Hint", "Undo"] { tab.click(button) }
+  expect is_helped(tab) and said(tab) == "Everyone is served."
+  expect_card(tab, words)
+  while tab.is_enabled("Undo") { tab.press("z") }
+  play(tab, "C/ E/")
+  expect_card(tab, missed_by_help)
+  expect hats_in_menu(tab).is_empty() == (words != earned)
+}
+
 test "a Rewind that Play again called off has still helped the win, and doesn't start again" {
   tab = open_game()
   play(tab, "C/ B E/")
