@@ -186,10 +186,14 @@ test "on a phone held sideways, all that's needed to play is in view at once" {
   }
 }
 
-test "How to play explains Rewind, its key and the hat" {
+test "How to play explains Rewind, its key, Undo and the hat" {
   tab = open_game()
   tab.click("How to play")
-  for words in ["Rewind goes back to your mistake", "without help earns a chef's hat"] {
+  for words in [
+    "Rewind goes back to your mistake",
+    "One Undo takes back a Rewind, Start over or Play again, even if you had won.",
+    "without help earns a chef's hat",
+  ] {
     expect tab.has_text(css("dialog"), words)
   }
 

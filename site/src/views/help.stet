@@ -47,14 +47,18 @@ pub view Help(on.close) {
     <p>
       <b>"Rewind goes back to your mistake, and names it. "</b>
       "If the game can't be won, that's the latest position that can be. "
-      "If it can only be won over par, it's the latest that can be won at par. "
-      "One Undo takes back the Rewind of an unfinished game."
+      "If it can only be won over par, it's the latest that can be won at par."
+    </p>
+    <p>
+      <b>"One Undo takes back a Rewind, Start over or Play again, even if you had won. "</b>
+      "That chance ends at your next step, reload or change of cone."
     </p>
     <p>
       <Hat/>
       <b>" A win at par without help earns a chef's hat. "</b>
       "Once you ask for a hint or Rewind, the game stays helped until you've won it and start afresh. "
-      "Undo isn't help, and help never costs a star."
+      "Undo isn't help, but a helped win that it brings back is still helped. "
+      "Help never costs a star."
     </p>
     <section class="wide-only">
       <h3>"Keys"</h3>
