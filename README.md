@@ -176,9 +176,9 @@ Putting those answers into sentences is only tested.
 - Neither a Rewind nor Undo can record a score.
 - Every hint and Rewind marks the game as helped before it searches. No step, Undo, Rewind or Start
   over of an unfinished game clears that, and Start over after a win does.
-- Recording a game adds its cone's hat exactly when it's won at par, wasn't helped and isn't a
-  surprise. It adds no other hat and takes none away, and only playing a step can record one.
-  Recording at the right moment, and saving the hats, are only tested.
+- Recording a game adds its cone's hat exactly when it's won at par, wasn't helped before its winning
+  step and isn't a surprise. It adds no other hat and takes none away, and only playing a step can
+  record one. Recording at the right moment, and saving the hats, are only tested.
 
 **Kept games**
 
@@ -187,9 +187,12 @@ Putting those answers into sentences is only tested.
 - What's saved of an unfinished game brings back that very game, with each of its steps and whether
   it was helped. One that's won, is of another cone, or has a step that the rules refuse, starts
   afresh. Writing it to storage, finding it again, and choosing the cone at a reload, are only tested.
-- Undo takes back the latest Start over or Rewind of an unfinished game, and otherwise the last step.
-  That chance ends at the next step, and a game that comes back doesn't have it. Start over does
-  nothing before the first move, and leaves nothing to undo after a win.
+- Undo takes back the latest Start over or Rewind of any game, won or not, and otherwise the last
+  step. That chance ends at the next step, and a game that comes back from storage doesn't have it.
+  Start over does nothing before the first move.
+- That Undo gives the very game that was left, on the same cone, with each of its steps and any hat
+  that it earned. It's helped exactly if it was before, or a hint came in between. Showing its card,
+  and its counting as won at a reload and in the menu, are only tested.
 - Only playing a step can record a score or make a sound, and keeping or dropping a game writes only
   to keys that begin with "kept/", so never to the scores or the hats.
 

@@ -134,8 +134,8 @@ fn reopened() -> Attempt? {
 
 fn attempt_at(choice: Choice) -> Attempt { resume(Shift(choice), shelf.find(choice)) }
 
-// Follows a change that isn't a step, and so has nothing to act out. If it brings back a win, that's
-// shown as it stood.
+// Follows a change that isn't a step, and so has nothing to act out. If it brings back a win,
+// that's shown as it stood.
 fn keep_quietly() {
   @happening = if @game.status() == :won { :arrival } else { :nothing }
   keep()

@@ -1,5 +1,6 @@
 // One try at a cone: its game, and the steps that led there, which Undo takes back.
 import ../rules/game { Game, Step, replayed }
+import ./hats { earns_hat }
 import ./shift { Shift }
 
 // A game as it was before a Start over or a Rewind.
@@ -23,7 +24,14 @@ pub fn Attempt.new(take shift: Shift) -> Attempt {
   claim result.shift == shift and result.steps.is_empty() and not result.can_undo()
   claim not result.is_helped
 
-  Attempt { game: shift.start, shift, steps: [], abandoned: none, is_helped: false, was_last_step_helped: false }
+  Attempt {
+    game: shift.start,
+    shift,
+    steps: [],
+    abandoned: none,
+    is_helped: false,
+    was_last_step_helped: false,
+  }
 }
 
 // The attempt that has taken these steps, or none if one of them isn't allowed.
@@ -35,7 +43,14 @@ pub fn Attempt.after(shift: Shift, steps: [Step], is_helped: Bool) -> Attempt? {
 
   claim if result is some(attempt) { attempt.is_helped == is_helped }
 
-  Attempt { shift, steps, game: try shift.start.after(steps), abandoned: none, is_helped, was_last_step_helped: is_helped }
+  Attempt {
+    shift,
+    steps,
+    game: try shift.start.after(steps),
+    abandoned: none,
+    is_helped,
+    was_last_step_helped: is_helped,
+  }
 }
 
 // The game as it stood after this many of the steps.
@@ -130,6 +145,27 @@ pub fn Attempt.go_back_to(edit self, kept: Size) {
   @abandoned = Abandoned { steps: @steps, is_helped: @is_helped }
   @steps.truncate(kept)
   @game = game
+}
+
+type Exit = start_over | rewind(kept: Size)
+
+// This is here for its claims: leaving a game by mistake, won or not, costs the player nothing,
+// and shakes off no help.
+fn left_and_undone(attempt: Attempt, exit: Exit, has_hint_between: Bool) -> Attempt {
+  require attempt.steps.size > if exit is :rewind(kept) { kept } else { 0 }
+  claim result.shift == attempt.shift and result.steps == attempt.steps
+  claim result.game == attempt.game and earns_hat(result) == earns_hat(attempt)
+  claim result.is_helped == (attempt.is_helped or has_hint_between)
+
+  var later = attempt
+  match exit {
+    :start_over => _ = later.start_over()
+    :rewind(kept) => later.go_back_to(kept)
+  }
+
+  if has_hint_between { later.accept_help() }
+  _ = later.undo()
+  later
 }
 
 proof fn one_more_step(start: Game, steps: [Step], step: Step) {
