@@ -132,8 +132,13 @@ Eight things must always hold.
 
 ## What's proved
 
-These hold for every cone and every step, whenever the call returns. Nothing proves that a call does
-return, and no claim says what the page draws.
+These hold for every cone and every step, with three gaps that they share.
+
+- It's only tested that a search or a deal ever ends.
+- It's only tested that each button and key applies the right rule, once, to the game on the screen,
+  and that the page then shows and saves the answer correctly.
+- What's said of the page itself, such as when it marks help, records a score or makes a sound, rests
+  on Stet's experimental model of a page.
 
 **The rules**
 
@@ -155,57 +160,53 @@ return, and no claim says what the page draws.
   after that word are only tested.
 - A plan from the search wins, and no sequence of steps wins in fewer moves. If the search says that
   there's no way to finish, there's none.
-- A hint never gives up. It ends with one of those two answers, for the position that it was asked
-  about, unless it's taken away first. That it does end, and is taken away just when the position
-  changes, is only tested.
+- A hint that's left showing when its search ends gives one of those two answers, and is true of the
+  position that was searched. It's only tested that this is the position on the screen, that a hint
+  never gives up, and that it goes when the position changes.
 - A game that the commentary takes for lost can't be won. The reverse isn't so: a game can be past
   saving before the page says that it is.
 - The par of a special or a surprise can be done, and can't be beaten. A level's par is written by
   hand, so the build runs the search on each of the twelve, and `stet prove` fails if one differs.
 - A cut is judged acceptable before a shave exactly when the shave would serve it.
 
-Putting those answers into sentences is only tested.
-
 **Rewind and the hat**
 
-- Rewind's answer is a position from the very game that it was asked about. If that game can't be
-  won, it's the latest that can be, and otherwise the latest that can be won at par. The step that's
-  named is the one that came next, and the finish that's promised can be done and can't be beaten.
-- A Rewind never gives up, and goes back only to its search's answer. That the search ends, and is
-  called off if the game changes meanwhile, is only tested.
+- Rewind's search finds a position from the very game that it's given. If that game can't be won,
+  it's the latest that can be, and otherwise the latest that can be won at par. The step that's named
+  is the one that came next, and the finish that's promised can be done and can't be beaten.
+- A Rewind asks to go back only to the position that its search found. It's only tested that the game
+  then lands there, that a Rewind never gives up, and that it's called off if the game changes.
 - Neither a Rewind nor Undo can record a score.
-- Every hint and Rewind marks the game as helped before it searches. No step, Undo, Rewind or Start
-  over of an unfinished game clears that, and Start over after a win does.
+- Every hint and Rewind marks the game as helped before it searches. No step, Undo or Rewind clears
+  the mark, and Start over clears it only after a win.
 - Recording a game adds its cone's hat exactly when it's won at par, wasn't helped before its winning
-  step and isn't a surprise. It adds no other hat and takes none away, and only playing a step can
-  record one. Recording at the right moment, and saving the hats, are only tested.
+  step and isn't a surprise. It adds no other hat and takes none away. Only playing a step can record
+  a hat.
 
 **Kept games**
 
 - The game in play is always one that the rules reach from its cone's start, whatever was found in
   storage.
 - What's saved of an unfinished game brings back that very game, with each of its steps and whether
-  it was helped. One that's won, is of another cone, or has a step that the rules refuse, starts
-  afresh. Writing it to storage, finding it again, and choosing the cone at a reload, are only tested.
-- Undo takes back the latest Start over or Rewind of any game, won or not, and otherwise the last
-  step. That chance ends at the next step, and a game that comes back from storage doesn't have it.
-  Start over does nothing before the first move.
-- That Undo gives the very game that was left, on the same cone, with each of its steps and any hat
-  that it earned. It's helped exactly if it was before, or a hint came in between. Showing its card,
-  and its counting as won at a reload and in the menu, are only tested.
-- Only playing a step can record a score or make a sound, and keeping or dropping a game writes only
-  to keys that begin with "kept/", so never to the scores or the hats.
+  it was helped. A saved game starts afresh if it's won, is of another cone, or has a step that the
+  rules refuse. Finding it in storage, and choosing the cone at a reload, are only tested.
+- Undo takes back the latest Start over or Rewind, whether or not the game was won, and otherwise the
+  last step. The chance to take back a Start over or Rewind ends at the next step, and a game that
+  comes back from storage doesn't have it. Start over does nothing before the first move.
+- Undoing a Start over or Rewind gives the very game that was left, on the same cone, with each of its
+  steps and any hat that it earned. It's helped exactly if it was before, or a hint came in between.
+  That a reload and the menu then count a win as won is only tested.
+- Only playing a step can record a score or make a sound. Keeping or dropping a game never writes to
+  the saved scores or hats.
 
 **Scores and sound**
 
 - A win earns three stars at par, two within two more moves, and one otherwise, so fewer moves never
   earn fewer stars.
 - Recording a win keeps the fewest moves for that level or day, and changes no other's score. A
-  surprise has none. The level to go on from is the first that has no score. Recording at the right
-  moment, and saving the table, are only tested.
-- Every step that's played is passed to the sound's code, as the turn or the shave that it is. That
-  code then asks the speaker for a sound if the sound is on, and for none if it's off. This and the
-  hint's claims rest on Stet's experimental model of a page.
+  surprise has none. The level to go on from is the first that has no score. It's only tested that
+  every win is recorded, with its true move count and any hat, and that nothing else is.
+- Every step that's played asks the speaker for a sound if the sound is on, and for none if it's off.
 
 ## What's only tested
 
@@ -218,8 +219,9 @@ Putting those answers into sentences is only tested.
   the way through the levels and 150 small games. Trying every sequence of steps confirms all of
   those pars, and the other answers to a limited depth. After 1,500 positions a hint says that it's
   still looking. A hint or Rewind sees at once that a cut would burn before it was done, as on level
-  10 after B. Other dead ends on a big cone take longer: about 13 seconds on level 11 after D, which
-  is the slowest within two moves of a level's start, and more on a slow device.
+  10 after B. Other dead ends on a big cone take longer, and more on a slow device. Within two moves
+  of a level's start, the slowest hint is about 13 seconds, on level 11 after D. A Rewind may search
+  several positions, and has taken 24 seconds there, after shaving D and then C.
 - **Rewind, against a plain version.** On 240 games it lands where asking for a hint after each Undo
   would, and a made-up game of 5,000 steps takes it at most 15 searches.
 - **The map.** Each level's opening layers, gauges, outlines and knife lines are read back from its
