@@ -189,3 +189,42 @@ test "a score from before there were hats has none, and a game from then isn't h
   play(tab, "B/ E/")
   expect hats_in_menu(tab) == ["2. The far side"]
 }
+
+test "a second Enter on the winning side doesn't throw away an unfinished surprise" {
+  set_time_limit(120s)
+  tab = open_game()
+  choose(tab, "Chef's surprise")
+  play(tab, "B C")
+  choose(tab, "Today's special")
+  play(tab, "B C A E/ D/ A/ C")
+  tab.press_in("Shave C", "enter")
+  wait(200ms)
+  tab.press("enter")
+  wait(2s)
+  expect title(tab) == "Today's special" and card(tab) == "Served in 7 moves"
+  tab.click("Menu")
+  expect tab.texts(css(".back > *")) == ["Back to the surprise", "2 moves in"]
+}
+
+test "with reduced motion, a double click on the winning shave leaves the card and its focus" {
+  set_time_limit(120s)
+  tab = open_game()
+  tab.set_reduced_motion(true)
+  tab.resize(390, 800)
+  choose(tab, "3. Trimmings")
+  play(tab, "B/ D E B/")
+  button = tab.bounding_box("Play again")
+  tab.press("z")
+  side = tab.bounding_box("Shave B")
+  expect button.x < side.x + side.width - 5.0 < button.x + button.width
+  tab.point_at("Shave B", side.width - 5.0, button.y + 5.0 - side.y)
+  for pause in [150ms, 1s] {
+    tab.pointer_down()
+    tab.pointer_up()
+    wait(pause)
+  }
+
+  expect card(tab) == "Served in 4 moves"
+  tab.press("enter")
+  expect title(tab) == "4. Where there's smoke"
+}
