@@ -51,6 +51,9 @@ Where it's silent, the page decides as follows.
 - The browser keeps the best score for each level and special, and the sound switch. With the sound
   on, every step that's played starts a sound. The menu shows the stars of each level's best, and of
   today's special once it's won.
+- For 0.6 seconds after a winning shave, no click, tap, Enter or Space presses a button of the result
+  card, and a click on it doesn't move the focus. A press that begins then never counts, however long
+  it's held. The other keys work at once, and so does a card that Undo brings back.
 - In a window that's wider than it's tall and at most 500 pixels high, as on a phone held sideways,
   the shop is left out, and the map stands beside the tickets, the commentary and the buttons.
 

@@ -1,7 +1,7 @@
 import test_tabs { css, open_blank_tab, wait }
 import ./helpers {
-  at_knife, can_shave, card, choose, is_helped, moves_and_par, moves_made, open_game, play, said,
-  served,
+  at_knife, can_shave, card, choose, click_on_card, is_helped, moves_and_par, moves_made, open_game,
+  play, said, served,
 }
 
 with test_tabs
@@ -126,7 +126,7 @@ test "Undo brings back a won game with its card, and then takes back its last sh
   set_time_limit(120s)
   tab = open_game()
   play(tab, "C/ B E/")
-  tab.click(each("Play again", "Start over"))
+  if each(true, false) { click_on_card(tab, "Play again") } else { tab.click("Start over") }
   expect moves_made(tab) == "0" and card(tab) is none and tab.is_enabled("Undo")
   tab.click("Undo")
   expect card(tab) == "Served in 3 moves" and served(tab) == ["Mira", "Otto"]

@@ -46,6 +46,12 @@ pub fn served(tab: BrowserTab) -> List<Text> { tab.texts(css(".ticket.served h3"
 // The result card's heading, if there's a card.
 pub fn card(tab: BrowserTab) -> Text? { tab.texts(css(".result h3")).first() }
 
+// A fresh win's card takes no press at first.
+pub fn click_on_card(tab: BrowserTab, button: Str) {
+  wait(1s)
+  tab.click(css(".result button", text: button))
+}
+
 pub fn can_shave(tab: BrowserTab) -> Bool { tab.count(css(".foot.shave")) == 1 }
 
 pub fn choose(tab: BrowserTab, dish: Str) {

@@ -1,8 +1,8 @@
 import random
 import test_tabs { BrowserTab, becomes_true, css, wait }
 import ./helpers {
-  at_knife, choose, is_helped, leave_for, looking_back, moves_made, rewound, served, moves_and_par,
-  open_game, play, reload, said, title,
+  at_knife, choose, click_on_card, is_helped, leave_for, looking_back, moves_made, rewound, served,
+  moves_and_par, open_game, play, reload, said, title,
 }
 
 with test_tabs
@@ -26,7 +26,7 @@ test "a hint doesn't come back when its position does" {
   match each("Play again", "Menu", "Undo") {
     "Play again" => {
       play(tab, "C/ E/")
-      tab.click("Play again")
+      click_on_card(tab, "Play again")
     }
     "Menu" => {
       play(tab, "C/ E/")
@@ -211,7 +211,7 @@ test "a game stays helped until it starts afresh after a win" {
   choose(tab, "1. First cut")
   play(tab, "C/ E/")
   expect is_helped(tab)
-  if each(true, false) { tab.click("Play again") } else { choose(tab, "1. First cut") }
+  if each(true, false) { click_on_card(tab, "Play again") } else { choose(tab, "1. First cut") }
   expect not is_helped(tab)
   reload(tab)
   expect title(tab) == "1. First cut" and not is_helped(tab)
@@ -328,7 +328,7 @@ test "the key of a disabled button doesn't help, and doesn't call off a Rewind" 
     expect tab.is_disabled("Rewind") and not is_helped(tab) and tab.count(css(".advice")) == 0
   }
 
-  tab.click("Play again")
+  click_on_card(tab, "Play again")
   play(tab, "E A")
   for key in ["backspace", "h"] { tab.press(key) }
   expect rewound(tab) == "Turning to E lost the game. You can finish in 2 moves in all."

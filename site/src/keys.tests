@@ -1,4 +1,4 @@
-import test_tabs { css, role }
+import test_tabs { css, role, wait }
 import ./helpers { moves_and_par, open_game, said, served }
 
 with test_tabs
@@ -7,6 +7,7 @@ test "a level can be won from the keyboard" {
   tab = open_game()
   for key in ["c", "c", "e", "s"] { tab.press(key) }
   expect said(tab) == "Everyone is served."
+  wait(1s)
   tab.press("enter")
   expect moves_and_par(tab) == ["0", "4"]
   tab.press("b")

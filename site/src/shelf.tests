@@ -1,6 +1,7 @@
 import test_tabs { BrowserTab, TabStorageArea, css }
 import ./helpers {
-  at_knife, card, choose, leave_for, moves_made, open_game, reload, play, said, served, title,
+  at_knife, card, choose, click_on_card, leave_for, moves_made, open_game, reload, play, said,
+  served, title,
 }
 
 with test_tabs
@@ -29,7 +30,7 @@ test "Next cone goes on with a kept game, and a cone that was won starts afresh"
   play(tab, "D E")
   choose(tab, "1. First cut")
   play(tab, "C/ E/")
-  tab.click("Next cone")
+  click_on_card(tab, "Next cone")
   expect moves_made(tab) == "2" and at_knife(tab) == "E"
   choose(tab, "1. First cut")
   expect moves_made(tab) == "0" and tab.is_disabled("Undo")
@@ -98,7 +99,7 @@ test "the chance to bring back a win ends at a step, a reload or a change of con
   choose(tab, "2. The far side")
   for ending in ["step", "reload", "pick the won cone", "change of cone"] {
     play(tab, "D E B/ E/")
-    if ending != "pick the won cone" { tab.click("Play again") }
+    if ending != "pick the won cone" { click_on_card(tab, "Play again") }
     expect tab.is_enabled("Undo")
     match ending {
       "step" => for button in ["Turn to D", "Undo"] { tab.click(button) }
@@ -115,7 +116,7 @@ test "the menu and a reload take a win that was brought back as won, and the bes
   set_time_limit(120s)
   tab = open_game()
   play(tab, "C/ E/")
-  tab.click("Play again")
+  click_on_card(tab, "Play again")
   play(tab, "C/ B E/")
   tab.press("r")
   tab.click("Undo")
@@ -131,7 +132,7 @@ test "a special's win comes back, even after midnight, and isn't recorded again"
   tab = open_game()
   choose(tab, "Today's special")
   play(tab, "B C A E/ D/ A/ C/")
-  tab.click("Play again")
+  click_on_card(tab, "Play again")
 
   // Recording the win again would beat this.
   worse = `{"best":{"special 2027-03-01":9}}`
@@ -145,7 +146,7 @@ test "Undo brings back this tab's own win, whatever another has played on the co
   set_time_limit(120s)
   (first, second) = (open_game(), open_game())
   play(first, "C/ B E/")
-  first.click("Play again")
+  click_on_card(first, "Play again")
   play(second, "B C/")
   first.click("Undo")
   expect card(first) == "Served in 3 moves" and moves_made(second) == "2" and card(second) is none
@@ -172,7 +173,7 @@ test "a burnt game is kept, a damaged one starts afresh, and neither touches the
   set_time_limit(120s)
   tab = open_game()
   play(tab, "C/ E/")
-  tab.click("Play again")
+  click_on_card(tab, "Play again")
   play(tab, "E A")
   reload(tab)
   expect moves_made(tab) == "2" and said(tab).starts_with("Side C burnt")

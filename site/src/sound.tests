@@ -1,5 +1,5 @@
 import test_tabs
-import ./helpers { choose, open_game, play, reload, rewound, said }
+import ./helpers { choose, click_on_card, open_game, play, reload, rewound, said }
 
 with test_tabs
 
@@ -54,7 +54,8 @@ test "a win that's brought back plays no sound" with Speaker = FakeSpeaker {} {
   tab = open_game()
   play(tab, "C/ B E/")
   expect Speaker.hiss.calls.size == 5 and Speaker.tune.calls.size == 3
-  for button in ["Play again", "Undo"] { tab.click(button) }
+  click_on_card(tab, "Play again")
+  tab.click("Undo")
   tab.press("backspace")
   expect rewound(tab).starts_with("Turning to B cost you par.")
   tab.click("Undo")

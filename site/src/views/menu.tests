@@ -1,7 +1,8 @@
 import test_tabs { BrowserTab, becomes_true, css, open_blank_tab, wait }
 import time { Date }
 import ../helpers {
-  at_knife, card, choose, leave_for, moves_and_par, open_game, play, reload, title, win_a_surprise,
+  at_knife, card, choose, click_on_card, leave_for, moves_and_par, open_game, play, reload, title,
+  win_a_surprise,
 }
 import ../menu/shift { Shift }
 import ../words { describe_column }
@@ -25,7 +26,7 @@ test "a win at par earns three stars, and leads on to the next level" {
   expect tab.texts(css(".result h3")) == ["Served in 2 moves"]
   expect tab.is_visible("That's par. It can't be done in fewer.")
   expect rating(tab, ".result") == "3 of 3 stars" and tab.is_focused("Next cone")
-  tab.click("Next cone")
+  click_on_card(tab, "Next cone")
   expect title(tab) == "2. The far side" and moves_and_par(tab) == ["0", "4"]
   expect tab.is_disabled("Undo") and tab.count(css(".result")) == 0
 }
@@ -34,9 +35,9 @@ test "the menu keeps the best win, and a reload goes on from the next level" {
   tab = open_game()
   play(tab, "B C/ E/")
   expect rating(tab, ".result") == "2 of 3 stars" and tab.is_visible("It can be done in 2.")
-  tab.click("Play again")
+  click_on_card(tab, "Play again")
   play(tab, "C/ E/")
-  tab.click("Play again")
+  click_on_card(tab, "Play again")
   play(tab, "B C/ E/")
   tab.reload()
   expect title(tab) == "2. The far side"
@@ -212,7 +213,7 @@ test "winning the last level offers a surprise, and a reload instead opens the d
   expect tab.is_visible("That's par. It can't be done in fewer.")
   takes_the_surprise = each(true, false)
   if takes_the_surprise {
-    tab.click("Surprise me")
+    click_on_card(tab, "Surprise me")
     expect title(tab) == "Chef's surprise"
   }
 
@@ -330,7 +331,8 @@ test "a surprise's win comes back, and the menu then stops offering it" {
   tab = open_game()
   win_a_surprise(tab)
   moves = moves_and_par(tab)[0]
-  for button in ["Play again", "Menu"] { tab.click(button) }
+  click_on_card(tab, "Play again")
+  tab.click("Menu")
   expect tab.is_visible("Back to the surprise")
   for button in ["Close", "Undo"] { tab.click(button) }
   expect card(tab) == "Served in {moves} moves"

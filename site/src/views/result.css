@@ -26,12 +26,11 @@ p { color: #cdbbaa; text-align: center }
   .result { gap: 4px; margin-inline: 8px; padding: 14px 12px }
 }
 
-/* A fresh win's card holds back for a moment, so that the last cut can be seen to fall.
-   Until it shows, a stray click can't land on its buttons. */
+/* A fresh win's card holds back for a moment, so that the last cut can be seen to fall. */
 @media (prefers-reduced-motion: no-preference) {
   .fresh { animation: appear 0.35s 0.5s backwards }
   .fresh .rating { animation: swell 0.5s 0.6s backwards cubic-bezier(0.3, 1.8, 0.6, 1) }
 }
 
-@keyframes appear { from { opacity: 0; pointer-events: none } }
+@keyframes appear { from { opacity: 0 } }
 @keyframes swell { from { scale: 0.2 } }

@@ -5,14 +5,41 @@ import ../menu/shift { stars }
 import ../session
 import ./rating { Hat, Stars }
 
+// A press that begins this soon after the winning shave was meant for the map.
+const settling_time = 600ms
+
 pub view Result() {
+  // A card that Undo brings back leaves the focus alone, or a second Enter would leave the cone.
+  live is_fresh = session.happening != :arrival
+  var was_pointer_early = false
+
+  fn is_early() -> Bool {
+    @is_fresh and Clock.monotonic() - session.happened_at < settling_time
+  }
+
+  // A key that repeats may have been held down since the shave.
+  fn ignore_stray_key(event: KeyEvent) {
+    if event.key is "Enter" | " " and (is_early() or @is_fresh and event.repeat) {
+      event.prevent_default()
+    }
+  }
+
+  // A click that a key or a screen reader makes has no count.
+  fn is_meant(click: PointerEvent) -> Bool {
+    not is_early() and not (click.click_count > 0 and @was_pointer_early)
+  }
+
   (moves, par) = (session.game.moves, session.shift.par)
   has_hat = earns_hat(session.attempt)
 
-  // A card that Undo brings back leaves the focus alone, or a second Enter would leave the cone.
-  is_fresh = session.happening != :arrival
-
-  <div class="veil" class.fresh={is_fresh}>
+  // An early click doesn't move the focus either, or the next Enter would press the wrong button.
+  <div
+    class="veil"
+    class.fresh={@is_fresh}
+    on.keydown={ignore_stray_key(event)}
+    on.pointerdown={@was_pointer_early = is_early()}
+    on.mousedown={if @was_pointer_early { event.prevent_default() }}
+  >
     <section class="result" aria-label="Result">
       <div class="rating">
         <Stars count={stars(moves, par)}/>
@@ -36,14 +63,28 @@ pub view Result() {
         }
       </p>
       <div class="row">
-        if session.can_rewind { <button on.click={hints.rewind()}>"Rewind"</button> }
-        <button on.click={session.start_over()}>"Play again"</button>
+        if session.can_rewind {
+          <button on.click={if is_meant(event) { hints.rewind() }}>
+            "Rewind"
+          </button>
+        }
+        <button on.click={if is_meant(event) { session.start_over() }}>
+          "Play again"
+        </button>
         if session.shift.choice.next_level() is some(next) {
-          <button class="primary" autofocus={is_fresh} on.click={session.begin(next)}>
+          <button
+            class="primary"
+            autofocus={@is_fresh}
+            on.click={if is_meant(event) { session.begin(next) }}
+          >
             "Next cone"
           </button>
         } else {
-          <button class="primary" autofocus={is_fresh} on.click={session.deal_surprise()}>
+          <button
+            class="primary"
+            autofocus={@is_fresh}
+            on.click={if is_meant(event) { session.deal_surprise() }}
+          >
             "Surprise me"
           </button>
         }

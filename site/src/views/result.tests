@@ -1,8 +1,8 @@
 import json
 import test_tabs { BrowserTab, css, open_blank_tab, wait }
 import ../helpers {
-  at_knife, can_shave, card, choose, is_helped, leave_for, moves_made, open_game, play, reload,
-  rewound, said, served, title, win_a_surprise,
+  at_knife, can_shave, card, choose, click_on_card, is_helped, leave_for, moves_made, open_game,
+  play, reload, rewound, said, served, title, win_a_surprise,
 }
 import ../menu/shift { Shift }
 
@@ -30,7 +30,7 @@ test "a win over par can be rewound from its card, and only a fresh game then ea
   play(tab, "C/ B E/")
   expect tab.is_visible("Served in 3 moves")
   expect_card(tab, missed_by_moves)
-  tab.click(css(".result button", text: "Rewind"))
+  click_on_card(tab, "Rewind")
   expect rewound(tab) == "Turning to B cost you par. You can finish in 2 moves in all."
   expect moves_made(tab) == "1" and served(tab) == ["Mira"]
   tab.click("Menu")
@@ -46,7 +46,7 @@ test "a win over par can be rewound from its card, and only a fresh game then ea
   play(tab, "E/")
   expect tab.is_visible("Served in 2 moves") and hats_in_menu(tab).is_empty()
   expect_card(tab, missed_by_help)
-  tab.click("Play again")
+  click_on_card(tab, "Play again")
   play(tab, "C/ E/")
   expect_card(tab, earned)
   expect hats_in_menu(tab) == ["1. First cut"] and tab.is_disabled("Rewind")
@@ -56,8 +56,9 @@ test "a win that was brought back can be rewound, and a Start over then takes th
   set_time_limit(120s)
   tab = open_game()
   play(tab, "C/ B E/")
-  for button in ["Play again", "Undo"] { tab.click(button) }
-  tab.click(css(".result button", text: "Rewind"))
+  click_on_card(tab, "Play again")
+  tab.click("Undo")
+  click_on_card(tab, "Rewind")
   expect rewound(tab) == "Turning to B cost you par. You can finish in 2 moves in all."
   expect moves_made(tab) == "1"
   for key in ["r", "z"] { tab.press(key) }
@@ -70,7 +71,7 @@ test "a card that's brought back doesn't wait for a cut to fall, or take the foc
   set_time_limit(120s)
   tab = open_game()
   if each(true, false) { play(tab, "C/ E/") } else { win_a_surprise(tab) }
-  tab.click("Play again")
+  click_on_card(tab, "Play again")
   tab.press_in("Undo", "enter")
   expect card(tab) is not none and tab.count(css(".veil.fresh")) == 0
   tab.press("enter")
@@ -84,7 +85,7 @@ test "a helped win comes back helped, so playing its last shave again earns no h
   tab = open_game()
   tab.click("Hint")
   play(tab, "C/ E/")
-  tab.click("Play again")
+  click_on_card(tab, "Play again")
   expect not is_helped(tab)
   tab.click("Undo")
   expect is_helped(tab)
@@ -102,7 +103,8 @@ test "a hint after Play again leaves the win its hat, and counts against any lat
   (moves, words) = each(("C/ E/", earned), ("C/ B E/", missed_by_moves))
   tab = open_game()
   play(tab, moves)
-  for button in ["Play again", "Hint", "Undo"] { tab.click(button) }
+  click_on_card(tab, "Play again")
+  for button in ["Hint", "Undo"] { tab.click(button) }
   expect is_helped(tab) and said(tab) == "Everyone is served."
   expect_card(tab, words)
   while tab.is_enabled("Undo") { tab.press("z") }
@@ -130,11 +132,11 @@ test "help can't be shaken off before a win, and can't take away a hat" {
   expect moves_made(tab) == "0" and is_helped(tab)
   play(tab, "C/ E/")
   expect_card(tab, missed_by_help)
-  tab.click("Play again")
+  click_on_card(tab, "Play again")
   expect not is_helped(tab)
   play(tab, "C/ E/")
   expect_card(tab, earned)
-  tab.click("Play again")
+  click_on_card(tab, "Play again")
   tab.click("Hint")
   play(tab, "C/ E/")
   expect_card(tab, missed_by_help)
@@ -260,6 +262,7 @@ fn press_for(tab: BrowserTab, means: Means, button: Str, time: Duration) {
 test "no press that begins within half a second of a win counts, and any does after a second" {
   set_time_limit(120s)
   tab = open_game()
+  tab.set_frame_rate(1)
   tab.set_reduced_motion(each(true, false))
   means = each(Means.mouse, :finger, :enter, :space)
   play(tab, "C/ B E/")
