@@ -1,7 +1,7 @@
 import test_tabs { BrowserTab, TabStorageArea, css }
 import ./helpers {
-  at_knife, card, choose, click_on_card, leave_for, moves_made, open_game, reload, play, said,
-  served, title,
+  at_knife, card, choose, click_on_card, is_helped, leave_for, moves_made, open_game, reload, play,
+  said, served, title,
 }
 
 with test_tabs
@@ -265,4 +265,37 @@ test "a tab keeps its earlier day's special, though another tab has moved on" {
   play(first, "C")
   choose(first, "Today's special")
   expect moves_made(first) == "2" and at_knife(first) == "D"
+}
+
+// Opens level 3, where another tab then plays three moves and closes.
+fn open_idle_tab() -> BrowserTab {
+  idle = open_game()
+  choose(idle, "3. Trimmings")
+  busy = open_game()
+  play(busy, "B C D")
+  busy.close()
+  idle
+}
+
+test "picking the open cone goes on with the later game that another tab left on it" {
+  set_time_limit(120s)
+  tab = open_idle_tab()
+  choose(tab, "3. Trimmings")
+  expect moves_made(tab) == "3" and at_knife(tab) == "D" and not is_helped(tab)
+  tab.click("Undo")
+  expect moves_made(tab) == "2" and at_knife(tab) == "C"
+}
+
+test "a hint in an idle tab marks the later game and leaves its steps, but a step replaces it" {
+  set_time_limit(120s)
+  tab = open_idle_tab()
+  tab.click("Hint")
+  expect moves_made(tab) == "0" and is_helped(tab)
+  tab.click("Menu")
+  expect tab.texts(css(".progress")) == ["3 moves in"]
+  tab.click("Close")
+  (turns, moves, knife) = each(("", "3", "D"), ("E", "1", "E"))
+  play(tab, turns)
+  reload(tab)
+  expect moves_made(tab) == moves and at_knife(tab) == knife and is_helped(tab)
 }
