@@ -88,9 +88,16 @@ fn Browser.record_win(edit self, screen: Screen) {
   if moves == levels[level].par and not screen.is_helped { _ = @hats.add(level) }
 }
 
+// Help changes no step of an unfinished game, whichever tab left it.
 fn Browser.help(edit self, edit screen: Screen) {
   screen.is_helped = true
-  @unfinished[screen.level] = Screen { ..screen, taken_back: none }
+  kept = @unfinished.get(screen.level) else screen
+  @unfinished[screen.level] = Screen { ..kept, is_helped: true, taken_back: none }
+}
+
+fn Browser.has_later_game(self, screen: Screen) -> Bool {
+  kept = @unfinished.get(screen.level) else return false
+  kept.games != screen.games or kept.is_helped != screen.is_helped
 }
 
 fn take_step(tab: BrowserTab, step: Step, edit screen: Screen, edit browser: Browser) {
@@ -154,7 +161,9 @@ fn carry_out(
     :pick => {
       level = number % 2
       choose(tab, "{level + 1}. {levels[level].name}")
-      if level != screen.level or is_won { screen = browser.open(level) }
+      if level == screen.level and not is_won and not browser.has_later_game(screen) { return }
+      screen = browser.open(level)
+      browser.unfinished[level] = screen
     }
     :reload => {
       reload(tab)
@@ -169,21 +178,13 @@ fn carry_out(
   }
 }
 
-test "two tabs keep to the rules for kept games, through any mix of play, help, the menu and reloads" {
-  set_time_limit(120s)
+// Each act has the tab that does it, and a number for a side or a level.
+fn expect_as_modeled(acts: [(Size, Deed, Size)]) {
   tabs = [open_game(), open_game()]
-  var rng = random.new(each(1, 2, 3)), browser = Browser {}
+  var browser = Browser {}
   var screens = [browser.open(0), browser.open(0)]
-  deeds = Deed.all[..] + [Deed.turn, :turn, :turn, :undo]
-  for _ in 0..60 {
-    who = rng.below(2)
-    carry_out(
-      tabs[who],
-      deeds[rng.below(deeds.size)],
-      rng.below(5),
-      edit screens[who],
-      edit browser,
-    )
+  for (who, deed, number) in acts {
+    carry_out(tabs[who], deed, number, edit screens[who], edit browser)
     for i, tab in tabs {
       Screen { level, games, taken_back, .. } = screens[i]
       expect title(tab) == "{level + 1}. {levels[level].name}"
@@ -200,4 +201,24 @@ test "two tabs keep to the rules for kept games, through any mix of play, help, 
       expect saved_hats.has(:level(level)) == browser.hats.has(level)
     }
   }
+}
+
+test "two tabs keep to the rules for kept games, through any mix of play, help, the menu and reloads" {
+  set_time_limit(120s)
+  var rng = random.new(each(1, 2, 3))
+  deeds = Deed.all[..] + [Deed.turn, :turn, :turn, :undo]
+  expect_as_modeled(
+    List.filled_by(60, _ => (rng.below(2), deeds[rng.below(deeds.size)], rng.below(5)))
+  )
+}
+
+// The idle tab is at C, on course for par, or else at B, from which a Rewind moves it.
+test "whatever an idle tab does, another's later game gives way only to a move" {
+  set_time_limit(120s)
+  idle_side = each(Size(2), 1)
+  deed = Deed.all[each(0..Deed.all.size)]
+  expect_as_modeled([
+    (0, :turn, idle_side), (1, :turn, 2), (1, :shave, 0), (1, :turn, 3), (0, deed, 0),
+    (0, :pick, 0), (1, :reload, 0),
+  ])
 }
