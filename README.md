@@ -83,8 +83,10 @@ Where it's silent, the page decides as follows.
   Starting afresh after a win clears that, but if Undo brings the win back, its help comes with it.
 - A hint between Play again and its Undo stays too, so the game is helped from there on. The win
   came before that hint, so its card is as it was, with any hat. Play again clears this help as well.
-- Help is kept with its game. So asking for it counts as a change to that game, it doesn't mark the
-  one on another tab's screen, and it goes with a game that can't be saved or read.
+- Help is kept with its game. So it doesn't mark the one on another tab's screen, and it goes with a
+  game that can't be saved or read.
+- Help is about the game on the screen. If another tab has left a later unfinished game on that cone,
+  that one keeps its steps, and is marked as helped too.
 - The result card shows the hat if this win earned it, and otherwise says what would have. The menu
   shows it for each level, and today's special, that has ever earned it. A surprise's isn't kept.
 - Scores and games that were saved before there were hats still open. Such a score has no hat, and
@@ -101,7 +103,9 @@ Where it's silent, the page decides as follows.
   the first level that hasn't been won, or else the day's special. An earlier day's special is kept
   only until another cone is opened.
 - Opening a cone, by the menu or by Next cone, goes on with its kept game, and otherwise starts
-  afresh. So picking the unfinished cone that's open only closes the menu.
+  afresh. So picking the unfinished cone that's open only closes the menu, unless another tab has
+  left a later unfinished game there, if only by asking for help. It then goes on with that game as a
+  reload does, without any hint, Rewind or chance to undo a Start over.
 - The menu marks a kept game that has moves, as in "5 moves in". While the latest surprise is
   unfinished, even with no move made, it also offers "Back to the surprise". Dealing a new surprise
   replaces that one.
@@ -114,7 +118,8 @@ Where it's silent, the page decides as follows.
 - Picking a won cone in the menu starts it afresh with nothing to undo, and Next cone and Surprise me
   can't be undone.
 - Another tab never changes the game on this tab's screen. Tabs on different cones keep both games,
-  and on the same cone the later change is the one kept. A tab that's still on an earlier day's
+  and on the same cone the later change is the one kept: a step, an Undo, a Start over or a Rewind
+  that moves the game. A tab that's still on an earlier day's
   special or a replaced surprise keeps that game through its own reloads, until it opens another.
 - If a kept game can't be read, or the rules couldn't have reached it, that cone starts afresh.
 - With storage full, play goes on, and a game that can't be saved is kept until the page is left.

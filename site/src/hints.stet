@@ -26,11 +26,18 @@ pub var hint: Hint? = none
 // No hint outlives the position that it's about, so none is there to come back.
 tested claim if @hint is some(held) { held.game == session.game }
 
+// Nor does one show in a game that could still earn a hat.
+tested claim if @hint is some(_) { session.is_helped }
+
 task forget_when_the_game_changes {
   restart on session.game
 
   // A Rewind changes the game too, but its words are about where it landed.
   if @hint is some(held) and held.game == session.game { return }
+  forget()
+}
+
+pub fn forget() {
   consult.stop()
   @hint = none
 }

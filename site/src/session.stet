@@ -2,6 +2,7 @@
 import storage
 import tab
 import time
+import ./hints
 import ./shelf
 import ./sound
 import ./draw/cue { Cut, Happening }
@@ -102,11 +103,16 @@ pub fn accept_help() {
   claim @attempt.is_helped
 
   @attempt.accept_help()
-  keep()
+  @was_shave_refused = false
+  shelf.keep_help(@attempt)
 }
 
 pub fn begin(choice: Choice) {
-  if choice == @shift.choice and @game.status() != :won { return }
+  is_behind = shelf.find(choice) is some(kept) and kept.is_later_than(@attempt)
+  if choice == @shift.choice and @game.status() != :won and not is_behind { return }
+
+  // Another tab's game may stand at the very position that a hint or Rewind is about.
+  hints.forget()
   @attempt = attempt_at(choice)
   arrive()
 }
@@ -141,7 +147,7 @@ fn keep_quietly() {
   keep()
 }
 
-// Follows every change to the attempt.
+// Follows every change to the attempt's steps.
 fn keep() {
   @was_shave_refused = false
   shelf.keep(@attempt)

@@ -3,7 +3,7 @@
 import json
 import page
 import ./menu/attempt { Attempt }
-import ./menu/kept { KeptGame }
+import ./menu/kept { KeptGame, after_help }
 import ./menu/shift { Choice }
 
 pub const prefix = "kept/"
@@ -24,8 +24,22 @@ fn name_of(choice: Choice) -> Text {
 // Saves the game under its cone's name, and as the one that's open, both for this tab and for any
 // new one.
 pub fn keep(attempt: Attempt) {
-  text = json.encode(KeptGame(attempt))
-  write(name_of(attempt.shift.choice), text)
+  kept = KeptGame(attempt)
+  write(name_of(kept.choice), json.encode(kept))
+  leave_open(kept)
+}
+
+// Marks the cone's game as helped, which may be a later one than this attempt.
+pub fn keep_help(attempt: Attempt) {
+  kept = after_help(attempt, find(attempt.shift.choice))
+  write(name_of(kept.choice), json.encode(kept))
+
+  // A reload still moves on from a win.
+  leave_open(if attempt.game.status() == :won { KeptGame(attempt) } else { kept })
+}
+
+fn leave_open(kept: KeptGame) {
+  text = json.encode(kept)
   _ = store(:session, open_name, text)
   _ = store(:local, open_name, text)
 }

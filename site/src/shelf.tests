@@ -1,4 +1,4 @@
-import test_tabs { BrowserTab, TabStorageArea, css }
+import test_tabs { BrowserTab, TabStorageArea, css, wait }
 import ./helpers {
   at_knife, card, choose, click_on_card, is_helped, leave_for, moves_made, open_game, reload, play,
   said, served, title,
@@ -241,7 +241,6 @@ test "on one cone, the later change is kept, and the other tab's screen stays as
   play(first, "C/ B")
   expect moves_made(second) == "0"
   play(second, "E")
-  choose(first, "1. First cut")
   first.press("s")
   first.press("z")
   play(second, "B D")
@@ -298,4 +297,27 @@ test "a hint in an idle tab marks the later game and leaves its steps, but a ste
   play(tab, turns)
   reload(tab)
   expect moves_made(tab) == moves and at_knife(tab) == knife and is_helped(tab)
+}
+
+test "help doesn't follow a tab into another's later game, even at the same position" {
+  set_time_limit(120s)
+  (first, second) = (open_game(), open_game())
+  play(first, "C/ B")
+  first.press(each("h", "backspace"))
+  play(second, "C/ B")
+  choose(first, "1. First cut")
+  wait(1s)
+  expect moves_made(first) == "2" and not is_helped(first) and first.count(css(".advice")) == 0
+}
+
+test "a reload that calls off the Rewind of a win moves on, and a later game is only marked" {
+  set_time_limit(120s)
+  (first, second) = (open_game(), open_game())
+  play(first, "C/ B E/")
+  play(second, "B C")
+  first.press("backspace")
+  reload(first)
+  expect title(first) == "2. The far side" and not is_helped(second)
+  choose(second, "1. First cut")
+  expect moves_made(second) == "2" and is_helped(second)
 }

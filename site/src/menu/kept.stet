@@ -53,6 +53,34 @@ fn KeptGame.is_of(self, shift: Shift) -> Bool {
   @choice == shift.choice and @sides == shift.start.spit.sides and @orders == shift.start.orders
 }
 
+fn KeptGame.is_unfinished_on(self, shift: Shift) -> Bool {
+  claim result
+    == (@is_of(shift) and replayed(shift.start, @steps) is some(game) and game.status() != :won)
+
+  @is_of(shift) and shift.start.after(@steps) is some(game) and game.status() != :won
+}
+
+// A tab saves each of its own changes, so a kept game that differs is another tab's, and is later.
+pub fn KeptGame.is_later_than(self, attempt: Attempt) -> Bool {
+  @is_unfinished_on(attempt.shift) and (@steps != attempt.steps or @is_helped != attempt.is_helped)
+}
+
+// What's kept of a cone once help has been asked for on it.
+pub fn after_help(attempt: Attempt, kept: KeptGame?) -> KeptGame {
+  spec before = resume(attempt.shift, kept)
+  spec after = resume(attempt.shift, result)
+
+  // Help costs an unfinished game none of its steps, and is never shaken off by coming back.
+  claim if not before.steps.is_empty() { after.steps == before.steps and after.is_helped }
+  claim if attempt.game.status() != :won { after.is_helped }
+
+  if kept is some(found) and found.is_unfinished_on(attempt.shift) {
+    return KeptGame { ..found, is_helped: true }
+  }
+
+  KeptGame { ..KeptGame(attempt), is_helped: true }
+}
+
 // Goes on with the kept game, if it's an unfinished one on this cone, and otherwise starts afresh.
 pub fn resume(shift: Shift, kept: KeptGame?) -> Attempt {
   claim result.shift == shift and result.abandoned is none
