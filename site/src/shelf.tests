@@ -321,3 +321,40 @@ test "a reload that calls off the Rewind of a win moves on, and a later game is 
   choose(second, "1. First cut")
   expect moves_made(second) == "2" and is_helped(second)
 }
+
+// The first tab is one move into this cone, and the second has gone on to three.
+fn open_two_tabs_on(dish: Str) -> (BrowserTab, BrowserTab) {
+  first = open_game()
+  choose(first, dish)
+  play(first, "B")
+  second = open_game()
+  play(second, "C D")
+  (first, second)
+}
+
+test "reloading one tab on a replaced surprise doesn't lose another's moves" {
+  set_time_limit(120s)
+  (first, second) = open_two_tabs_on("Chef's surprise")
+  third = open_game()
+  choose(third, "Chef's surprise")
+  dealt = third.texts(css(".ticket"))
+  for tab in [first, second, second, first, second] {
+    reload(tab)
+    expect moves_made(second) == "3" and at_knife(second) == "D"
+  }
+
+  reload(third)
+  expect third.texts(css(".ticket")) == dealt and dealt != second.texts(css(".ticket"))
+}
+
+test "reloading one tab on an earlier day's special doesn't lose another's moves" {
+  set_time_limit(120s)
+  (first, second) = open_two_tabs_on("Today's special")
+  second.hide()
+  leave_for(first, 24h)
+  second.show()
+  choose(open_game(), "2. The far side")
+  for tab in [first, second] { reload(tab) }
+  expect title(second) == "The special for 2027-03-01"
+  expect moves_made(second) == "3" and at_knife(second) == "D"
+}
