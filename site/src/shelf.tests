@@ -358,3 +358,42 @@ test "reloading one tab on an earlier day's special doesn't lose another's moves
   expect title(second) == "The special for 2027-03-01"
   expect moves_made(second) == "3" and at_knife(second) == "D"
 }
+
+type Loss = new_deal | midnight | full_storage
+
+// Each loss leaves nothing under the cone's name, so the second tab alone has the latest game.
+test "once a cone's saved game is dropped, only a move takes the place of a tab's later one" {
+  set_time_limit(120s)
+  loss = each(Loss.new_deal, :midnight, :full_storage)
+  dish = if loss == :new_deal { "Chef's surprise" } else { "Today's special" }
+  (first, second) = open_two_tabs_on(dish)
+  match loss {
+    :new_deal => choose(open_game(), dish)
+    :midnight => {
+      second.hide()
+      leave_for(first, 24h)
+      second.show()
+      choose(open_game(), dish)
+    }
+    :full_storage => {
+      second.set_storage_full(true)
+      for key in ["z", "d"] { second.press(key) }
+      second.set_storage_full(false)
+    }
+  }
+
+  deeds = each("reload", "h", "reload h", "h reload", "e", "e reload h")
+  for deed in deeds.words() {
+    if deed == "reload" { reload(first) } else { first.press(deed) }
+  }
+
+  if loss == :full_storage {
+    for other in ["1. First cut", dish] { choose(second, other) }
+  } else {
+    reload(second)
+  }
+
+  expect (moves_made(second), at_knife(second))
+    == if deeds.starts_with("e") { ("2", "E") } else { ("3", "D") }
+  expect is_helped(second) == deeds.has('h')
+}
