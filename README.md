@@ -119,13 +119,16 @@ Where it's silent, the page decides as follows.
   can't be undone.
 - Another tab never changes the game on this tab's screen. Tabs on different cones keep both games,
   and on the same cone the later change is the one kept: a step, an Undo, a Start over or a Rewind
-  that moves the game. A tab that's still on an earlier day's
-  special or a replaced surprise keeps that game through its own reloads, until it opens another.
+  that moves the game. A reload isn't a change.
+- A tab that's still on an earlier day's special or a replaced surprise keeps that game through its
+  own reloads, until it opens another. Once another tab has dropped that cone's game, each tab on it
+  comes back to its own, until one of them makes a later change. Help in one marks the others' too,
+  unless some tab opens another cone before they're reloaded.
 - If a kept game can't be read, or the rules couldn't have reached it, that cone starts afresh.
 - With storage full, play goes on, and a game that can't be saved is kept until the page is left.
   What was saved of it before is dropped, so that an older position never comes back in its place.
 
-Eight things must always hold.
+Nine things must always hold.
 
 1. A game that comes back is the one that the player left on that cone, and never one that the rules
    couldn't reach.
@@ -137,6 +140,7 @@ Eight things must always hold.
 6. Rewind, and undoing it, never change a best score.
 7. Undo brings back only the game that the player just left on this cone, with the very steps taken.
 8. Bringing back a won game never changes a best score.
+9. A reload or a hint never puts an older game in place of a later unfinished one.
 
 ## What's proved
 

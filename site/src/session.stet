@@ -8,7 +8,7 @@ import ./sound
 import ./draw/cue { Cut, Happening }
 import ./menu/attempt { Attempt }
 import ./menu/hats { Hats }
-import ./menu/kept { resume }
+import ./menu/kept { KeptGame, resume }
 import ./menu/scores { Scores }
 import ./menu/shift { Choice, Shift }
 import ./rules/game { Game, Step }
@@ -114,7 +114,9 @@ pub fn begin(choice: Choice) {
   // Another tab's game may stand at the very position that a hint or Rewind is about.
   hints.forget()
   @attempt = attempt_at(choice)
-  arrive()
+  @happening = :arrival
+  shelf.tidy(@todays_special)
+  keep()
 }
 
 pub fn deal_surprise() {
@@ -123,12 +125,11 @@ pub fn deal_surprise() {
   begin(:surprise(seed))
 }
 
-task arrive_at_the_first_cone { arrive() }
-
-fn arrive() {
-  @happening = :arrival
-  shelf.tidy(@todays_special)
-  keep()
+// A reload changes no game, and drops none unless it has opened another cone.
+task arrive_at_the_first_cone {
+  is_same_cone = shelf.left_open() is some((choice, _)) and choice == @shift.choice
+  if not is_same_cone { shelf.tidy(@todays_special) }
+  shelf.leave_open(KeptGame(@attempt))
 }
 
 fn reopened() -> Attempt? {

@@ -3,14 +3,15 @@
 import json
 import page
 import ./menu/attempt { Attempt }
-import ./menu/kept { KeptGame, after_help }
+import ./menu/kept { KeptGame, after_help, latest_of }
 import ./menu/shift { Choice }
 
 pub const prefix = "kept/"
 const open_name = "open"
 const latest_surprise_name = "latest surprise"
 
-// What storage wouldn't take, which lasts until the page is left.
+// This tab's copy of whatever storage wouldn't take, or doesn't have. It lasts until the page is
+// left.
 var unsaved = Map<Text, Text>()
 
 fn name_of(choice: Choice) -> Text {
@@ -21,35 +22,54 @@ fn name_of(choice: Choice) -> Text {
   }
 }
 
-// Saves the game under its cone's name, and as the one that's open, both for this tab and for any
-// new one.
+// Saves the game under its cone's name, as the latest there is.
 pub fn keep(attempt: Attempt) {
   kept = KeptGame(attempt)
-  write(name_of(kept.choice), json.encode(kept))
+  share(kept)
   leave_open(kept)
 }
 
 // Marks the cone's game as helped, which may be a later one than this attempt.
 pub fn keep_help(attempt: Attempt) {
-  kept = after_help(attempt, find(attempt.shift.choice))
-  write(name_of(kept.choice), json.encode(kept))
+  choice = attempt.shift.choice
+  latest = after_help(attempt, find(choice))
+  shared = decode(Storage.get(:local, prefix + name_of(choice)), choice)
+  share(KeptGame { ..after_help(attempt, shared), is_stand_in: shared?.is_stand_in else true })
 
   // A reload still moves on from a win.
-  leave_open(if attempt.game.status() == :won { KeptGame(attempt) } else { kept })
+  leave_open(if attempt.game.status() == :won { KeptGame(attempt) } else { latest })
 }
 
-fn leave_open(kept: KeptGame) {
+fn share(kept: KeptGame) { _ = store(:local, name_of(kept.choice), json.encode(kept)) }
+
+// Makes this the tab's own copy, and the game that's open, both for this tab and for any new one.
+pub fn leave_open(kept: KeptGame) {
+  // It never touches what's saved under a cone's name.
+  claim before store(_, name) { name == open_name }
+
   text = json.encode(kept)
+  hold_unless_saved(name_of(kept.choice), text)
   _ = store(:session, open_name, text)
   _ = store(:local, open_name, text)
 }
 
-pub fn find(choice: Choice) -> KeptGame? { decode(try read(name_of(choice)), choice) }
+pub fn find(choice: Choice) -> KeptGame? {
+  find_with(choice, Storage.get(:session, prefix + open_name))
+}
+
+// Another tab may have changed the game since this one did. If it's been dropped, this tab's own
+// copy serves, which may be the one that it left open.
+fn find_with(choice: Choice, open_text: Str?) -> KeptGame? {
+  name = name_of(choice)
+  own = decode(@unsaved.get(name), choice) else decode(open_text, choice)
+  text = Storage.get(:local, prefix + name) else return own
+  latest_of(try decode(text, choice), own)
+}
 
 pub fn moves_in(choice: Choice) -> Int { find(choice)?.moves_in() else 0 }
 
-fn decode(text: Str, choice: Choice) -> KeptGame? {
-  kept = try json.try_decode<KeptGame>(text)
+fn decode(text: Str?, choice: Choice) -> KeptGame? {
+  kept = try json.try_decode<KeptGame>(try text)
   if kept.choice == choice { kept } else { none }
 }
 
@@ -59,12 +79,13 @@ pub fn left_open() -> (Choice, KeptGame?)? {
   text = try (Storage.get(:session, key) else Storage.get(:local, key))
   open = try json.try_decode<KeptGame>(text)
   if open.is_won() { return none }
-
-  // Another tab may have changed the game since then. If it has dropped it, this copy serves.
-  (open.choice, decode(read(name_of(open.choice)) else text, open.choice))
+  (open.choice, find_with(open.choice, text))
 }
 
-pub fn set_latest_surprise(seed: Int) { write(latest_surprise_name, "{seed}") }
+pub fn set_latest_surprise(seed: Int) {
+  _ = store(:local, latest_surprise_name, "{seed}")
+  hold_unless_saved(latest_surprise_name, "{seed}")
+}
 
 fn latest_surprise() -> Choice? { :surprise(try (try read(latest_surprise_name)).to_int()) }
 
@@ -86,8 +107,9 @@ pub fn tidy(todays_special: Choice) {
 
 fn read(name: Str) -> Text? { Storage.get(:local, prefix + name) else @unsaved.get(name) }
 
-fn write(name: Str, text: Str) {
-  if store(:local, name, text) { _ = @unsaved.swap_remove(name) } else { @unsaved[name] = text }
+fn hold_unless_saved(name: Str, text: Str) {
+  is_saved = Storage.get(:local, prefix + name) == text
+  if is_saved { _ = @unsaved.swap_remove(name) } else { @unsaved[name] = text }
 }
 
 // If this fails, it drops the older text too, which would otherwise come back in place of the new.

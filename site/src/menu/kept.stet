@@ -10,12 +10,14 @@ import ./shift { Choice, Shift }
 
 // `sides` and `orders` are as they were at the start. With them, the steps can be checked without
 // the wait for a deal, and are never played on a cone that a later release has changed.
+// A stand-in was saved by help on a cone that had no saved game, so some tab may hold a later one.
 pub data KeptGame {
   choice: Choice,
   sides: Sides,
   orders: List<Order>,
   steps: List<Step>,
   is_helped: Bool = false,
+  is_stand_in: Bool = false,
 } where if choice is :level(index) { index < levels.size } else { true }
 
 pub KeptGame is Json { is_saved = true }
@@ -63,6 +65,20 @@ fn KeptGame.is_unfinished_on(self, shift: Shift) -> Bool {
 // A tab saves each of its own changes, so a kept game that differs is another tab's, and is later.
 pub fn KeptGame.is_later_than(self, attempt: Attempt) -> Bool {
   @is_unfinished_on(attempt.shift) and (@steps != attempt.steps or @is_helped != attempt.is_helped)
+}
+
+// Chooses between the game that all tabs share and this tab's own copy.
+pub fn latest_of(shared: KeptGame, own: KeptGame?) -> KeptGame {
+  claim if not shared.is_stand_in { result == shared }
+  claim if shared.is_stand_in and own is some(mine) and not mine.is_won() {
+    result.steps == mine.steps and result.is_helped
+  }
+
+  if shared.is_stand_in and own is some(mine) and not mine.is_won() {
+    return KeptGame { ..mine, is_helped: true }
+  }
+
+  shared
 }
 
 // What's kept of a cone once help has been asked for on it.
