@@ -106,6 +106,9 @@ async function readPicture(png, selector) {
       const range = new Range(), text = walker.currentNode.data.trim();
       range.selectNode(walker.currentNode);
       const [box] = range.getClientRects();
+
+      // A disabled button is meant to be faint.
+      if (walker.currentNode.parentElement.closest(":disabled")) continue;
       if (text && box) texts.push({ text, contrast: contrastIn(box) });
     }
 
@@ -131,6 +134,13 @@ function expectLegible(place, entries) {
   }
 }
 
+async function click(words) {
+  await inPage((words) => {
+    [...document.querySelectorAll("button")].find((it) => it.textContent.startsWith(words)).click();
+  }, words);
+}
+
+// `words` are the first texts of the open cone's entry. It leaves the menu open.
 async function checkMenu(scheme, words) {
   await press("m");
   const dishes = await read(".dish");
@@ -146,6 +156,22 @@ try {
   for (const scheme of ["dark", "light"]) {
     await openGame(scheme);
     await checkMenu(scheme, ["1. First cut", "Par 2"]);
+    await click("Close");
+    expectLegible(`${scheme} game`, await read("header, .heading, .ticket, .column, .controls, .key"));
+    await press("?");
+    expectLegible(`${scheme} help`, await read("dialog :is(header, ol)"));
+    await click("Close");
+    await press("cses");
+    expectLegible(`${scheme} card`, await read(".result"));
+    await press("rc");
+    await checkMenu(scheme, ["1. First cut", "Par 2", ", best 2", "1 move in"]);
+    for (const [dish, name] of [
+      ["Today's special", "Today's special"], ["Chef's surprise", "Back to the surprise"],
+    ]) {
+      await click(dish);
+      await press("b");
+      await checkMenu(scheme, [name]);
+    }
   }
 
   assert.equal(faults.length, 0, faults.join("\n"));
