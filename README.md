@@ -54,6 +54,8 @@ Where it's silent, the page decides as follows.
 - For 0.6 seconds after a winning shave, no click, tap, Enter or Space presses a button of the result
   card, and a click on it doesn't move the focus. A press that begins then never counts, however long
   it's held. The other keys work at once, and so does a card that Undo brings back.
+- With forced colors, the menu's entry for the open cone is in the same colors as the others, and has
+  a thick border.
 - In a window that's wider than it's tall and at most 500 pixels high, as on a phone held sideways,
   the shop is left out, and the map stands beside the tickets, the commentary and the buttons.
 

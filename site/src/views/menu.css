@@ -28,3 +28,13 @@ h2 { color: var(--amber); font: italic 700 1.6rem var(--font-heading) }
 .rating { display: flex; gap: 8px }
 small { color: #cdbbaa }
 .progress { color: var(--amber); font-size: 0.85rem }
+
+/* The look keeps forced colors off a current button, which leaves the system's ink on our brown. */
+@media (forced-colors: active) {
+  .dish.dish[aria-current="true"] {
+    forced-color-adjust: auto;
+    padding: 7px 9px;
+    border: 4px solid Highlight;
+    color: ButtonText;
+  }
+}
