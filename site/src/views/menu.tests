@@ -1,8 +1,8 @@
 import test_tabs { BrowserTab, becomes_true, css, open_blank_tab, wait }
 import time { Date }
 import ../helpers {
-  at_knife, card, choose, click_on_card, leave_for, moves_and_par, open_game, play, reload, title,
-  win_a_surprise,
+  at_knife, card, choose, click_on_card, leave_for, looking_back, said, moves_and_par, open_game,
+  play, reload, title, win_a_surprise,
 }
 import ../menu/shift { Shift }
 import ../words { describe_column }
@@ -365,4 +365,47 @@ test "tabs on different surprises keep both games, and the menu leads to the lat
   play(first, "C")
   choose(first, "Back to the surprise")
   expect orders(first) == orders(second) and at_knife(first) == "D"
+}
+
+// Asks for a Rewind, and opens the menu before it lands.
+fn open_over_a_rewind(tab: BrowserTab) {
+  for key in ["backspace", "m"] { tab.press(key) }
+  expect said(tab) == looking_back
+}
+
+fn wait_for_rewind(tab: BrowserTab) {
+  while said(tab) == looking_back { wait(500ms) }
+}
+
+test "an open menu marks a win that's rewound behind it" {
+  tab = open_game()
+  play(tab, "C/ B E/")
+  open_over_a_rewind(tab)
+  expect marks(tab).is_empty()
+  wait_for_rewind(tab)
+  expect marks(tab) == ["1. First cut", "1 move in"]
+}
+
+test "an open menu offers a won surprise that's rewound behind it" {
+  set_time_limit(120s)
+  tab = open_game()
+  tab.store(:local, "kept/latest surprise", "5")
+  choose(tab, "Back to the surprise")
+  play(tab, "C/ A E/ C/ E/ A/ E/ B C/")
+  expect moves_and_par(tab) == ["9", "8"] and card(tab) is not none
+  open_over_a_rewind(tab)
+  expect not tab.is_visible("Back to the surprise")
+  wait_for_rewind(tab)
+  expect tab.is_visible("Back to the surprise")
+}
+
+test "an open menu drops the mark of a game that's rewound behind it to the start" {
+  set_time_limit(120s)
+  tab = open_game()
+  choose(tab, "11. Friday night")
+  play(tab, "D")
+  open_over_a_rewind(tab)
+  expect marks(tab) == ["11. Friday night", "1 move in"]
+  wait_for_rewind(tab)
+  expect moves_and_par(tab)[0] == "0" and marks(tab).is_empty()
 }
