@@ -409,3 +409,39 @@ test "an open menu drops the mark of a game that's rewound behind it to the star
   wait_for_rewind(tab)
   expect moves_and_par(tab)[0] == "0" and marks(tab).is_empty()
 }
+
+type Event = rewind | rewind_unsaved | other_move | other_win | other_deal | midnight
+
+// All that the open menu says, with its stars, its hats and which cone is open.
+fn whole_menu(tab: BrowserTab) -> List<(Text, Text?)> {
+  List.filled_by(tab.count(css(".dish")), i => {
+    dish = if i < 12 { ".levels :nth-child({i + 1})" } else { ".specials :nth-child({i - 11})" }
+    (tab.name_of(css("{dish}.dish")), tab.attribute(css("{dish}.dish"), "aria-current"))
+  })
+}
+
+test "whatever happens behind an open menu, it says what it would if it were opened again" {
+  set_time_limit(120s)
+  tab = open_game()
+  choose(tab, "Today's special")
+  play(tab, "B")
+  choose(tab, "1. First cut")
+  play(tab, "C/ B")
+  event = Event.all[each(0..Event.all.size)]
+  if event is :rewind | :rewind_unsaved { open_over_a_rewind(tab) } else { tab.press("m") }
+  before = whole_menu(tab)
+  match event {
+    :rewind | :rewind_unsaved => {
+      tab.set_storage_full(event == :rewind_unsaved)
+      wait_for_rewind(tab)
+    }
+    :other_move => play(open_game(), "E")
+    :other_win => play(open_game(), "E/")
+    :other_deal => choose(open_game(), "Chef's surprise")
+    :midnight => leave_for(tab, 24h)
+  }
+
+  after = whole_menu(tab)
+  for button in ["Close", "Menu"] { tab.click(button) }
+  expect after == whole_menu(tab) and after != before
+}
