@@ -110,7 +110,7 @@ Where it's silent, the page decides as follows.
   reload does, without any hint, Rewind or chance to undo a Start over.
 - The menu marks a kept game that has moves, as in "5 moves in". While the latest surprise is
   unfinished, even with no move made, it also offers "Back to the surprise". Dealing a new surprise
-  replaces that one.
+  replaces that one. An open menu always says what it would if it were closed and opened again.
 - One Undo takes back a Start over or Play again, whether or not the game was won, and further Undos
   go on back through that game. The chance ends at the next step, reload or change of cone. With no
   move made, Start over does nothing, so the chance stays, and so does a hint.

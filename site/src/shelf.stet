@@ -2,17 +2,22 @@
 // can't overwrite each other, and damage to one game spares the rest.
 import json
 import page
+import storage
 import ./menu/attempt { Attempt }
 import ./menu/kept { KeptGame, after_help, latest_of }
 import ./menu/shift { Choice }
 
-pub const prefix = "kept/"
+const prefix = "kept/"
 const open_name = "open"
 const latest_surprise_name = "latest surprise"
 
 // This tab's copy of whatever storage wouldn't take, or doesn't have. It lasts until the page is
 // left.
 var unsaved = Map<Text, Text>()
+
+// This goes up whenever a kept game may have changed, in this tab or in another.
+pub var revision = 0
+live other_tabs = storage.watch(prefix, on.outside_change: @revision += 1)
 
 fn name_of(choice: Choice) -> Text {
   match choice {
@@ -117,6 +122,7 @@ fn store(area: page.StorageArea, name: Str, text: Str?) -> Bool {
   // No game is ever saved over the scores, and none is dropped along with them.
   claim before Storage.set(_, changed) { changed.starts_with("kept/") }
 
+  @revision += 1
   key = prefix + name
   if Storage.get(area, key) == text or Storage.set(area, key, text) { return true }
   _ = Storage.set(area, key, none)

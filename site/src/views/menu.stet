@@ -1,5 +1,4 @@
 // The dialog in which a cone is chosen.
-import storage
 import widgets/dialog
 import ../menu/levels { levels }
 import ../menu/shift { Choice, stars }
@@ -9,8 +8,12 @@ import ./rating { Hat, Stars }
 
 pub view Menu(on.close) {
   var surprise = shelf.unfinished_surprise()
-  live other_tabs =
-    storage.watch(shelf.prefix, on.outside_change: @surprise = shelf.unfinished_surprise())
+
+  task follow_the_shelf {
+    restart on shelf.revision
+
+    @surprise = shelf.unfinished_surprise()
+  }
 
   fn deal_surprise() {
     session.deal_surprise()
@@ -87,7 +90,12 @@ view Rating(choice: Choice, count: Int) {
 
 view Progress(choice: Choice) {
   var moves = shelf.moves_in(choice)
-  live other_tabs = storage.watch(shelf.prefix, on.outside_change: @moves = shelf.moves_in(choice))
+
+  task follow_the_shelf {
+    restart on shelf.revision
+
+    @moves = shelf.moves_in(choice)
+  }
 
   if @moves > 0 {
     <span class="progress">"{@moves.with_noun("move", "moves")} in"</span>
