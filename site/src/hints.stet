@@ -27,7 +27,7 @@ pub var hint: Hint? = none
 tested claim if @hint is some(held) { held.game == session.game }
 
 // Nor does one show in a game that could still earn a hat.
-tested claim if @hint is some(_) { session.is_helped }
+tested claim if @hint is not none { session.is_helped }
 
 task forget_when_the_game_changes {
   restart on session.game

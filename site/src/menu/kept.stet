@@ -87,7 +87,10 @@ pub fn after_help(attempt: Attempt, kept: KeptGame?) -> KeptGame {
   spec after = resume(attempt.shift, result)
 
   // Help costs an unfinished game none of its steps, and is never shaken off by coming back.
-  claim if not before.steps.is_empty() { after.steps == before.steps and after.is_helped }
+  claim if kept is some(found) and found.is_unfinished_on(attempt.shift) {
+    after.steps == before.steps and after.is_helped
+  }
+
   claim if attempt.game.status() != :won { after.is_helped }
 
   if kept is some(found) and found.is_unfinished_on(attempt.shift) {
