@@ -8,6 +8,7 @@ Stet, whose pages are experimental, and it has been tried only in Chromium.
 
     stet run --watch    # serves it at http://127.0.0.1:8080
     stet test           # runs the tests, which need Node 22.15 or later, and Chromium
+    stet test --scripts # also checks the built page with forced colors
     stet prove          # proves the claims
     stet release        # writes the site to site/dist
 
@@ -18,7 +19,7 @@ The pieces that touch a column's dashed line are its next cut.
 
 **Click a side to turn it to the knife, and click it again to shave it.** Or press its letter. S
 shaves, Z undoes, Backspace rewinds, R starts over, H gives a hint, M opens the menu and ? shows the
-rules.
+rules. The letter keys need a Latin layout.
 
 ## The rules
 
@@ -204,6 +205,9 @@ These hold for every cone and every step, with three gaps that they share.
 - What's saved of an unfinished game brings back that very game, with each of its steps and whether
   it was helped. A saved game starts afresh if it's won, is of another cone, or has a step that the
   rules refuse. Finding it in storage, and choosing the cone at a reload, are only tested.
+- Marking a cone's unfinished saved game as helped leaves it every step, whatever game is on the
+  screen. It's only tested that help saves that answer, that a reload changes no saved game, and that
+  the latest of several tabs' copies is the one found.
 - Undo takes back the latest Start over or Rewind, whether or not the game was won, and otherwise the
   last step. The chance to take back a Start over or Rewind ends at the next step, and a game that
   comes back from storage doesn't have it. Start over does nothing before the first move.
@@ -244,10 +248,19 @@ These hold for every cone and every step, with three gaps that they share.
   phone held either way and on a desktop, and the gap between the dashed line and a gauge is read
   back at three widths.
 - **That the right game is kept.** Three random runs of play, help, the menu and reloads, in two tabs,
-  are compared with a plain model of the levels' games, scores and hats. Specials, surprises, damaged
-  games, full storage and what was saved before there were hats have tests of their own.
+  are compared with a plain model of the levels' games, scores and hats, and so is each thing that an
+  idle tab can do under another's later game. A stale tab's reloads, hints and moves are tried after a
+  new deal, midnight and full storage. Specials, surprises, damaged games and what was saved before
+  there were hats have tests of their own.
+- **That a stray press does nothing.** Each button of a level's fresh card is pressed too soon by mouse,
+  finger, Enter and Space, briefly and held, with and without reduced motion.
+- **That an open menu is up to date.** It's compared with a reopened one after a Rewind, another tab's
+  move, win or deal, and midnight.
+- **High contrast.** test/high_contrast.mjs has Chromium emulate forced colors in both schemes, and
+  reads from its pixels that the text of the game, the card, the menu and the four steps in How to play
+  has a contrast of 4.5 to 1, apart from disabled buttons, and that the open cone stands out.
 - **That no hint shows unasked.** Two random runs say exactly when one shows, and every page test
-  checks after each event that no hint is held for another position.
+  checks after each event that no hint is held for another position, or in a game that isn't helped.
 - **All else that the page shows and does:** the tickets, the commentary, the hints' words, the
   buttons and keys, the menu and its marks, the saved scores and the change of day at midnight. Two
   runs of random keys are compared with a plain list of games. Whatever a side's button shows is also
