@@ -1,7 +1,7 @@
 import test_tabs { css, open_blank_tab, wait }
 import ./helpers {
   at_knife, can_shave, card, choose, click_on_card, is_helped, moves_and_par, moves_made, open_game,
-  play, said, served,
+  play, rating, said, served,
 }
 
 with test_tabs
@@ -42,7 +42,7 @@ test "picking the side at the knife says why it can't be shaved, until the game 
   tab.pointer_up()
   expect said(tab)
     == "A shave has to follow a turn. Mira wants meat, pepper. Turn a side to the knife."
-  expect moves_and_par(tab)[0] == "0" and not is_helped(tab)
+  expect moves_made(tab) == "0" and not is_helped(tab)
   play(tab, "C/")
   expect said(tab).starts_with("Mira takes the plate.")
   tab.press(each("c", "s"))
@@ -82,10 +82,10 @@ test "a burnt piece stops the game until the turn is undone" {
   expect said(tab)
     == "Side C burnt, and that ends the shift. Rewind to the mistake, or undo the turn."
   tab.press_in("Turn to B", "enter")
-  expect moves_and_par(tab)[0] == "2"
+  expect moves_made(tab) == "2"
   tab.click("Undo")
   play(tab, "C/")
-  expect moves_and_par(tab)[0] == "2" and served(tab) == ["Mira"]
+  expect moves_made(tab) == "2" and served(tab) == ["Mira"]
 }
 
 test "Undo takes back a shave, and then its turn" {
@@ -94,14 +94,14 @@ test "Undo takes back a shave, and then its turn" {
   tab.click("Undo")
   expect served(tab).is_empty() and said(tab) == "Side C is just what Mira ordered. Shave it!"
   tab.click("Undo")
-  expect moves_and_par(tab)[0] == "0" and tab.is_disabled("Undo")
+  expect moves_made(tab) == "0" and tab.is_disabled("Undo")
 }
 
 test "starting over brings back the whole cone and the whole line" {
   tab = open_game()
   play(tab, "C/ B")
   tab.click("Start over")
-  expect moves_and_par(tab)[0] == "0" and served(tab).is_empty()
+  expect moves_made(tab) == "0" and served(tab).is_empty()
   expect tab.is_enabled("Undo") and tab.is_disabled("Start over")
   play(tab, "C/ E/")
   expect said(tab) == "Everyone is served."
@@ -113,13 +113,13 @@ test "Undo takes back a Start over, until the next step" {
   choose(tab, "12. Last orders")
   play(tab, "D/ C/ D/ A/ G/")
   for key in ["r", "r"] { tab.press(key) }
-  expect moves_and_par(tab)[0] == "0"
+  expect moves_made(tab) == "0"
   tab.press("z")
-  expect moves_and_par(tab)[0] == "5" and served(tab) == ["Mira", "Otto"]
+  expect moves_made(tab) == "5" and served(tab) == ["Mira", "Otto"]
   tab.press("z")
-  expect moves_and_par(tab)[0] == "5" and served(tab) == ["Mira"]
+  expect moves_made(tab) == "5" and served(tab) == ["Mira"]
   for key in ["r", "d", "z"] { tab.press(key) }
-  expect moves_and_par(tab)[0] == "0" and tab.is_disabled("Undo")
+  expect moves_made(tab) == "0" and tab.is_disabled("Undo")
 }
 
 test "Undo brings back a won game with its card, and then takes back its last shave" {
@@ -130,7 +130,7 @@ test "Undo brings back a won game with its card, and then takes back its last sh
   expect moves_made(tab) == "0" and card(tab) is none and tab.is_enabled("Undo")
   tab.click("Undo")
   expect card(tab) == "Served in 3 moves" and served(tab) == ["Mira", "Otto"]
-  expect tab.name_of(css(".result .stars")) == "2 of 3 stars" and not is_helped(tab)
+  expect rating(tab, ".result") == "2 of 3 stars" and not is_helped(tab)
   tab.click("Undo")
   expect moves_made(tab) == "3" and at_knife(tab) == "E" and can_shave(tab) and card(tab) is none
 }

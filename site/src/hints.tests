@@ -1,8 +1,8 @@
 import random
 import test_tabs { BrowserTab, becomes_true, css, wait }
 import ./helpers {
-  at_knife, choose, click_on_card, is_helped, leave_for, looking_back, moves_made, rewound, served,
-  moves_and_par, open_game, play, reload, said, title,
+  at_knife, can_shave, choose, click_on_card, is_helped, leave_for, looking_back, moves_and_par,
+  moves_made, open_game, play, rating, reload, rewound, said, served, title,
 }
 
 with test_tabs
@@ -229,10 +229,9 @@ test "Rewind takes back a shave and leaves its turn, and lights no side" {
   play(tab, "D/ E/ B/")
   expect rewind_by_button(tab) == "Shaving E lost the game. You can finish in 4 moves in all."
   expect moves_made(tab) == "2" and is_helped(tab) and at_knife(tab) == "E"
-  expect tab.texts(css(".foot.shave")) == ["Shave"] and tab.count(css(".suggested")) == 0
+  expect can_shave(tab) and tab.count(css(".suggested")) == 0
   play(tab, "B/ E/")
-  expect tab.is_visible("Served in 4 moves")
-    and tab.name_of(css(".result .stars")) == "3 of 3 stars"
+  expect tab.is_visible("Served in 4 moves") and rating(tab, ".result") == "3 of 3 stars"
   expect tab.count(css(".hat")) == 0
 }
 
@@ -252,9 +251,9 @@ test "Undo takes back the Rewind of a burnt game, until a reload" {
   _ = rewind_by_button(tab)
   reload(tab)
   expect moves_made(tab) == "3" and is_helped(tab) and tab.count(css(".advice")) == 0
-  expect tab.count(css(".foot.shave")) == 0
+  expect not can_shave(tab)
   tab.click("Undo")
-  expect moves_made(tab) == "3" and at_knife(tab) == "E" and tab.count(css(".foot.shave")) == 1
+  expect moves_made(tab) == "3" and at_knife(tab) == "E" and can_shave(tab)
 }
 
 test "Rewinds go back to a win, then to par, and then no further" {

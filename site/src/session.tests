@@ -1,29 +1,21 @@
 import json
 import random
-import test_tabs { BrowserTab, css }
-import ./helpers { choose, is_helped, moves_and_par, open_game, reload, rewound, served, title }
+import test_tabs { BrowserTab }
+import ./helpers {
+  choose, expect_shown, is_helped, key_for, level_name, open_game, reload, rewound, title,
+}
 import ./menu/levels { levels }
 import ./menu/rewind { best_finish }
 import ./solver/search { solve }
-import ./words { describe_column, letter }
 
 with test_tabs
-
-fn expect_shown(tab: BrowserTab, game: Game) {
-  expect moves_and_par(tab)[0] == "{game.moves}" and served(tab).size == game.plates.size
-  expect tab.texts(css(".column:has(.knife) .head b")) == [letter(game.spit.facing)]
-  for i in 0..game.spit.sides.size {
-    expect tab.attribute(css(".column:nth-of-type({i + 1})"), "aria-description")
-      == describe_column(game, i)
-  }
-}
 
 // The model is a plain list of the games so far. A key for a step that's refused changes nothing.
 test "the page keeps to the rules through any mix of keys, Undo and Start over" {
   set_time_limit(120s)
   level = each(0, 11)
   tab = open_game()
-  choose(tab, "{level + 1}. {levels[level].name}")
+  choose(tab, level_name(level))
   var rng = random.new(level), games: List<Game> = [Shift(:level(level)).start]
   var before_start_over: List<Game>? = none
   for _ in 0..80 {
@@ -102,7 +94,7 @@ fn Browser.has_later_game(self, screen: Screen) -> Bool {
 
 fn take_step(tab: BrowserTab, step: Step, edit screen: Screen, edit browser: Browser) {
   next = screen.game().played(step) else return
-  tab.press(if step is :turn(side) { letter(side).lower_ascii() } else { "s" })
+  tab.press(key_for(step))
   games = screen.games + [next]
   browser.change(edit screen, games)
   if next.status() == :won { browser.record_win(screen) }
@@ -160,7 +152,7 @@ fn carry_out(
     }
     :pick => {
       level = number % 2
-      choose(tab, "{level + 1}. {levels[level].name}")
+      choose(tab, level_name(level))
       if level == screen.level and not is_won and not browser.has_later_game(screen) { return }
       screen = browser.open(level)
       browser.unfinished[level] = screen
@@ -187,7 +179,7 @@ fn expect_as_modeled(acts: [(Size, Deed, Size)]) {
     carry_out(tabs[who], deed, number, edit screens[who], edit browser)
     for i, tab in tabs {
       Screen { level, games, taken_back, .. } = screens[i]
-      expect title(tab) == "{level + 1}. {levels[level].name}"
+      expect title(tab) == level_name(level)
       expect_shown(tab, screens[i].game())
       expect is_helped(tab) == screens[i].is_helped
       expect tab.is_disabled("Undo") == (games.size == 1 and taken_back is none)

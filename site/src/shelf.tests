@@ -1,7 +1,7 @@
 import test_tabs { BrowserTab, TabStorageArea, css, wait }
 import ./helpers {
-  at_knife, card, choose, click_on_card, is_helped, leave_for, moves_made, open_game, reload, play,
-  said, served, title,
+  at_knife, card, choose, click_on_card, is_helped, leave_for, moves_made, open_game,
+  pars_and_bests, play, rating, reload, said, served, title,
 }
 
 with test_tabs
@@ -76,8 +76,7 @@ test "a reload brings back the open game with its shave, and moves on after a wi
   tab.click("Shave G")
   expect served(tab) == ["Mira", "Otto"]
   play(tab, "F G/ D/ C/ G/")
-  expect tab.is_visible("Served in 10 moves")
-    and tab.name_of(css(".result .stars")) == "3 of 3 stars"
+  expect tab.is_visible("Served in 10 moves") and rating(tab, ".result") == "3 of 3 stars"
   reload(tab)
   expect title(tab) == "1. First cut"
 }
@@ -122,7 +121,7 @@ test "the menu and a reload take a win that was brought back as won, and the bes
   tab.click("Undo")
   expect card(tab) == "Served in 3 moves"
   tab.click("Menu")
-  expect tab.texts(css(".levels small"))[0] == "Par 2, best 2" and tab.count(css(".progress")) == 0
+  expect pars_and_bests(tab)[0] == "Par 2, best 2" and tab.count(css(".progress")) == 0
   reload(tab)
   expect title(tab) == "2. The far side"
 }

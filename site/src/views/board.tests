@@ -2,18 +2,13 @@ import random
 import test_tabs { BrowserTab, TestColor, css, open_tab, wait }
 import ../draw/map { Column }
 import ../draw/paint { Box }
-import ../helpers { choose, moves_and_par, open_game, play }
+import ../helpers {
+  at_knife, choose, hue_of, key_for, level_name, moves_and_par, open_game, orders, play,
+}
 import ../menu/levels { levels }
 import ../menu/shift { Shift }
-import ../words { letter }
 
 with test_tabs
-
-// The ingredient's letter, judged by hue alone, or nothing where only the dark card shows.
-fn hue_of(color: TestColor) -> Str {
-  if max(color.r, color.g) < 112 { return "" }
-  if color.g > color.r { "p" } else if color.b > color.g + 10 { "o" } else { "m" }
-}
 
 // The brightest of several points down a box, since any one could be on a grill mark.
 fn color_in(tab: BrowserTab, box: Box) -> TestColor {
@@ -67,7 +62,7 @@ fn drawn_side(tab: BrowserTab, side: Size, level: Size = 0) -> Text {
 
 fn open_level(level: Size) -> BrowserTab {
   tab = open_game()
-  choose(tab, "{level + 1}. {levels[level].name}")
+  choose(tab, level_name(level))
   wait(1s)
   tab
 }
@@ -96,8 +91,7 @@ test "every level's map, next cuts and tickets read back as the level is written
     expect has_line_after(tab, side, radius - 1, level: level)
   }
 
-  tickets = tab.texts(css(".ticket ol"))
-    .map(ticket => ticket.words().list().map(word => word[..1]).join(""))
+  tickets = orders(tab).map(ticket => ticket.words().list().map(word => word[..1]).join(""))
   expect tickets.join(" ") == levels[level].orders
   expect moves_and_par(tab) == ["0", "{levels[level].par}"]
 }
@@ -225,7 +219,7 @@ test "each side says what turning to it would cook or burn" {
   expect tab.texts(css(".foot small")) == ["burns C", "cooks D E", "cooks A E", "cooks A B"]
   expect tab.texts(css(".column:has(.risky) .head b")) == ["A"]
   expect tab.texts(css(".column:has(.grill) .head b")) == ["B", "C"]
-  expect tab.texts(css(".column:has(.knife) .head b")) == ["E"]
+  expect at_knife(tab) == "E"
 }
 
 test "a side is described for someone who can't see the map" {
@@ -264,7 +258,7 @@ test "whatever a side's button shows is read out too, all through a game" {
     }
 
     is_lost = tab.count(css(".lost")) > 0
-    tab.press(if is_lost { "z" } else { letter(rng.below(side_count)).lower_ascii() })
+    tab.press(if is_lost { "z" } else { key_for(:turn(rng.below(side_count))) })
   }
 
   for word in ["burns", "cooks", "grill", "knife", "Shave"] { expect all_shown.contains(word) }

@@ -1,19 +1,18 @@
 import test_tabs { BrowserTab, css }
-import ../helpers { choose, open_game, play, reload }
+import ../helpers { choose, hue_of, open_game, play, reload }
 
 with test_tabs
 
-// The ingredient that a picture on the first ticket shows, judged by its hue.
+// The letter of the ingredient that a picture on the first ticket shows.
 fn pictured(tab: BrowserTab, row: Int) -> Str {
-  color = tab.color_at(css(".ticket:first-child li:nth-child({row}) canvas"), 8.0, 16.0)
-  if color.g > color.r { "pepper" } else if color.b > color.g + 10 { "onion" } else { "meat" }
+  hue_of(tab.color_at(css(".ticket:first-child li:nth-child({row}) canvas"), 8.0, 16.0))
 }
 
 test "a ticket's pictures match its words, and follow a change of level" {
   tab = open_game()
-  expect [pictured(tab, 1), pictured(tab, 2)] == ["meat", "pepper"]
+  expect [pictured(tab, 1), pictured(tab, 2)] == ["m", "p"]
   choose(tab, "3. Trimmings")
-  expect [pictured(tab, 1), pictured(tab, 2), pictured(tab, 3)] == ["onion", "pepper", "meat"]
+  expect [pictured(tab, 1), pictured(tab, 2), pictured(tab, 3)] == ["o", "p", "m"]
 }
 
 test "a ticket is stamped as it's served, and not again when its game comes back" {

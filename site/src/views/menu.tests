@@ -1,29 +1,18 @@
 import test_tabs { BrowserTab, becomes_true, css, open_blank_tab, wait }
 import time { Date }
 import ../helpers {
-  at_knife, card, choose, click_on_card, leave_for, looking_back, said, moves_and_par, open_game,
-  play, reload, title, win_a_surprise,
+  at_knife, card, choose, click_on_card, expect_shown, leave_for, looking_back, marks,
+  moves_and_par, moves_made, open_game, orders, pars_and_bests, play, rating, reload, rewound, said,
+  sides, title, win_a_surprise,
 }
 import ../menu/shift { Shift }
-import ../words { describe_column }
 
 with test_tabs
-
-fn rating(tab: BrowserTab, within: Str) -> Text { tab.name_of(css("{within} .stars")) }
-
-fn orders(tab: BrowserTab) -> List<Text> { tab.texts(css(".ticket ol")) }
-
-// Each marked dish of the open menu, by its name and its mark.
-fn marks(tab: BrowserTab) -> List<Text> { tab.texts(css(".dish:has(.progress) :is(b, .progress)")) }
-
-fn cone(tab: BrowserTab) -> List<Text?> {
-  List.filled_by(5, i => tab.attribute(css(".column:nth-of-type({i + 1})"), "aria-description"))
-}
 
 test "a win at par earns three stars, and leads on to the next level" {
   tab = open_game()
   play(tab, "C/ E/")
-  expect tab.texts(css(".result h3")) == ["Served in 2 moves"]
+  expect card(tab) == "Served in 2 moves"
   expect tab.is_visible("That's par. It can't be done in fewer.")
   expect rating(tab, ".result") == "3 of 3 stars" and tab.is_focused("Next cone")
   click_on_card(tab, "Next cone")
@@ -42,7 +31,7 @@ test "the menu keeps the best win, and a reload goes on from the next level" {
   tab.reload()
   expect title(tab) == "2. The far side"
   tab.click("Menu")
-  expect tab.texts(css(".levels small"))[..2] == ["Par 2, best 2", "Par 4"]
+  expect pars_and_bests(tab)[..2] == ["Par 2, best 2", "Par 4"]
   expect rating(tab, ".levels .dish:nth-child(1)") == "3 of 3 stars"
   expect rating(tab, ".levels .dish:nth-child(2)") == "0 of 3 stars"
 }
@@ -55,7 +44,7 @@ test "wins in two tabs are both kept" {
   play(first, "C/ E/")
   play(second, "B/")
   first.click("Menu")
-  expect first.texts(css(".levels small"))[..3] == ["Par 2, best 2", "Par 4", "Par 4, best 4"]
+  expect pars_and_bests(first)[..3] == ["Par 2, best 2", "Par 4", "Par 4, best 4"]
 }
 
 test "a cone of another size can be chosen in the middle of a move" {
@@ -133,7 +122,7 @@ test "nothing is called today's once the player's midnight has passed, and a gam
 
   if is_watching { wait(12s) } else { leave_for(tab, 12s) }
   expect title(tab) == "The special for {old_day}"
-  expect orders(tab) == cone and moves_and_par(tab)[0] == "1"
+  expect orders(tab) == cone and moves_made(tab) == "1"
   expect tab.texts(css(".specials small"))[0] == "One cone a day, the same for everyone"
   expect tab.count(css(".dish[aria-current=true]")) == 0
   tab.click(css(".dish", showing: "Today's special"))
@@ -149,10 +138,7 @@ test "the browser deals the same special as the tests do" {
   expect orders(tab)
     == ["pepper onion", "pepper pepper pepper", "meat meat", "meat onion meat meat"]
   expect moves_and_par(tab) == ["0", "7"]
-  for i in 0..shift.start.spit.sides.size {
-    expect tab.attribute(css(".column:nth-of-type({i + 1})"), "aria-description")
-      == describe_column(shift.start, i)
-  }
+  expect_shown(tab, shift.start)
 }
 
 test "a special's best shows on its own day, and on no other" {
@@ -198,7 +184,7 @@ test "a game that's burnt or left unfinished gets no score" {
   tab.click("Start over")
   play(tab, "C/ E")
   tab.click("Menu")
-  expect tab.texts(css(".levels small"))[0] == "Par 2" and tab.count(css(".result")) == 0
+  expect pars_and_bests(tab)[0] == "Par 2" and tab.count(css(".result")) == 0
 }
 
 test "winning the last level offers a surprise, and a reload instead opens the day's special" {
@@ -243,15 +229,15 @@ test "the menu marks each kept game that has moves, until it's won" {
   tab.click("Menu")
   expect marks(tab) == ["2. The far side", "2 moves in", "4. Where there's smoke", "2 moves in"]
   tab.click(css(".dish", showing: "4. Where there's smoke"))
-  expect moves_and_par(tab)[0] == "2"
+  expect moves_made(tab) == "2"
   choose(tab, "2. The far side")
   play(tab, "B/ E/")
   expect tab.is_visible("Served in 4 moves")
   tab.click("Menu")
-  expect tab.texts(css(".levels small"))[1] == "Par 4, best 4"
+  expect pars_and_bests(tab)[1] == "Par 4, best 4"
   expect marks(tab) == ["4. Where there's smoke", "2 moves in"]
   tab.click(css(".dish", showing: "2. The far side"))
-  expect moves_and_par(tab)[0] == "0"
+  expect moves_made(tab) == "0"
 }
 
 test "the special's mark goes at midnight, and at a reload on the next day" {
@@ -279,7 +265,7 @@ test "a game that the rules couldn't have reached has no mark" {
   tab.click("Menu")
   expect marks(tab).is_empty()
   tab.click(css(".dish", showing: "Today's special"))
-  expect moves_and_par(tab)[0] == "0"
+  expect moves_made(tab) == "0"
 }
 
 test "Back to the surprise gives the same cone, orders and par, as it was left" {
@@ -287,15 +273,15 @@ test "Back to the surprise gives the same cone, orders and par, as it was left" 
   tab = open_game()
   choose(tab, "Chef's surprise")
   play(tab, "B")
-  left = (cone(tab), orders(tab), moves_and_par(tab))
+  left = (sides(tab), orders(tab), moves_and_par(tab))
   choose(tab, "1. First cut")
   reload(tab)
   expect title(tab) == "1. First cut"
   tab.click("Menu")
   expect marks(tab) == ["Back to the surprise", "1 move in"]
   tab.click(css(".dish", showing: "Back to the surprise"))
-  expect (cone(tab), orders(tab), moves_and_par(tab)) == left
-  expect moves_and_par(tab)[0] == "1" and at_knife(tab) == "B"
+  expect (sides(tab), orders(tab), moves_and_par(tab)) == left
+  expect moves_made(tab) == "1" and at_knife(tab) == "B"
 }
 
 test "the latest surprise is offered from its deal until it's won, and replaces the last" {
@@ -310,7 +296,7 @@ test "the latest surprise is offered from its deal until it's won, and replaces 
   expect tab.stored_keys(:local).count(key => key.starts_with("kept/surprise")) == 1
   choose(tab, "1. First cut")
   choose(tab, "Back to the surprise")
-  expect orders(tab) == latest and moves_and_par(tab)[0] == "0"
+  expect orders(tab) == latest and moves_made(tab) == "0"
 
   while tab.is_enabled("Hint") {
     tab.click("Hint")
@@ -330,7 +316,7 @@ test "a surprise's win comes back, and the menu then stops offering it" {
   set_time_limit(120s)
   tab = open_game()
   win_a_surprise(tab)
-  moves = moves_and_par(tab)[0]
+  moves = moves_made(tab)
   click_on_card(tab, "Play again")
   tab.click("Menu")
   expect tab.is_visible("Back to the surprise")
@@ -373,16 +359,12 @@ fn open_over_a_rewind(tab: BrowserTab) {
   expect said(tab) == looking_back
 }
 
-fn wait_for_rewind(tab: BrowserTab) {
-  while said(tab) == looking_back { wait(500ms) }
-}
-
 test "an open menu marks a win that's rewound behind it" {
   tab = open_game()
   play(tab, "C/ B E/")
   open_over_a_rewind(tab)
   expect marks(tab).is_empty()
-  wait_for_rewind(tab)
+  _ = rewound(tab)
   expect marks(tab) == ["1. First cut", "1 move in"]
 }
 
@@ -395,7 +377,7 @@ test "an open menu offers a won surprise that's rewound behind it" {
   expect moves_and_par(tab) == ["9", "8"] and card(tab) is not none
   open_over_a_rewind(tab)
   expect not tab.is_visible("Back to the surprise")
-  wait_for_rewind(tab)
+  _ = rewound(tab)
   expect tab.is_visible("Back to the surprise")
 }
 
@@ -406,8 +388,8 @@ test "an open menu drops the mark of a game that's rewound behind it to the star
   play(tab, "D")
   open_over_a_rewind(tab)
   expect marks(tab) == ["11. Friday night", "1 move in"]
-  wait_for_rewind(tab)
-  expect moves_and_par(tab)[0] == "0" and marks(tab).is_empty()
+  _ = rewound(tab)
+  expect moves_made(tab) == "0" and marks(tab).is_empty()
 }
 
 type Event = rewind | rewind_unsaved | other_move | other_win | other_deal | midnight
@@ -433,7 +415,7 @@ test "whatever happens behind an open menu, it says what it would if it were ope
   match event {
     :rewind | :rewind_unsaved => {
       tab.set_storage_full(event == :rewind_unsaved)
-      wait_for_rewind(tab)
+      _ = rewound(tab)
     }
     :other_move => play(open_game(), "E")
     :other_win => play(open_game(), "E/")

@@ -2,7 +2,7 @@ import json
 import test_tabs { BrowserTab, css, open_blank_tab, wait }
 import ../helpers {
   at_knife, can_shave, card, choose, click_on_card, is_helped, leave_for, moves_made, open_game,
-  play, reload, rewound, said, served, title, win_a_surprise,
+  pars_and_bests, play, rating, reload, rewound, said, served, title, win_a_surprise,
 }
 import ../menu/shift { Shift }
 
@@ -34,7 +34,7 @@ test "a win over par can be rewound from its card, and only a fresh game then ea
   expect rewound(tab) == "Turning to B cost you par. You can finish in 2 moves in all."
   expect moves_made(tab) == "1" and served(tab) == ["Mira"]
   tab.click("Menu")
-  expect tab.texts(css(".levels small"))[0] == "Par 2, best 3"
+  expect pars_and_bests(tab)[0] == "Par 2, best 3"
   tab.click("Close")
   tab.click("Undo")
   expect card(tab) == "Served in 3 moves" and said(tab) == "Everyone is served." and is_helped(tab)
@@ -184,7 +184,7 @@ test "a score from before there were hats has none, and a game from then isn't h
   tab.visit("/")
   tab.set_frame_rate(4)
   tab.click("Menu")
-  expect tab.name_of(css(".levels .dish:nth-child(1) .stars")) == "3 of 3 stars"
+  expect rating(tab, ".levels .dish:nth-child(1)") == "3 of 3 stars"
   expect tab.count(css(".hat")) == 0
   tab.click("Close")
   expect title(tab) == "2. The far side" and moves_made(tab) == "2" and not is_helped(tab)
