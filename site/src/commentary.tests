@@ -1,9 +1,7 @@
-import ./rules/notation { read_game, read_steps }
+import ./rules/notation { after_steps, read_game }
 import ./solver/search { solve }
 
-fn after(sides: [Str], steps: Str) -> Game {
-  read_game(sides, "p").after(read_steps(steps)) else panic("Not allowed.")
-}
+fn after(sides: [Str], steps: Str) -> Game { after_steps(read_game(sides, "p"), steps) }
 
 test "a cut that isn't done is warned of, and is scrap if it's shaved anyway" {
   sides = ["m", "pp1", "m"]

@@ -1,4 +1,9 @@
-import ../rules/notation { read_game }
+import ../rules/notation { read_game, read_steps }
+
+// The attempt after steps that are written as in "C B/", all of which have to be allowed.
+pub fn attempt_after(shift: Shift, steps: Str, is_helped: Bool = false) -> Attempt {
+  Attempt.after(shift, read_steps(steps), is_helped) else panic("Not allowed.")
+}
 
 // Nothing is left on this cone to burn, so the turns can go on for ever.
 test "Undo takes back every step of a very long game" {

@@ -1,12 +1,11 @@
 import json
 import time { Date }
-import ../rules/notation { read_steps }
+import ./attempt { attempt_after }
 import ./shift { Shift }
 
 // Level 1's cone stands in for each choice's own.
 fn attempt_of(choice: Choice, steps: Str, is_helped: Bool) -> Attempt {
-  Attempt.after(Shift { ..Shift(:level(0)), choice }, read_steps(steps), is_helped)
-    else panic("Not allowed.")
+  attempt_after(Shift { ..Shift(:level(0)), choice }, steps, is_helped: is_helped)
 }
 
 test "only a win at par without help earns a hat" {

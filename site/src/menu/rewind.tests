@@ -1,7 +1,8 @@
 import random
 import ../rules/game { Game }
-import ../rules/notation { read_game, read_steps }
+import ../rules/notation { read_game }
 import ../solver/search { solve }
+import ./attempt { attempt_after }
 import ./levels { levels }
 import ./shift { Shift }
 
@@ -12,9 +13,7 @@ fn landing_of(attempt: Attempt) -> Landing {
   }
 }
 
-fn attempt_on(level: Size, steps: Str) -> Attempt {
-  Attempt.after(Shift(:level(level - 1)), read_steps(steps), false) else panic("Not allowed.")
-}
+fn attempt_on(level: Size, steps: Str) -> Attempt { attempt_after(Shift(:level(level - 1)), steps) }
 
 test "a turn and its shave are separate steps" {
   expect landing_of(attempt_on(2, "D/ E/ B/"))
@@ -91,9 +90,7 @@ test "a Rewind lands where asking for a hint after each Undo would" {
 // Turning to B or E cooks only bare sides, so it can go on for ever.
 test "a very long game takes only a few searches" {
   start = read_game(["m2", "-", "-", "-", "-"], "m")
-  steps = read_steps("B E ".repeat(2500))
-  attempt = Attempt.after(Shift { ..Shift(:level(0)), start, par: 2 }, steps, false)
-    else panic("Not allowed.")
+  attempt = attempt_after(Shift { ..Shift(:level(0)), start, par: 2 }, "B E ".repeat(2500))
   var review = Review(attempt)
   for _ in 0..14 { _ = review.run(50) }
   expect review.run(50) == Landing { kept: 1, mistake: :turn(4), goal: :par, finish: 2 }

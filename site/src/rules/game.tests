@@ -1,10 +1,10 @@
-import ./notation { read_game, read_side, read_steps }
+import ./notation { after_steps, read_game, read_side, read_steps }
 
 fn sample() -> Game {
   read_game(["mm1 p1", "om2 mp2", "mo1 m2", "pp1 mm1", "m o"], "mp pm")
 }
 
-fn played(steps: Str) -> Game { sample().after(read_steps(steps)) else panic("Not allowed.") }
+fn played(steps: Str) -> Game { after_steps(sample(), steps) }
 
 test "the two sides opposite the knife face the grill" {
   expect read_game(["m", "m", "m"], "m").spit.far_sides(1) == [0, 2]
@@ -40,7 +40,7 @@ test "filling the last order wins, and ends the game" {
 }
 
 test "a burnt piece ends the game, even with the last order at the knife" {
-  game = read_game(["m", "m2", "m3"], "m").after(read_steps("B")) else panic("Not allowed.")
+  game = after_steps(read_game(["m", "m2", "m3"], "m"), "B")
   expect game.status() == :burnt and not game.allows(:shave)
 }
 

@@ -1,5 +1,10 @@
 import ../menu/levels { levels }
 
+// The game after steps that are written as in "C B/", all of which have to be allowed.
+pub fn after_steps(game: Game, steps: Str) -> Game {
+  game.after(read_steps(steps)) else panic("Not allowed.")
+}
+
 // The reverse of read_side, for a side whose buried pieces are raw.
 pub fn write_side(side: Side) -> Text {
   stacks = side.rings.map(ring => {

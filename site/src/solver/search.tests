@@ -1,6 +1,6 @@
 import random
 import ../menu/levels { levels }
-import ../rules/notation { read_game, read_steps }
+import ../rules/notation { after_steps, read_game, read_steps }
 import ../rules/winning { moves_in }
 
 pub fn wins(game: Game, steps: [Step]) -> Bool {
@@ -104,7 +104,7 @@ test "the search agrees with trying everything, part of the way through every le
 }
 
 test "a plan can start with the shave that's left of this move" {
-  game = read_game(["m", "p2", "m"], "p").after(read_steps("B")) else panic("Not allowed.")
+  game = after_steps(read_game(["m", "p2", "m"], "p"), "B")
   expect solve(game, 10) == :plan([:shave])
 }
 
@@ -143,6 +143,6 @@ test "a search that has found its plan gives the same one when it's run again" {
 // The turn cooks side F's hollows to done, while the rest of Otto's cut is still buried and raw.
 test "a game with a spoiled order is settled without exploring it" {
   start = read_game(levels[9].sides, levels[9].orders)
-  var search = Search(start.after(read_steps("B")) else panic("Not allowed."))
+  var search = Search(after_steps(start, "B"))
   expect search.run(1) == :impossible
 }
