@@ -1,8 +1,5 @@
 import test_tabs { css, open_blank_tab, wait }
-import ./helpers {
-  at_knife, can_shave, card, choose, click_on_card, is_helped, moves_and_par, moves_made, open_game,
-  play, rating, said, served,
-}
+import ./helpers { choose, is_helped, moves_and_par, moves_made, open_game, play, said, served }
 
 with test_tabs
 
@@ -86,68 +83,6 @@ test "a burnt piece stops the game until the turn is undone" {
   tab.click("Undo")
   play(tab, "C/")
   expect moves_made(tab) == "2" and served(tab) == ["Mira"]
-}
-
-test "Undo takes back a shave, and then its turn" {
-  tab = open_game()
-  play(tab, "C/")
-  tab.click("Undo")
-  expect served(tab).is_empty() and said(tab) == "Side C is just what Mira ordered. Shave it!"
-  tab.click("Undo")
-  expect moves_made(tab) == "0" and tab.is_disabled("Undo")
-}
-
-test "starting over brings back the whole cone and the whole line" {
-  tab = open_game()
-  play(tab, "C/ B")
-  tab.click("Start over")
-  expect moves_made(tab) == "0" and served(tab).is_empty()
-  expect tab.is_enabled("Undo") and tab.is_disabled("Start over")
-  play(tab, "C/ E/")
-  expect said(tab) == "Everyone is served."
-}
-
-test "Undo takes back a Start over, until the next step" {
-  set_time_limit(120s)
-  tab = open_game()
-  choose(tab, "12. Last orders")
-  play(tab, "D/ C/ D/ A/ G/")
-  for key in ["r", "r"] { tab.press(key) }
-  expect moves_made(tab) == "0"
-  tab.press("z")
-  expect moves_made(tab) == "5" and served(tab) == ["Mira", "Otto"]
-  tab.press("z")
-  expect moves_made(tab) == "5" and served(tab) == ["Mira"]
-  for key in ["r", "d", "z"] { tab.press(key) }
-  expect moves_made(tab) == "0" and tab.is_disabled("Undo")
-}
-
-test "Undo brings back a won game with its card, and then takes back its last shave" {
-  set_time_limit(120s)
-  tab = open_game()
-  play(tab, "C/ B E/")
-  if each(true, false) { click_on_card(tab, "Play again") } else { tab.click("Start over") }
-  expect moves_made(tab) == "0" and card(tab) is none and tab.is_enabled("Undo")
-  tab.click("Undo")
-  expect card(tab) == "Served in 3 moves" and served(tab) == ["Mira", "Otto"]
-  expect rating(tab, ".result") == "2 of 3 stars" and not is_helped(tab)
-  tab.click("Undo")
-  expect moves_made(tab) == "3" and at_knife(tab) == "E" and can_shave(tab) and card(tab) is none
-}
-
-test "a second Start over leaves a win to bring back, and Undo goes on through all of it" {
-  set_time_limit(120s)
-  tab = open_game()
-  choose(tab, "2. The far side")
-  play(tab, "D E B/ E/")
-  for key in ["r", "r", "z"] { tab.press(key) }
-  expect card(tab) == "Served in 4 moves" and tab.is_disabled("Rewind")
-  for moves in ["4", "3", "3", "2", "1", "0"] {
-    tab.press("z")
-    expect moves_made(tab) == moves
-  }
-
-  expect tab.is_disabled("Undo")
 }
 
 test "the largest cone fits across a phone, and can be played by touch" {

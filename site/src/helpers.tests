@@ -71,6 +71,11 @@ pub fn rewound(tab: BrowserTab) -> Text {
   said(tab)
 }
 
+pub fn rewind_by_button(tab: BrowserTab) -> Text {
+  tab.click(css(".controls button", text: "Rewind"))
+  rewound(tab)
+}
+
 pub fn said(tab: BrowserTab) -> Text { tab.texts(css(".controls [role=status]")).join("") }
 
 pub fn title(tab: BrowserTab) -> Text { tab.texts(css("main h2")).join("") }

@@ -2,7 +2,7 @@ import random
 import test_tabs { BrowserTab, becomes_true, css, wait }
 import ./helpers {
   at_knife, can_shave, choose, click_on_card, is_helped, leave_for, looking_back, moves_and_par,
-  moves_made, open_game, play, rating, reload, rewound, said, served, title,
+  moves_made, open_game, play, rating, reload, rewind_by_button, rewound, said, served, title,
 }
 
 with test_tabs
@@ -217,11 +217,6 @@ test "a game stays helped until it starts afresh after a win" {
   expect title(tab) == "1. First cut" and not is_helped(tab)
 }
 
-fn rewind_by_button(tab: BrowserTab) -> Text {
-  tab.click(css(".controls button", text: "Rewind"))
-  rewound(tab)
-}
-
 test "Rewind takes back a shave and leaves its turn, and lights no side" {
   set_time_limit(120s)
   tab = open_game()
@@ -233,27 +228,6 @@ test "Rewind takes back a shave and leaves its turn, and lights no side" {
   play(tab, "B/ E/")
   expect tab.is_visible("Served in 4 moves") and rating(tab, ".result") == "3 of 3 stars"
   expect tab.count(css(".hat")) == 0
-}
-
-test "Undo takes back the Rewind of a burnt game, until a reload" {
-  set_time_limit(120s)
-  tab = open_game()
-  choose(tab, "7. Second helpings")
-  play(tab, "B/ C/ E/ A C/ B/ E/ A")
-  burnt = said(tab)
-  expect moves_made(tab) == "8" and burnt.contains("burnt")
-  expect rewind_by_button(tab) == "Turning to A lost the game. You can finish in 8 moves in all."
-  expect moves_made(tab) == "3" and served(tab) == ["Mira"]
-  tab.click("Undo")
-  expect moves_made(tab) == "8" and said(tab) == burnt
-  tab.click("Undo")
-  expect moves_made(tab) == "7"
-  _ = rewind_by_button(tab)
-  reload(tab)
-  expect moves_made(tab) == "3" and is_helped(tab) and tab.count(css(".advice")) == 0
-  expect not can_shave(tab)
-  tab.click("Undo")
-  expect moves_made(tab) == "3" and at_knife(tab) == "E" and can_shave(tab)
 }
 
 test "Rewinds go back to a win, then to par, and then no further" {

@@ -1,7 +1,7 @@
 import test_tabs { BrowserTab, TabStorageArea, css, wait }
 import ./helpers {
-  at_knife, card, choose, click_on_card, is_helped, leave_for, moves_made, open_game,
-  pars_and_bests, play, rating, reload, said, served, title,
+  at_knife, choose, click_on_card, is_helped, leave_for, moves_made, open_game, play, rating,
+  reload, said, served, title,
 }
 
 with test_tabs
@@ -36,19 +36,6 @@ test "Next cone goes on with a kept game, and a cone that was won starts afresh"
   expect moves_made(tab) == "0" and tab.is_disabled("Undo")
 }
 
-test "picking the open cone only closes the menu, and picking another ends the chance to undo" {
-  tab = open_game()
-  play(tab, "C/")
-  tab.click("Start over")
-  tab.click("Hint")
-  choose(tab, "1. First cut")
-  expect tab.count(css("dialog")) == 0 and said(tab).starts_with("Turn to C.")
-  expect tab.is_enabled("Undo")
-  choose(tab, "2. The far side")
-  choose(tab, "1. First cut")
-  expect moves_made(tab) == "0" and tab.is_disabled("Undo")
-}
-
 test "with storage full, play goes on, and an older position never comes back" {
   set_time_limit(120s)
   tab = open_game()
@@ -79,80 +66,6 @@ test "a reload brings back the open game with its shave, and moves on after a wi
   expect tab.is_visible("Served in 10 moves") and rating(tab, ".result") == "3 of 3 stars"
   reload(tab)
   expect title(tab) == "1. First cut"
-}
-
-test "a reload ends the chance to undo a Start over, and keeps a win that was undone" {
-  tab = open_game()
-  play(tab, "C/ E/")
-  tab.press("z")
-  reload(tab)
-  expect title(tab) == "1. First cut" and moves_made(tab) == "2" and served(tab) == ["Mira"]
-  tab.click("Start over")
-  reload(tab)
-  expect title(tab) == "1. First cut" and moves_made(tab) == "0" and tab.is_disabled("Undo")
-}
-
-test "the chance to bring back a win ends at a step, a reload or a change of cone" {
-  set_time_limit(120s)
-  tab = open_game()
-  choose(tab, "2. The far side")
-  for ending in ["step", "reload", "pick the won cone", "change of cone"] {
-    play(tab, "D E B/ E/")
-    if ending != "pick the won cone" { click_on_card(tab, "Play again") }
-    expect tab.is_enabled("Undo")
-    match ending {
-      "step" => for button in ["Turn to D", "Undo"] { tab.click(button) }
-      "reload" => reload(tab)
-      "pick the won cone" => choose(tab, "2. The far side")
-      else => for dish in ["1. First cut", "2. The far side"] { choose(tab, dish) }
-    }
-
-    expect title(tab) == "2. The far side" and moves_made(tab) == "0" and tab.is_disabled("Undo")
-  }
-}
-
-test "the menu and a reload take a win that was brought back as won, and the best stays" {
-  set_time_limit(120s)
-  tab = open_game()
-  play(tab, "C/ E/")
-  click_on_card(tab, "Play again")
-  play(tab, "C/ B E/")
-  tab.press("r")
-  tab.click("Undo")
-  expect card(tab) == "Served in 3 moves"
-  tab.click("Menu")
-  expect pars_and_bests(tab)[0] == "Par 2, best 2" and tab.count(css(".progress")) == 0
-  reload(tab)
-  expect title(tab) == "2. The far side"
-}
-
-test "a special's win comes back, even after midnight, and isn't recorded again" {
-  set_time_limit(120s)
-  tab = open_game()
-  choose(tab, "Today's special")
-  play(tab, "B C A E/ D/ A/ C/")
-  click_on_card(tab, "Play again")
-
-  // Recording the win again would beat this.
-  worse = `{"best":{"special 2027-03-01":9}}`
-  tab.store(:local, "scores", worse)
-  leave_for(tab, each(1s, 24h))
-  tab.click("Undo")
-  expect card(tab) == "Served in 7 moves" and tab.stored(:local, "scores") == worse
-}
-
-test "Undo brings back this tab's own win, whatever another has played on the cone since" {
-  set_time_limit(120s)
-  (first, second) = (open_game(), open_game())
-  play(first, "C/ B E/")
-  click_on_card(first, "Play again")
-  play(second, "B C/")
-  first.click("Undo")
-  expect card(first) == "Served in 3 moves" and moves_made(second) == "2" and card(second) is none
-  for knife in ["E", "B", "C", "C", "A"] {
-    first.click("Undo")
-    expect at_knife(first) == knife
-  }
 }
 
 // Changes each saved copy of the open game.

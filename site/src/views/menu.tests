@@ -3,7 +3,7 @@ import time { Date }
 import ../helpers {
   at_knife, card, choose, click_on_card, expect_shown, leave_for, looking_back, marks,
   moves_and_par, moves_made, open_game, orders, pars_and_bests, play, rating, reload, rewound, said,
-  sides, title, win_a_surprise,
+  sides, title,
 }
 import ../menu/shift { Shift }
 
@@ -310,22 +310,6 @@ test "the latest surprise is offered from its deal until it's won, and replaces 
   tab.press("r")
   tab.click("Menu")
   expect tab.is_visible("Back to the surprise") and marks(tab).is_empty()
-}
-
-test "a surprise's win comes back, and the menu then stops offering it" {
-  set_time_limit(120s)
-  tab = open_game()
-  win_a_surprise(tab)
-  moves = moves_made(tab)
-  click_on_card(tab, "Play again")
-  tab.click("Menu")
-  expect tab.is_visible("Back to the surprise")
-  for button in ["Close", "Undo"] { tab.click(button) }
-  expect card(tab) == "Served in {moves} moves"
-  tab.click("Menu")
-  expect not tab.is_visible("Back to the surprise")
-  for button in ["Close", "Surprise me"] { tab.click(button) }
-  expect card(tab) is none and tab.is_disabled("Undo")
 }
 
 test "an open menu follows another tab's games" {

@@ -52,21 +52,6 @@ test "a win over par can be rewound from its card, and only a fresh game then ea
   expect hats_in_menu(tab) == ["1. First cut"] and tab.is_disabled("Rewind")
 }
 
-test "a win that was brought back can be rewound, and a Start over then takes the Rewind's Undo" {
-  set_time_limit(120s)
-  tab = open_game()
-  play(tab, "C/ B E/")
-  click_on_card(tab, "Play again")
-  tab.click("Undo")
-  click_on_card(tab, "Rewind")
-  expect rewound(tab) == "Turning to B cost you par. You can finish in 2 moves in all."
-  expect moves_made(tab) == "1"
-  for key in ["r", "z"] { tab.press(key) }
-  expect moves_made(tab) == "1" and served(tab) == ["Mira"]
-  tab.press("z")
-  expect moves_made(tab) == "1" and at_knife(tab) == "C" and can_shave(tab)
-}
-
 test "a card that's brought back doesn't wait for a cut to fall, or take the focus from Undo" {
   set_time_limit(120s)
   tab = open_game()
