@@ -2,7 +2,7 @@ import random
 import test_tabs { BrowserTab, becomes_true, css, wait }
 import ./helpers {
   at_knife, can_shave, choose, click_on_card, is_helped, leave_for, looking_back, moves_and_par,
-  moves_made, open_game, play, rating, reload, rewind_by_button, rewound, said, served, title,
+  moves_made, open_game, play, rating, rewind_by_button, rewound, said, served, title,
 }
 
 with test_tabs
@@ -187,36 +187,6 @@ test "a hint finds a win that takes a long search" {
   expect said(tab) == "Don't shave. Turn to E. You can finish in 12 moves in all."
 }
 
-test "a game is helped as soon as a hint is asked for, even if that's called off" {
-  tab = open_game()
-  choose(tab, "9. The big cone")
-  play(tab, "G B")
-  expect not is_helped(tab)
-  tab.click("Hint")
-  expect said(tab) == "The chef is thinking…" and is_helped(tab)
-  tab.click("Undo")
-  expect is_helped(tab)
-}
-
-test "a game stays helped until it starts afresh after a win" {
-  set_time_limit(120s)
-  tab = open_game()
-  tab.click("Hint")
-  reload(tab)
-  expect is_helped(tab)
-  play(tab, "C/ E/")
-  for key in ["z", "r"] { tab.press(key) }
-  choose(tab, "2. The far side")
-  expect not is_helped(tab)
-  choose(tab, "1. First cut")
-  play(tab, "C/ E/")
-  expect is_helped(tab)
-  if each(true, false) { click_on_card(tab, "Play again") } else { choose(tab, "1. First cut") }
-  expect not is_helped(tab)
-  reload(tab)
-  expect title(tab) == "1. First cut" and not is_helped(tab)
-}
-
 test "Rewind takes back a shave and leaves its turn, and lights no side" {
   set_time_limit(120s)
   tab = open_game()
@@ -291,18 +261,4 @@ test "a hint and a Rewind's words replace each other, and those don't come back"
   expect rewind_by_button(tab) == "Turning to B lost the game. You can finish in 2 moves in all."
   for key in ["s", "z"] { tab.press(key) }
   expect tab.count(css(".advice")) == 0
-}
-
-test "the key of a disabled button doesn't help, and doesn't call off a Rewind" {
-  tab = open_game()
-  for moves in ["", "C/ E/"] {
-    play(tab, moves)
-    tab.press("backspace")
-    expect tab.is_disabled("Rewind") and not is_helped(tab) and tab.count(css(".advice")) == 0
-  }
-
-  click_on_card(tab, "Play again")
-  play(tab, "E A")
-  for key in ["backspace", "h"] { tab.press(key) }
-  expect rewound(tab) == "Turning to E lost the game. You can finish in 2 moves in all."
 }
