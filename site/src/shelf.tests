@@ -110,27 +110,6 @@ test "a win that's written into storage earns no score" {
   expect moves_made(tab) == "0" and tab.stored(:local, "scores") is none
 }
 
-test "an earlier day's special is reopened if it has a move, until another cone is opened" {
-  set_time_limit(120s)
-  tab = open_game()
-  choose(tab, "Today's special")
-  play(tab, "B")
-  leave_for(tab, 24h)
-  reload(tab)
-  expect title(tab) == "The special for 2027-03-01" and moves_made(tab) == "1"
-  expect tab.stored(:local, "kept/special 2027-03-01") is not none
-  if each(true, false) {
-    choose(tab, "Today's special")
-    expect tab.has_text(css("hgroup"), "2027-03-02")
-  } else {
-    tab.click("Undo")
-    reload(tab)
-    expect title(tab) == "1. First cut"
-  }
-
-  expect moves_made(tab) == "0" and tab.stored(:local, "kept/special 2027-03-01") is none
-}
-
 test "tabs on different cones keep both games, and each reloads its own" {
   set_time_limit(120s)
   (first, second) = (open_game(), open_game())

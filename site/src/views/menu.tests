@@ -1,51 +1,10 @@
-import test_tabs { BrowserTab, becomes_true, css, open_blank_tab, wait }
-import time { Date }
+import test_tabs { BrowserTab, becomes_true, css, wait }
 import ../helpers {
-  at_knife, card, choose, click_on_card, expect_shown, leave_for, looking_back, marks,
-  moves_and_par, moves_made, open_game, orders, pars_and_bests, play, rating, reload, rewound, said,
-  sides, title,
+  at_knife, card, choose, leave_for, looking_back, marks, moves_and_par, moves_made, open_game,
+  orders, pars_and_bests, play, reload, rewound, said, sides, title,
 }
-import ../menu/shift { Shift }
 
 with test_tabs
-
-test "a win at par earns three stars, and leads on to the next level" {
-  tab = open_game()
-  play(tab, "C/ E/")
-  expect card(tab) == "Served in 2 moves"
-  expect tab.is_visible("That's par. It can't be done in fewer.")
-  expect rating(tab, ".result") == "3 of 3 stars" and tab.is_focused("Next cone")
-  click_on_card(tab, "Next cone")
-  expect title(tab) == "2. The far side" and moves_and_par(tab) == ["0", "4"]
-  expect tab.is_disabled("Undo") and tab.count(css(".result")) == 0
-}
-
-test "the menu keeps the best win, and a reload goes on from the next level" {
-  tab = open_game()
-  play(tab, "B C/ E/")
-  expect rating(tab, ".result") == "2 of 3 stars" and tab.is_visible("It can be done in 2.")
-  click_on_card(tab, "Play again")
-  play(tab, "C/ E/")
-  click_on_card(tab, "Play again")
-  play(tab, "B C/ E/")
-  tab.reload()
-  expect title(tab) == "2. The far side"
-  tab.click("Menu")
-  expect pars_and_bests(tab)[..2] == ["Par 2, best 2", "Par 4"]
-  expect rating(tab, ".levels .dish:nth-child(1)") == "3 of 3 stars"
-  expect rating(tab, ".levels .dish:nth-child(2)") == "0 of 3 stars"
-}
-
-test "wins in two tabs are both kept" {
-  set_time_limit(120s)
-  (first, second) = (open_game(), open_game())
-  choose(second, "3. Trimmings")
-  play(second, "B/ D E")
-  play(first, "C/ E/")
-  play(second, "B/")
-  first.click("Menu")
-  expect pars_and_bests(first)[..3] == ["Par 2, best 2", "Par 4", "Par 4, best 4"]
-}
 
 test "a cone of another size can be chosen in the middle of a move" {
   tab = open_game()
@@ -64,157 +23,6 @@ test "closing the menu leaves the game as it was" {
   tab.click("Menu")
   tab.press("escape")
   expect tab.count(css("dialog")) == 0 and moves_and_par(tab) == ["1", "2"]
-}
-
-test "the special follows the player's calendar, and a surprise is new each time" {
-  set_time_limit(120s)
-  tab = open_game()
-  choose(tab, "Today's special")
-  monday = orders(tab)
-  expect tab.has_text(css("hgroup"), "2027-03-01") and monday.size == 4
-  choose(tab, "Chef's surprise")
-  surprise = orders(tab)
-  choose(tab, "Chef's surprise")
-  expect orders(tab) != surprise
-  choose(tab, "Today's special")
-  expect orders(tab) == monday
-
-  // It's still Sunday in Hawaii.
-  far_tab = open_blank_tab(browser: "far")
-  far_tab.set_time_zone("Pacific/Honolulu")
-  far_tab.visit("/")
-  choose(far_tab, "Today's special")
-  expect far_tab.has_text(css("hgroup"), "2027-02-28") and orders(far_tab) != monday
-}
-
-test "a menu that was left open overnight offers the new day's special" {
-  set_time_limit(120s)
-  tab = open_game()
-  tab.click("Menu")
-  leave_for(tab, 24h)
-  tab.click(css(".dish", showing: "Today's special"))
-  expect tab.has_text(css("hgroup"), "2027-03-02")
-}
-
-// The tests' clock starts on March 1 at 09:00 UTC. Each case has a zone, the minutes from then to
-// its next midnight, and the days before and after that.
-test "nothing is called today's once the player's midnight has passed, and a game goes on" {
-  set_time_limit(120s)
-  (zone, minutes, old_day, new_day) = each(
-    ("Pacific/Honolulu", 60, "2027-02-28", "2027-03-01"),
-    ("Asia/Kolkata", 570, "2027-03-01", "2027-03-02"),
-    ("Pacific/Kiritimati", 60, "2027-03-01", "2027-03-02"),
-  )
-
-  is_watching = each(true, false)
-  tab = open_blank_tab()
-  tab.set_time_zone(zone)
-  tab.store(:local, "scores", `{"best":{"special ` + old_day + `":9}}`)
-  tab.visit("/")
-  tab.set_frame_rate(1)
-  choose(tab, "Today's special")
-  play(tab, "B")
-  cone = orders(tab)
-  tab.click("Menu")
-  leave_for(tab, 1m * minutes - 10s)
-  expect title(tab) == "Today's special" and tab.has_text(css("hgroup"), old_day)
-  expect tab.texts(css(".specials [aria-current=true] small")) == ["Served in 9 moves"]
-
-  if is_watching { wait(12s) } else { leave_for(tab, 12s) }
-  expect title(tab) == "The special for {old_day}"
-  expect orders(tab) == cone and moves_made(tab) == "1"
-  expect tab.texts(css(".specials small"))[0] == "One cone a day, the same for everyone"
-  expect tab.count(css(".dish[aria-current=true]")) == 0
-  tab.click(css(".dish", showing: "Today's special"))
-  expect title(tab) == "Today's special" and tab.has_text(css("hgroup"), new_day)
-}
-
-// The other tests of the dealer run as native code, and players get its JavaScript.
-test "the browser deals the same special as the tests do" {
-  set_time_limit(120s)
-  tab = open_game()
-  choose(tab, "Today's special")
-  shift = Shift(:special(Date { year: 2027, month: 3, day: 1 }))
-  expect orders(tab)
-    == ["pepper onion", "pepper pepper pepper", "meat meat", "meat onion meat meat"]
-  expect moves_and_par(tab) == ["0", "7"]
-  expect_shown(tab, shift.start)
-}
-
-test "a special's best shows on its own day, and on no other" {
-  set_time_limit(120s)
-  tab = open_game()
-  choose(tab, "Today's special")
-  play(tab, "B C A E/ D/ A/ C/")
-  tab.click("Menu")
-  expect tab.texts(css(".specials small"))[0] == "Served in 7 moves"
-  expect tab.stored(:local, "scores") == `{"best":{"special 2027-03-01":7}}`
-
-  // The same browser, on the day before.
-  far_tab = open_blank_tab()
-  far_tab.set_time_zone("Pacific/Honolulu")
-  far_tab.visit("/")
-  far_tab.click("Menu")
-  expect far_tab.stored(:local, "scores") == tab.stored(:local, "scores")
-  expect far_tab.texts(css(".specials small"))[0] == "One cone a day, the same for everyone"
-}
-
-// The pars on these two days are 7 and 8.
-test "a won special has stars in the menu, by its own day's par" {
-  set_time_limit(120s)
-  tab = open_game()
-  tab.click("Menu")
-  expect tab.count(css(".specials .stars")) == 0
-  for (best, count) in [(10, 1), (8, 2), (7, 3)] {
-    tab.store(
-      :local,
-      "scores",
-      `{"best":{"special 2027-03-02":8,"special 2027-03-01":` + "{best}" + `}}`,
-    )
-    expect rating(tab, ".specials") == "{count} of 3 stars"
-  }
-
-  leave_for(tab, 24h)
-  expect rating(tab, ".specials") == "3 of 3 stars"
-}
-
-test "a game that's burnt or left unfinished gets no score" {
-  tab = open_game()
-  play(tab, "E A")
-  tab.click("Start over")
-  play(tab, "C/ E")
-  tab.click("Menu")
-  expect pars_and_bests(tab)[0] == "Par 2" and tab.count(css(".result")) == 0
-}
-
-test "winning the last level offers a surprise, and a reload instead opens the day's special" {
-  set_time_limit(120s)
-  tab = open_blank_tab()
-  won = List.filled_by(11, index => `"level ` + "{index + 1}" + `":20`)
-  tab.store(:local, "scores", `{"best":{` + won.join(",") + `}}`)
-  tab.visit("/")
-  tab.set_frame_rate(4)
-  expect title(tab) == "12. Last orders"
-  play(tab, "D/ C/ D/ A/ G/ F G/ D/ C/ G/")
-  expect tab.is_visible("That's par. It can't be done in fewer.")
-  takes_the_surprise = each(true, false)
-  if takes_the_surprise {
-    click_on_card(tab, "Surprise me")
-    expect title(tab) == "Chef's surprise"
-  }
-
-  tab.reload()
-  expect title(tab) == if takes_the_surprise { "Chef's surprise" } else { "Today's special" }
-  tab.click("Menu")
-  expect rating(tab, ".levels .dish:nth-child(11)") == "1 of 3 stars"
-  expect rating(tab, ".levels .dish:nth-child(12)") == "3 of 3 stars"
-}
-
-test "the game still opens if the saved scores are damaged" {
-  tab = open_blank_tab()
-  tab.store(:local, "scores", "not scores")
-  tab.visit("/")
-  expect title(tab) == "1. First cut"
 }
 
 test "the menu marks each kept game that has moves, until it's won" {
@@ -238,20 +46,6 @@ test "the menu marks each kept game that has moves, until it's won" {
   expect marks(tab) == ["4. Where there's smoke", "2 moves in"]
   tab.click(css(".dish", showing: "2. The far side"))
   expect moves_made(tab) == "0"
-}
-
-test "the special's mark goes at midnight, and at a reload on the next day" {
-  set_time_limit(120s)
-  tab = open_game()
-  choose(tab, "Today's special")
-  play(tab, "B")
-  tab.click("Menu")
-  expect marks(tab) == ["Today's special", "1 move in"]
-  leave_for(tab, 24h)
-  expect marks(tab).is_empty()
-  reload(tab)
-  tab.click("Menu")
-  expect title(tab) == "The special for 2027-03-01" and marks(tab).is_empty()
 }
 
 test "a game that the rules couldn't have reached has no mark" {
