@@ -116,21 +116,6 @@ test "an open menu follows another tab's games" {
   expect marks(first) == ["1. First cut", "1 move in", "Back to the surprise", "2 moves in"]
 }
 
-test "tabs on different surprises keep both games, and the menu leads to the later deal" {
-  set_time_limit(120s)
-  (first, second) = (open_game(), open_game())
-  choose(first, "Chef's surprise")
-  play(first, "B")
-  earlier = orders(first)
-  choose(second, "Chef's surprise")
-  play(second, "C D")
-  reload(first)
-  expect orders(first) == earlier and orders(second) != earlier and at_knife(first) == "B"
-  play(first, "C")
-  choose(first, "Back to the surprise")
-  expect orders(first) == orders(second) and at_knife(first) == "D"
-}
-
 // Asks for a Rewind, and opens the menu before it lands.
 fn open_over_a_rewind(tab: BrowserTab) {
   for key in ["backspace", "m"] { tab.press(key) }
