@@ -2,8 +2,8 @@
 import test_tabs { css, open_blank_tab, wait }
 import time { Date }
 import ./helpers {
-  choose, expect_shown, leave_for, marks, moves_and_par, moves_made, open_game, orders, play,
-  reload, title,
+  card, choose, expect_shown, has_hat_on_card, hats_in_menu, leave_for, marks, moves_and_par,
+  moves_made, open_game, orders, play, reload, title,
 }
 import ./menu/shift { Shift }
 
@@ -70,6 +70,22 @@ test "nothing is called today's once the player's midnight has passed, and a gam
   expect tab.count(css(".dish[aria-current=true]")) == 0
   tab.click(css(".dish", showing: "Today's special"))
   expect title(tab) == "Today's special" and tab.has_text(css("hgroup"), new_day)
+}
+
+test "a special that's finished after midnight counts for its own day, with its hat" {
+  set_time_limit(120s)
+  tab = open_game()
+  choose(tab, "Today's special")
+  play(tab, "B A C E/ D/ A/")
+  leave_for(tab, 24h)
+  play(tab, "C/")
+  expect title(tab) == "The special for 2027-03-01"
+  expect card(tab) == "Served in 7 moves" and has_hat_on_card(tab)
+  expect tab.stored(:local, "scores") == `{"best":{"special 2027-03-01":7}}`
+  expect tab.stored(:local, "hats") == `{"earned":[{"special":"2027-03-01"}]}`
+  expect hats_in_menu(tab).is_empty()
+  tab.click("Menu")
+  expect tab.texts(css(".specials small"))[0] == "One cone a day, the same for everyone"
 }
 
 // The other tests of the dealer run as native code, and players get its JavaScript.

@@ -2,8 +2,8 @@
 import json
 import test_tabs { BrowserTab, css, open_blank_tab, wait }
 import ./helpers {
-  at_knife, can_shave, card, choose, click_on_card, is_helped, leave_for, moves_made, open_game,
-  pars_and_bests, play, rating, reload, rewound, said, served, title, win_a_surprise,
+  at_knife, can_shave, card, choose, click_on_card, hats_in_menu, is_helped, leave_for, moves_made,
+  open_game, pars_and_bests, play, rating, reload, rewound, said, served, title, win_a_surprise,
 }
 import ./menu/shift { Shift }
 
@@ -16,13 +16,6 @@ const missed_by_moves = "A win at par without help would have earned a chef's ha
 fn expect_card(tab: BrowserTab, words: Str) {
   expect tab.is_visible(words)
     and tab.count(css(".result .hat")) == if words == earned { 1 } else { 0 }
-}
-
-fn hats_in_menu(tab: BrowserTab) -> List<Text> {
-  tab.click("Menu")
-  dishes = tab.texts(css(".dish:has(.hat) b"))
-  tab.click("Close")
-  dishes
 }
 
 test "a game is helped as soon as a hint is asked for, even if that's called off" {
@@ -136,6 +129,22 @@ test "a hint after Play again leaves the win its hat, and counts against any lat
   play(tab, "C/ E/")
   expect_card(tab, missed_by_help)
   expect hats_in_menu(tab).is_empty() == (words != earned)
+}
+
+test "a hint after a win goes and comes back with it, and counts once its last shave is undone" {
+  set_time_limit(120s)
+  tab = open_game()
+  play(tab, "C/ E/")
+  for key in ["r", "h", "z", "r"] { tab.press(key) }
+  expect moves_made(tab) == "0" and not is_helped(tab)
+  tab.press("z")
+  expect is_helped(tab)
+  expect_card(tab, earned)
+  tab.press("z")
+  reload(tab)
+  tab.press("s")
+  expect card(tab) == "Served in 2 moves"
+  expect_card(tab, missed_by_help)
 }
 
 test "help can't be shaken off before a win, and can't take away a hat" {

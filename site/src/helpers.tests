@@ -116,6 +116,8 @@ pub fn expect_shown(tab: BrowserTab, game: Game) {
 // The result card's heading, if there's a card.
 pub fn card(tab: BrowserTab) -> Text? { tab.texts(css(".result h3")).first() }
 
+pub fn has_hat_on_card(tab: BrowserTab) -> Bool { tab.count(css(".result .hat")) == 1 }
+
 pub fn rating(tab: BrowserTab, within: Str) -> Text { tab.name_of(css("{within} .stars")) }
 
 // What the open menu says under each level's name.
@@ -124,6 +126,14 @@ pub fn pars_and_bests(tab: BrowserTab) -> List<Text> { tab.texts(css(".levels sm
 // Each marked dish of the open menu, by its name and its mark.
 pub fn marks(tab: BrowserTab) -> List<Text> {
   tab.texts(css(".dish:has(.progress) :is(b, .progress)"))
+}
+
+// Opens the menu to see which dishes have a hat, and closes it.
+pub fn hats_in_menu(tab: BrowserTab) -> List<Text> {
+  tab.click("Menu")
+  dishes = tab.texts(css(".dish:has(.hat) b"))
+  tab.click("Close")
+  dishes
 }
 
 // The ingredient's letter, judged by hue alone, or nothing where only the dark card shows.

@@ -231,6 +231,16 @@ test "a step calls off a Rewind, which has still helped" {
   expect moves_made(tab) == "0"
 }
 
+test "a shave that's refused doesn't call off a Rewind, and its reason goes when that lands" {
+  tab = open_game()
+  play(tab, "C/ B/")
+  for key in ["backspace", "s"] { tab.press(key) }
+  expect said(tab) == "Only one shave can follow a turn. {looking_back}"
+  wait(1s)
+  expect said(tab) == "Turning to B cost you par. You can finish in 2 moves in all."
+  expect moves_made(tab) == "1"
+}
+
 // Each pair of keys comes back to the position that the Rewind was asked about.
 test "a long Rewind is called off by whatever would take its words away" {
   set_time_limit(120s)

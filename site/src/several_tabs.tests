@@ -1,8 +1,8 @@
 // Which copy of a game is kept when it's open in more than one tab.
 import test_tabs { BrowserTab, css, wait }
 import ./helpers {
-  at_knife, choose, is_helped, leave_for, moves_made, open_game, orders, play, reload, served,
-  title,
+  at_knife, card, choose, is_helped, leave_for, marks, moves_made, open_game, orders, play, reload,
+  served, sides, title, win_the_surprise,
 }
 
 with test_tabs
@@ -100,6 +100,37 @@ test "a hint in an idle tab marks the later game and leaves its steps, but a ste
   play(tab, turns)
   reload(tab)
   expect moves_made(tab) == moves and at_knife(tab) == knife and is_helped(tab)
+}
+
+test "another tab's hint alone is a later game, and going on with it ends the chance to undo" {
+  set_time_limit(120s)
+  first = open_game()
+  play(first, "C/")
+  first.click("Start over")
+  open_game().click("Hint")
+  expect not is_helped(first) and first.is_enabled("Undo")
+  choose(first, "1. First cut")
+  expect moves_made(first) == "0" and is_helped(first) and first.is_disabled("Undo")
+}
+
+test "a surprise that another tab has won starts afresh, and is offered again after a move" {
+  set_time_limit(120s)
+  first = open_game()
+  choose(first, "Chef's surprise")
+  dealt = (sides(first), orders(first))
+  play(first, "B")
+  second = open_game()
+  second.click("Start over")
+  win_the_surprise(second)
+  expect card(second) is not none
+  reload(first)
+  expect (sides(first), orders(first)) == dealt and moves_made(first) == "0"
+  first.click("Menu")
+  expect not first.is_visible("Back to the surprise")
+  first.click("Close")
+  play(first, "C")
+  first.click("Menu")
+  expect marks(first) == ["Back to the surprise", "1 move in"]
 }
 
 test "help doesn't follow a tab into another's later game, even at the same position" {

@@ -1,6 +1,7 @@
-import test_tabs { BrowserTab, TabStorageArea }
+import test_tabs { BrowserTab, TabStorageArea, css, open_blank_tab }
 import ./helpers {
-  at_knife, choose, click_on_card, moves_made, open_game, play, rating, reload, said, served, title,
+  at_knife, choose, click_on_card, has_hat_on_card, hats_in_menu, marks, moves_made, open_game,
+  pars_and_bests, play, rating, reload, said, served, title,
 }
 
 with test_tabs
@@ -49,6 +50,20 @@ test "a reload brings back the open game with its shave, and moves on after a wi
   expect tab.is_visible("Served in 10 moves") and rating(tab, ".result") == "3 of 3 stars"
   reload(tab)
   expect title(tab) == "1. First cut"
+}
+
+test "a burnt game is marked in the menu, and comes back too late to shave" {
+  set_time_limit(120s)
+  tab = open_game()
+  play(tab, "E A")
+  choose(tab, "2. The far side")
+  tab.click("Menu")
+  expect marks(tab) == ["1. First cut", "2 moves in"]
+  tab.click(css(".dish", showing: "1. First cut"))
+  tab.press("s")
+  expect said(tab)
+    == "It's too late to shave. Side C burnt, and that ends the shift. "
+      + "Rewind to the mistake, or undo the turn."
 }
 
 // Changes each saved copy of the open game.
@@ -107,4 +122,40 @@ test "with storage full, play goes on, and an older position never comes back" {
   play(tab, "E")
   reload(tab)
   expect moves_made(tab) == if is_room_made { "3" } else { "0" }
+}
+
+fn open_with_storage_full() -> BrowserTab {
+  tab = open_blank_tab()
+  tab.set_storage_full(true)
+  tab.visit("/")
+  tab.set_frame_rate(4)
+  tab
+}
+
+test "with storage full from the start, the menu leads back to a surprise until a reload" {
+  set_time_limit(120s)
+  tab = open_with_storage_full()
+  choose(tab, "Chef's surprise")
+  play(tab, "B C")
+  choose(tab, "1. First cut")
+  tab.click("Menu")
+  expect marks(tab) == ["Back to the surprise", "2 moves in"]
+  tab.click(css(".dish", showing: "Back to the surprise"))
+  expect moves_made(tab) == "2" and at_knife(tab) == "C"
+  reload(tab)
+  tab.click("Menu")
+  expect title(tab) == "1. First cut" and not tab.is_visible("Back to the surprise")
+}
+
+test "with storage full from the start, a win has its score and its hat until a reload" {
+  set_time_limit(120s)
+  tab = open_with_storage_full()
+  play(tab, "C/ E/")
+  expect has_hat_on_card(tab)
+  tab.click("Menu")
+  expect pars_and_bests(tab)[0] == "Par 2, best 2"
+  tab.click("Close")
+  expect hats_in_menu(tab) == ["1. First cut"]
+  reload(tab)
+  expect title(tab) == "1. First cut" and moves_made(tab) == "0"
 }
