@@ -3,11 +3,11 @@ import icons { Icon }
 import widgets/shortcuts
 import ./hints
 import ./keys { Action, commands }
-import ./menu/hats { Hats }
-import ./menu/scores { Scores }
 import ./session
 import ./shelf
 import ./sound { Speaker, WebAudio }
+import ./awards/hats { Hats }
+import ./awards/scores { Scores }
 import ./views/board { Board }
 import ./views/controls { Controls }
 import ./views/help { Help }

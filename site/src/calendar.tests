@@ -5,7 +5,7 @@ import ./helpers {
   card, choose, expect_shown, has_hat_on_card, hats_in_menu, leave_for, marks, moves_and_par,
   moves_made, open_game, orders, play, reload, title,
 }
-import ./menu/shift { Shift }
+import ./cones/cone { Shift }
 
 with test_tabs
 
@@ -57,7 +57,7 @@ test "nothing is called today's once the player's midnight has passed, and a gam
   tab.set_frame_rate(1)
   choose(tab, "Today's special")
   play(tab, "B")
-  cone = orders(tab)
+  dealt = orders(tab)
   tab.click("Menu")
   leave_for(tab, 1m * minutes - 10s)
   expect title(tab) == "Today's special" and tab.has_text(css("hgroup"), old_day)
@@ -65,7 +65,7 @@ test "nothing is called today's once the player's midnight has passed, and a gam
 
   if is_watching { wait(12s) } else { leave_for(tab, 12s) }
   expect title(tab) == "The special for {old_day}"
-  expect orders(tab) == cone and moves_made(tab) == "1"
+  expect orders(tab) == dealt and moves_made(tab) == "1"
   expect tab.texts(css(".specials small"))[0] == "One cone a day, the same for everyone"
   expect tab.count(css(".dish[aria-current=true]")) == 0
   tab.click(css(".dish", showing: "Today's special"))

@@ -1,12 +1,12 @@
 // The line under the map, which says what has just happened and where things stand.
-import ./menu/customers { Customer }
-import ./menu/rewind { Landing }
+import ./words { letter, list_of }
+import ./attempts/rewind { Landing }
+import ./cones/customers { Customer }
 import ./rules/game { Game, Step }
 import ./rules/order { Verdict }
 import ./rules/winning { is_hopeless, moves_in }
 import ./solver/estimate { Survey }
 import ./solver/search { Answer }
-import ./words { letter, list_of }
 
 // `last_cut` is what became of the last step's cut, if that step was a shave.
 pub fn commentary(game: Game, last_cut: Verdict?) -> Text {

@@ -5,7 +5,7 @@ import ./helpers {
   at_knife, can_shave, card, choose, click_on_card, hats_in_menu, is_helped, leave_for, moves_made,
   open_game, pars_and_bests, play, rating, reload, rewound, said, served, title, win_a_surprise,
 }
-import ./menu/shift { Shift }
+import ./cones/cone { Shift }
 
 with test_tabs
 

@@ -1,10 +1,10 @@
 // What the page's tests share: first the ways to act on a tab, and then the ways to read it.
 import test_tabs { BrowserTab, TestColor, becomes_true, css, open_tab, wait }
-import ./menu/levels { levels }
-import ./menu/shift { Shift }
+import ./words { describe_column, letter }
+import ./cones/cone { Shift }
+import ./cones/levels { levels }
 import ./rules/game { Game, Step }
 import ./solver/search { solve }
-import ./words { describe_column, letter }
 
 // Nothing in the tests depends on smooth drawing, and each frame costs time.
 pub fn open_game() -> BrowserTab {

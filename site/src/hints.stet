@@ -1,9 +1,9 @@
 // The chef's help: a hint at the best next step, or a Rewind to the mistake. Each searches a little
 // at a time so that the page keeps moving, and each replaces the other.
-import ./menu/rewind { Landing, Review }
-import ./menu/scores { Scores }
-import ./rules/game { Game }
 import ./session
+import ./attempts/rewind { Landing, Review }
+import ./awards/scores { Scores }
+import ./rules/game { Game }
 import ./solver/search { Answer, Search }
 
 const positions_per_pause = 50

@@ -5,12 +5,12 @@ import time
 import ./hints
 import ./shelf
 import ./sound
+import ./attempts/attempt { Attempt }
+import ./attempts/kept { KeptGame, resume }
+import ./awards/hats { Hats }
+import ./awards/scores { Scores }
+import ./cones/cone { Choice, Shift }
 import ./draw/cue { Cut, Happening }
-import ./menu/attempt { Attempt }
-import ./menu/hats { Hats }
-import ./menu/kept { KeptGame, resume }
-import ./menu/scores { Scores }
-import ./menu/shift { Choice, Shift }
 import ./rules/game { Game, Step }
 import ./rules/order { Verdict }
 

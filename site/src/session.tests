@@ -4,8 +4,8 @@ import test_tabs { BrowserTab }
 import ./helpers {
   choose, expect_shown, is_helped, key_for, level_name, open_game, reload, rewound, title,
 }
-import ./menu/levels { levels }
-import ./menu/rewind { best_finish }
+import ./attempts/rewind { best_finish }
+import ./cones/levels { levels }
 import ./solver/search { solve }
 
 with test_tabs

@@ -3,9 +3,9 @@
 import json
 import page
 import storage
-import ./menu/attempt { Attempt }
-import ./menu/kept { KeptGame, after_help, latest_of }
-import ./menu/shift { Choice }
+import ./attempts/attempt { Attempt }
+import ./attempts/kept { KeptGame, after_help, latest_of }
+import ./cones/cone { Choice }
 
 const prefix = "kept/"
 const open_name = "open"

@@ -1,7 +1,7 @@
 // The cook behind the counter, and the customers in front of it.
 import browser
 import math { pi }
-import ../menu/customers { Customer }
+import ../cones/customers { Customer }
 import ../rules/game { Game }
 import ./cue { Cue }
 import ./paint { Box, Pen, fill, fill_box, fill_oval, line, stroke }

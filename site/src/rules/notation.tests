@@ -1,4 +1,4 @@
-import ../menu/levels { levels }
+import ../cones/levels { levels }
 
 // The game after steps that are written as in "C B/", all of which have to be allowed.
 pub fn after_steps(game: Game, steps: Str) -> Game {

@@ -1,5 +1,5 @@
 import random
-import ../menu/levels { levels }
+import ../cones/levels { levels }
 import ../rules/notation { after_steps, read_game, read_steps }
 import ../rules/winning { moves_in }
 

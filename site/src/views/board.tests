@@ -1,12 +1,12 @@
 import random
 import test_tabs { BrowserTab, TestColor, css, open_tab, wait }
+import ../cones/cone { Shift }
+import ../cones/levels { levels }
 import ../draw/map { Column }
 import ../draw/paint { Box }
 import ../helpers {
   at_knife, choose, hue_of, key_for, level_name, moves_and_par, open_game, orders, play,
 }
-import ../menu/levels { levels }
-import ../menu/shift { Shift }
 
 with test_tabs
 

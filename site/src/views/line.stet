@@ -1,5 +1,5 @@
 // The line of orders, as tickets on a rail.
-import ../menu/customers { Customer }
+import ../cones/customers { Customer }
 import ../rules/order { Order }
 import ../rules/piece { Piece }
 import ../session

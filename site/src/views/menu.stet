@@ -1,7 +1,7 @@
 // The dialog in which a cone is chosen.
 import widgets/dialog
-import ../menu/levels { levels }
-import ../menu/shift { Choice, stars }
+import ../cones/cone { Choice, stars }
+import ../cones/levels { levels }
 import ../session
 import ../shelf
 import ./rating { Hat, Stars }

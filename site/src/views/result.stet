@@ -1,7 +1,7 @@
 // The card that covers the map after a win.
+import ../awards/hats { earns_hat }
+import ../cones/cone { stars }
 import ../hints
-import ../menu/hats { earns_hat }
-import ../menu/shift { stars }
 import ../session
 import ./rating { Hat, Stars }
 

@@ -1,12 +1,12 @@
 // What's saved of a game. Anything may be found in storage, so a game only comes back by playing
 // its steps again.
 import json { Json }
+import ../cones/cone { Choice, Shift }
+import ../cones/levels { levels }
 import ../rules/game { Game, Step, replayed }
 import ../rules/order { Order }
 import ../rules/spit { Sides }
 import ./attempt { Attempt }
-import ./levels { levels }
-import ./shift { Choice, Shift }
 
 // `sides` and `orders` are as they were at the start. With them, the steps can be checked without
 // the wait for a deal, and are never played on a cone that a later release has changed.

@@ -1,8 +1,8 @@
 // The cones that have earned a chef's hat. They're saved apart from the scores, so that a tab with
 // an older page can't drop them when it records a win.
 import json { Json }
-import ./attempt { Attempt }
-import ./shift { Choice }
+import ../attempts/attempt { Attempt }
+import ../cones/cone { Choice }
 
 pub type Hats { earned: Set<Choice> }
 pub Hats is Json
@@ -23,9 +23,9 @@ pub fn earns_hat(attempt: Attempt) -> Bool {
 
 // A surprise never comes round again, so its hat isn't kept.
 pub fn Hats.record(edit self, attempt: Attempt) {
-  spec cone = attempt.shift.choice
-  claim if earns_hat(attempt) and cone is not :surprise(_) {
-    @has(cone)
+  spec won = attempt.shift.choice
+  claim if earns_hat(attempt) and won is not :surprise(_) {
+    @has(won)
   } else {
     identical(self, old self)
   }
@@ -35,7 +35,7 @@ pub fn Hats.record(edit self, attempt: Attempt) {
     if (old self).has(choice) { @has(choice) }
   }
 
-  claim every choice: Choice { choice == cone or @has(choice) == (old self).has(choice) }
+  claim every choice: Choice { choice == won or @has(choice) == (old self).has(choice) }
 
   choice = attempt.shift.choice
   if earns_hat(attempt) and choice is not :surprise(_) { _ = @earned.add(choice) }

@@ -1,10 +1,10 @@
 import random
+import ../cones/cone { Shift }
+import ../cones/levels { levels }
 import ../rules/game { Game }
 import ../rules/notation { read_game }
 import ../solver/search { solve }
 import ./attempt { attempt_after }
-import ./levels { levels }
-import ./shift { Shift }
 
 fn landing_of(attempt: Attempt) -> Landing {
   var review = Review(attempt)

@@ -1,7 +1,7 @@
 import json
 import time { Date }
-import ./attempt { attempt_after }
-import ./shift { Shift }
+import ../attempts/attempt { attempt_after }
+import ../cones/cone { Shift }
 
 // Level 1's cone stands in for each choice's own.
 fn attempt_of(choice: Choice, steps: Str, is_helped: Bool) -> Attempt {

@@ -1,7 +1,7 @@
 // One try at a cone: its game, and the steps that led there, which Undo takes back.
+import ../awards/hats { earns_hat }
+import ../cones/cone { Shift }
 import ../rules/game { Game, Step, replayed }
-import ./hats { earns_hat }
-import ./shift { Shift }
 
 // A game as it was before a Start over or a Rewind.
 pub data Abandoned { steps: List<Step>, is_helped: Bool }

@@ -1,7 +1,7 @@
 // The fewest moves in which the player has won each cone. It's saved in the browser.
 import json { Json }
-import ./levels { levels }
-import ./shift { Choice }
+import ../cones/cone { Choice }
+import ../cones/levels { levels }
 
 pub type Scores { pub readonly best: Map<Text, Int> }
 pub Scores is Json
