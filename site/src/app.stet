@@ -78,12 +78,12 @@ view Page() {
         <div class="heading">
           <hgroup>
             <h2>{session.title}</h2>
-            <p>{session.shift.note}</p>
+            <p>{session.cone.note}</p>
           </hgroup>
           <div class="tally">
             <dl class="score">
               <div><dt>"Moves"</dt><dd>{session.game.moves}</dd></div>
-              <div><dt>"Par"</dt><dd>{session.shift.par}</dd></div>
+              <div><dt>"Par"</dt><dd>{session.cone.par}</dd></div>
             </dl>
             if session.is_helped { <p class="helped">"Helped"</p> }
           </div>

@@ -5,7 +5,7 @@ import ./helpers {
   card, choose, expect_shown, has_hat_on_card, hats_in_menu, leave_for, marks, moves_and_par,
   moves_made, open_game, orders, play, reload, title,
 }
-import ./cones/cone { Shift }
+import ./cones/cone { Cone }
 
 with test_tabs
 
@@ -93,11 +93,11 @@ test "the browser deals the same special as the tests do" {
   set_time_limit(120s)
   tab = open_game()
   choose(tab, "Today's special")
-  shift = Shift(:special(Date { year: 2027, month: 3, day: 1 }))
+  cone = Cone(:special(Date { year: 2027, month: 3, day: 1 }))
   expect orders(tab)
     == ["pepper onion", "pepper pepper pepper", "meat meat", "meat onion meat meat"]
   expect moves_and_par(tab) == ["0", "7"]
-  expect_shown(tab, shift.start)
+  expect_shown(tab, cone.start)
 }
 
 test "the special's mark goes at midnight, and at a reload on the next day" {

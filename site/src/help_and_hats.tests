@@ -5,7 +5,7 @@ import ./helpers {
   at_knife, can_shave, card, choose, click_on_card, hats_in_menu, is_helped, leave_for, moves_made,
   open_game, pars_and_bests, play, rating, reload, rewound, said, served, title, win_a_surprise,
 }
-import ./cones/cone { Shift }
+import ./cones/cone { Cone }
 
 with test_tabs
 
@@ -202,7 +202,7 @@ test "a surprise's hat is on its card, and isn't kept" {
 test "a score from before there were hats has none, and a game from then isn't helped" {
   tab = open_blank_tab()
   game = `{"choice":{"level":1},"sides":`
-    + json.encode(Shift(:level(1)).start.spit.sides)
+    + json.encode(Cone(:level(1)).start.spit.sides)
     + `,"orders":[{"ingredients":["pepper","meat"]},{"ingredients":["meat","meat"]}]`
     + `,"steps":[{"turn":3},{"turn":4}]}`
   for key in ["kept/level 2", "kept/open"] { tab.store(:local, key, game) }

@@ -1,7 +1,7 @@
 // What the page's tests share: first the ways to act on a tab, and then the ways to read it.
 import test_tabs { BrowserTab, TestColor, becomes_true, css, open_tab, wait }
 import ./words { describe_column, letter }
-import ./cones/cone { Shift }
+import ./cones/cone { Cone }
 import ./cones/levels { levels }
 import ./rules/game { Game, Step }
 import ./solver/search { solve }
@@ -53,7 +53,7 @@ pub fn win_a_surprise(tab: BrowserTab) {
 // Wins the latest surprise at par, from its start.
 pub fn win_the_surprise(tab: BrowserTab) {
   seed = tab.stored(:local, "kept/latest surprise")?.to_int() else panic("It has been dealt.")
-  :plan(steps) = solve(Shift(:surprise(seed)).start, 1000) else panic("It can be won.")
+  :plan(steps) = solve(Cone(:surprise(seed)).start, 1000) else panic("It can be won.")
   for step in steps { tab.press(key_for(step)) }
 }
 

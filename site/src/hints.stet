@@ -95,8 +95,8 @@ fn think() {
 fn look_back() {
   // Nor does a Rewind give up.
   claim if succeeds and @hint is some(last) { last.advice is :rewind(some(_)) }
-  claim before session.go_back_to(kept) {
-    any Review.run(_, _) returned some(found) { found.kept == kept }
+  claim before session.go_back_to(step_count) {
+    any Review.run(_, _) returned some(found) { found.step_count == step_count }
   }
 
   claim never uses Scores.record
@@ -106,7 +106,7 @@ fn look_back() {
   await sleep(rewind_delay)
   loop {
     if review.run(positions_per_pause) is some(landing) {
-      if landing.mistake is not none { session.go_back_to(landing.kept) }
+      if landing.mistake is not none { session.go_back_to(landing.step_count) }
       @hint = Hint { game: session.game, advice: :rewind(landing) }
       return
     }

@@ -1,4 +1,4 @@
-// The shift that's being played. Every change to its game goes through the rules.
+// The cone that's being played. Every change to its game goes through the rules.
 import storage
 import tab
 import time
@@ -9,7 +9,7 @@ import ./attempts/attempt { Attempt }
 import ./attempts/kept { KeptGame, resume }
 import ./awards/hats { Hats }
 import ./awards/scores { Scores }
-import ./cones/cone { Choice, Shift }
+import ./cones/cone { Choice, Cone }
 import ./draw/cue { Cut, Happening }
 import ./rules/game { Game, Step }
 import ./rules/order { Verdict }
@@ -20,12 +20,12 @@ live hats = storage.slot("hats", Hats())
 pub var todays_special = special_by_the_clock()
 
 // This takes a deal, so it's read only for the stars of a special that has been won.
-pub live todays_par = Shift(@todays_special).par
+pub live todays_par = Cone(@todays_special).par
 
 pub var attempt = reopened() else attempt_at(@scores.value.first_unplayed() else @todays_special)
 
-pub live shift = @attempt.shift
-pub live title = if @shift.choice == @todays_special { "Today's special" } else { @shift.title }
+pub live cone = @attempt.cone
+pub live title = if @cone.choice == @todays_special { "Today's special" } else { @cone.title }
 pub live game = @attempt.game
 pub live can_undo = @attempt.can_undo()
 pub live can_rewind = @attempt.can_rewind()
@@ -63,7 +63,7 @@ pub fn play(step: Step) {
 }
 
 fn record_win() {
-  (choice, moves) = (@shift.choice, @game.moves)
+  (choice, moves) = (@cone.choice, @game.moves)
   @scores.change(it => it.record(choice, moves))
   won = @attempt
   @hats.change(it => it.record(won))
@@ -94,8 +94,8 @@ pub fn start_over() {
   if @attempt.start_over() { keep_quietly() }
 }
 
-pub fn go_back_to(kept: Size) {
-  @attempt.go_back_to(kept)
+pub fn go_back_to(step_count: Size) {
+  @attempt.go_back_to(step_count)
   keep_quietly()
 }
 
@@ -109,7 +109,7 @@ pub fn accept_help() {
 
 pub fn begin(choice: Choice) {
   is_behind = shelf.find(choice) is some(kept) and kept.is_later_than(@attempt)
-  if choice == @shift.choice and @game.status() != :won and not is_behind { return }
+  if choice == @cone.choice and @game.status() != :won and not is_behind { return }
 
   // Another tab's game may stand at the very position that a hint or Rewind is about.
   hints.forget()
@@ -127,7 +127,7 @@ pub fn deal_surprise() {
 
 // A reload changes no game, and drops none unless it has opened another cone.
 task arrive_at_the_first_cone {
-  is_same_cone = shelf.left_open() is some((choice, _)) and choice == @shift.choice
+  is_same_cone = shelf.left_open() is some((choice, _)) and choice == @cone.choice
   if not is_same_cone { shelf.tidy(@todays_special) }
   shelf.leave_open(KeptGame(@attempt))
 }
@@ -136,10 +136,10 @@ fn reopened() -> Attempt? {
   (choice, kept) = try shelf.left_open()
   has_moves = kept is some(found) and found.moves_in() > 0
   if choice.is_special_before(@todays_special) and not has_moves { return none }
-  resume(Shift(choice), kept)
+  resume(Cone(choice), kept)
 }
 
-fn attempt_at(choice: Choice) -> Attempt { resume(Shift(choice), shelf.find(choice)) }
+fn attempt_at(choice: Choice) -> Attempt { resume(Cone(choice), shelf.find(choice)) }
 
 // Follows a change that isn't a step, and so has nothing to act out. If it brings back a win,
 // that's shown as it stood.

@@ -16,7 +16,7 @@ test "the page keeps to the rules through any mix of keys, Undo and Start over" 
   level = each(0, 11)
   tab = open_game()
   choose(tab, level_name(level))
-  var rng = random.new(level), games: List<Game> = [Shift(:level(level)).start]
+  var rng = random.new(level), games: List<Game> = [Cone(:level(level)).start]
   var before_start_over: List<Game>? = none
   for _ in 0..80 {
     latest = copy games[games.size - 1]
@@ -62,7 +62,7 @@ data Browser {
 }
 
 fn Browser.open(self, level: Size) -> Screen {
-  @unfinished.get(level) else Screen { level, games: [Shift(:level(level)).start] }
+  @unfinished.get(level) else Screen { level, games: [Cone(:level(level)).start] }
 }
 
 fn Browser.change(edit self, edit screen: Screen, take games: List<Game>) {

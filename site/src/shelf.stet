@@ -36,7 +36,7 @@ pub fn keep(attempt: Attempt) {
 
 // Marks the cone's game as helped, which may be a later one than this attempt.
 pub fn keep_help(attempt: Attempt) {
-  choice = attempt.shift.choice
+  choice = attempt.cone.choice
   latest = after_help(attempt, find(choice))
   shared = decode(Storage.get(:local, prefix + name_of(choice)), choice)
   share(KeptGame { ..after_help(attempt, shared), is_stand_in: shared?.is_stand_in else true })

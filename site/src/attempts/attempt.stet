@@ -1,6 +1,6 @@
 // One try at a cone: its game, and the steps that led there, which Undo takes back.
 import ../awards/hats { earns_hat }
-import ../cones/cone { Shift }
+import ../cones/cone { Cone }
 import ../rules/game { Game, Step, replayed }
 
 // A game as it was before a Start over or a Rewind.
@@ -9,7 +9,7 @@ pub data Abandoned { steps: List<Step>, is_helped: Bool }
 // `abandoned` is held for as long as Undo can bring it back. `was_last_step_helped` is whether
 // help came before the latest step that was played, since a win can come back after a later hint.
 pub type Attempt {
-  pub readonly shift: Shift,
+  pub readonly cone: Cone,
   pub readonly steps: List<Step>,
   pub readonly game: Game,
   pub readonly abandoned: Abandoned?,
@@ -17,16 +17,16 @@ pub type Attempt {
   pub readonly was_last_step_helped: Bool,
 }
   // The game is always one that the rules reach from this cone's start.
-  claim replayed(@shift.start, @steps) == @game
-  claim if @abandoned is some(left) { replayed(@shift.start, left.steps) is not none }
+  claim replayed(@cone.start, @steps) == @game
+  claim if @abandoned is some(left) { replayed(@cone.start, left.steps) is not none }
 
-pub fn Attempt.new(take shift: Shift) -> Attempt {
-  claim result.shift == shift and result.steps.is_empty() and not result.can_undo()
+pub fn Attempt.new(take cone: Cone) -> Attempt {
+  claim result.cone == cone and result.steps.is_empty() and not result.can_undo()
   claim not result.is_helped
 
   Attempt {
-    game: shift.start,
-    shift,
+    game: cone.start,
+    cone,
     steps: [],
     abandoned: none,
     is_helped: false,
@@ -35,18 +35,18 @@ pub fn Attempt.new(take shift: Shift) -> Attempt {
 }
 
 // The attempt that has taken these steps, or none if one of them isn't allowed.
-pub fn Attempt.after(shift: Shift, steps: [Step], is_helped: Bool) -> Attempt? {
-  claim (result is none) == (replayed(shift.start, steps) is none)
+pub fn Attempt.after(cone: Cone, steps: [Step], is_helped: Bool) -> Attempt? {
+  claim (result is none) == (replayed(cone.start, steps) is none)
   claim if result is some(attempt) {
-    attempt.shift == shift and attempt.steps == steps and attempt.abandoned is none
+    attempt.cone == cone and attempt.steps == steps and attempt.abandoned is none
   }
 
   claim if result is some(attempt) { attempt.is_helped == is_helped }
 
   Attempt {
-    shift,
+    cone,
     steps,
-    game: try shift.start.after(steps),
+    game: try cone.start.after(steps),
     abandoned: none,
     is_helped,
     was_last_step_helped: is_helped,
@@ -56,9 +56,9 @@ pub fn Attempt.after(shift: Shift, steps: [Step], is_helped: Bool) -> Attempt? {
 // The game as it stood after this many of the steps.
 pub fn Attempt.game_after(self, count: Size) -> Game {
   require count <= @steps.size
-  claim replayed(@shift.start, @steps[..count]) == result
+  claim replayed(@cone.start, @steps[..count]) == result
 
-  @shift.start.after(@steps[..count]) else panic("These steps have been played before.")
+  @cone.start.after(@steps[..count]) else panic("These steps have been played before.")
 }
 
 pub fn Attempt.accept_help(edit self) {
@@ -69,7 +69,7 @@ pub fn Attempt.accept_help(edit self) {
 
 // Returns false, and changes nothing, if the step isn't allowed.
 pub fn Attempt.play(edit self, step: Step) -> Bool {
-  claim result == (old @game).allows(step) and @shift == old @shift
+  claim result == (old @game).allows(step) and @cone == old @cone
   claim @is_helped == old @is_helped
   claim if result { @was_last_step_helped == @is_helped }
   claim if result {
@@ -78,7 +78,7 @@ pub fn Attempt.play(edit self, step: Step) -> Bool {
     identical(self, old self)
   }
 
-  proof one_more_step(@shift.start, @steps, step)
+  proof one_more_step(@cone.start, @steps, step)
   if not @game.play(step) { return false }
   @steps.push(step)
   @abandoned = none
@@ -90,7 +90,7 @@ pub fn Attempt.can_undo(self) -> Bool { not @steps.is_empty() or @abandoned is n
 
 // Takes back a Start over or a Rewind, or else the last step. Returns false if there's none.
 pub fn Attempt.undo(edit self) -> Bool {
-  claim result == (old self).can_undo() and @shift == old @shift and @abandoned is none
+  claim result == (old self).can_undo() and @cone == old @cone and @abandoned is none
   claim if (old @abandoned) is some(left) {
     @steps == left.steps and @is_helped == (old @is_helped or left.is_helped)
   } else if result {
@@ -102,12 +102,12 @@ pub fn Attempt.undo(edit self) -> Bool {
   if not @can_undo() { return false }
   steps = if @abandoned is some(left) { left.steps[..] } else { @steps[..@steps.size - 1] }
   if @steps.last() is some(last) {
-    proof one_more_step(@shift.start, steps, last)
+    proof one_more_step(@cone.start, steps, last)
   }
 
   // So the panic below never happens.
-  prove replayed(@shift.start, steps) is not none
-  @game = @shift.start.after(steps) else panic("These steps have been played before.")
+  prove replayed(@cone.start, steps) is not none
+  @game = @cone.start.after(steps) else panic("These steps have been played before.")
   @steps = steps
   if @abandoned.take() is some(left) and left.is_helped { @is_helped = true }
   true
@@ -115,7 +115,7 @@ pub fn Attempt.undo(edit self) -> Bool {
 
 // Returns false, and changes nothing, if no move has been made.
 pub fn Attempt.start_over(edit self) -> Bool {
-  claim result == not (old @steps).is_empty() and @shift == old @shift and @steps.is_empty()
+  claim result == not (old @steps).is_empty() and @cone == old @cone and @steps.is_empty()
   claim if not result { identical(self, old self) }
   claim if result {
     @abandoned == Abandoned { steps: old @steps, is_helped: old @is_helped }
@@ -131,36 +131,36 @@ pub fn Attempt.start_over(edit self) -> Bool {
   true
 }
 
-pub fn Attempt.is_won_at_par(self) -> Bool { @game.status() == :won and @game.moves <= @shift.par }
+pub fn Attempt.is_won_at_par(self) -> Bool { @game.status() == :won and @game.moves <= @cone.par }
 
 pub fn Attempt.can_rewind(self) -> Bool { not @steps.is_empty() and not @is_won_at_par() }
 
-// Takes back all but the first `kept` steps.
-pub fn Attempt.go_back_to(edit self, kept: Size) {
-  require kept < @steps.size
-  claim @steps == (old @steps)[..kept] and @shift == old @shift and @is_helped == old @is_helped
+// Takes back all but the first `step_count` steps.
+pub fn Attempt.go_back_to(edit self, step_count: Size) {
+  require step_count < @steps.size
+  claim @steps == (old @steps)[..step_count] and @cone == old @cone and @is_helped == old @is_helped
   claim @abandoned == Abandoned { steps: old @steps, is_helped: old @is_helped }
 
-  game = @game_after(kept)
+  game = @game_after(step_count)
   @abandoned = Abandoned { steps: @steps, is_helped: @is_helped }
-  @steps.truncate(kept)
+  @steps.truncate(step_count)
   @game = game
 }
 
-type Exit = start_over | rewind(kept: Size)
+type Exit = start_over | rewind(step_count: Size)
 
 // This is here for its claims: leaving a game by mistake, won or not, costs the player nothing,
 // and shakes off no help.
 fn left_and_undone(attempt: Attempt, exit: Exit, has_hint_between: Bool) -> Attempt {
-  require attempt.steps.size > if exit is :rewind(kept) { kept } else { 0 }
-  claim result.shift == attempt.shift and result.steps == attempt.steps
+  require attempt.steps.size > if exit is :rewind(step_count) { step_count } else { 0 }
+  claim result.cone == attempt.cone and result.steps == attempt.steps
   claim result.game == attempt.game and earns_hat(result) == earns_hat(attempt)
   claim result.is_helped == (attempt.is_helped or has_hint_between)
 
   var later = attempt
   match exit {
     :start_over => _ = later.start_over()
-    :rewind(kept) => later.go_back_to(kept)
+    :rewind(step_count) => later.go_back_to(step_count)
   }
 
   if has_hint_between { later.accept_help() }

@@ -1,7 +1,7 @@
 // What's saved of a game. Anything may be found in storage, so a game only comes back by playing
 // its steps again.
 import json { Json }
-import ../cones/cone { Choice, Shift }
+import ../cones/cone { Choice, Cone }
 import ../cones/levels { levels }
 import ../rules/game { Game, Step, replayed }
 import ../rules/order { Order }
@@ -25,13 +25,13 @@ pub KeptGame is Json { is_saved = true }
 pub fn KeptGame.new(attempt: Attempt) -> KeptGame {
   // An unfinished game comes back as it was left, with each of its steps and any help.
   claim if attempt.game.status() != :won {
-    back = resume(attempt.shift, result)
+    back = resume(attempt.cone, result)
     back.game == attempt.game
       and back.steps == attempt.steps
       and back.is_helped == attempt.is_helped
   }
 
-  Shift { choice, start, .. } = attempt.shift
+  Cone { choice, start, .. } = attempt.cone
   KeptGame {
     choice,
     sides: start.spit.sides,
@@ -51,20 +51,20 @@ pub fn KeptGame.moves_in(self) -> Int {
   if @game() is some(game) and game.status() != :won { game.moves } else { 0 }
 }
 
-fn KeptGame.is_of(self, shift: Shift) -> Bool {
-  @choice == shift.choice and @sides == shift.start.spit.sides and @orders == shift.start.orders
+fn KeptGame.is_of(self, cone: Cone) -> Bool {
+  @choice == cone.choice and @sides == cone.start.spit.sides and @orders == cone.start.orders
 }
 
-fn KeptGame.is_unfinished_on(self, shift: Shift) -> Bool {
+fn KeptGame.is_unfinished_on(self, cone: Cone) -> Bool {
   claim result
-    == (@is_of(shift) and replayed(shift.start, @steps) is some(game) and game.status() != :won)
+    == (@is_of(cone) and replayed(cone.start, @steps) is some(game) and game.status() != :won)
 
-  @is_of(shift) and shift.start.after(@steps) is some(game) and game.status() != :won
+  @is_of(cone) and cone.start.after(@steps) is some(game) and game.status() != :won
 }
 
 // A tab saves each of its own changes, so a kept game that differs is another tab's, and is later.
 pub fn KeptGame.is_later_than(self, attempt: Attempt) -> Bool {
-  @is_unfinished_on(attempt.shift) and (@steps != attempt.steps or @is_helped != attempt.is_helped)
+  @is_unfinished_on(attempt.cone) and (@steps != attempt.steps or @is_helped != attempt.is_helped)
 }
 
 // Chooses between the game that all tabs share and this tab's own copy.
@@ -83,17 +83,17 @@ pub fn latest_of(shared: KeptGame, own: KeptGame?) -> KeptGame {
 
 // What's kept of a cone once help has been asked for on it.
 pub fn after_help(attempt: Attempt, kept: KeptGame?) -> KeptGame {
-  spec before = resume(attempt.shift, kept)
-  spec after = resume(attempt.shift, result)
+  spec before = resume(attempt.cone, kept)
+  spec after = resume(attempt.cone, result)
 
   // Help costs an unfinished game none of its steps, and is never shaken off by coming back.
-  claim if kept is some(found) and found.is_unfinished_on(attempt.shift) {
+  claim if kept is some(found) and found.is_unfinished_on(attempt.cone) {
     after.steps == before.steps and after.is_helped
   }
 
   claim if attempt.game.status() != :won { after.is_helped }
 
-  if kept is some(found) and found.is_unfinished_on(attempt.shift) {
+  if kept is some(found) and found.is_unfinished_on(attempt.cone) {
     return KeptGame { ..found, is_helped: true }
   }
 
@@ -101,12 +101,12 @@ pub fn after_help(attempt: Attempt, kept: KeptGame?) -> KeptGame {
 }
 
 // Goes on with the kept game, if it's an unfinished one on this cone, and otherwise starts afresh.
-pub fn resume(shift: Shift, kept: KeptGame?) -> Attempt {
-  claim result.shift == shift and result.abandoned is none
+pub fn resume(cone: Cone, kept: KeptGame?) -> Attempt {
+  claim result.cone == cone and result.abandoned is none
   claim result.steps.is_empty() or result.game.status() != :won
   claim if kept is some(found)
-      and found.is_of(shift)
-      and replayed(shift.start, found.steps) is some(game)
+      and found.is_of(cone)
+      and replayed(cone.start, found.steps) is some(game)
       and game.status() != :won {
     result.steps == found.steps and result.is_helped == found.is_helped
   } else {
@@ -114,11 +114,11 @@ pub fn resume(shift: Shift, kept: KeptGame?) -> Attempt {
   }
 
   if kept is some(found)
-      and found.is_of(shift)
-      and Attempt.after(shift, found.steps, found.is_helped) is some(attempt)
+      and found.is_of(cone)
+      and Attempt.after(cone, found.steps, found.is_helped) is some(attempt)
       and attempt.game.status() != :won {
     return attempt
   }
 
-  Attempt(shift)
+  Attempt(cone)
 }

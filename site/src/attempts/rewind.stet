@@ -8,18 +8,18 @@ import ./attempt { Attempt }
 // A game that can't be won goes back to where it can be, and any other to where par can be.
 pub type Goal = win | par
 
-// The position after the first `kept` steps, which can be won in `finish` moves in all. `mistake`
-// is the step that came next, and is none if there's nothing to take back.
-pub data Landing { kept: Size, mistake: Step?, goal: Goal, finish: Int }
+// The position after the first `step_count` steps, which can be won in `finish` moves in all.
+// `mistake` is the step that came next, and is none if there's nothing to take back.
+pub data Landing { step_count: Size, mistake: Step?, goal: Goal, finish: Int }
 
 // No way of playing the cone that begins with this many of the attempt's steps reaches the goal.
 spec fn is_too_late(attempt: Attempt, count: Int, goal: Goal) -> Bool {
   require 0 <= count <= attempt.steps.size
 
-  start = attempt.shift.start
+  start = attempt.cone.start
   every win: List<Step> {
     if is_win(start, win) and count <= win.size and win[..count] == attempt.steps[..count] {
-      goal == :par and start.moves + turns_in(win) > attempt.shift.par
+      goal == :par and start.moves + turns_in(win) > attempt.cone.par
     }
   }
 }
@@ -27,12 +27,12 @@ spec fn is_too_late(attempt: Attempt, count: Int, goal: Goal) -> Bool {
 // It's a position from this very game, it has the right goal and reaches it, and `finish` is its
 // best.
 spec fn Landing.is_in_time(self, attempt: Attempt) -> Bool {
-  @kept <= attempt.steps.size
-    and @mistake == attempt.steps.get(@kept)
+  @step_count <= attempt.steps.size
+    and @mistake == attempt.steps.get(@step_count)
     and (@goal == :win) == is_hopeless(attempt.game)
-    and replayed(attempt.shift.start, attempt.steps[..@kept]) is some(game)
+    and replayed(attempt.cone.start, attempt.steps[..@step_count]) is some(game)
     and is_par(game, @finish - game.moves)
-    and (@goal == :win or @finish <= attempt.shift.par)
+    and (@goal == :win or @finish <= attempt.cone.par)
 }
 
 // `latest` is the latest position that's known to reach the goal, and none from `too_late` on does.
@@ -46,7 +46,7 @@ pub type Review {
   search: Search,
 }
   claim @probe <= @attempt.steps.size and 0 <= @too_late <= @attempt.steps.size + 1
-  claim replayed(@attempt.shift.start, @attempt.steps[..@probe]) == @search.start()
+  claim replayed(@attempt.cone.start, @attempt.steps[..@probe]) == @search.start()
   claim if @goal == :win {
     is_hopeless(@attempt.game)
   } else {
@@ -74,12 +74,12 @@ pub fn Review.new(attempt: Attempt) -> Review {
 pub fn Review.run(edit self, budget: Int) -> Landing? {
   claim @attempt == old @attempt
   claim if result is some(landing) {
-    landing.is_in_time(@attempt) and every later in landing.kept + 1..=@attempt.steps.size {
+    landing.is_in_time(@attempt) and every later in landing.step_count + 1..=@attempt.steps.size {
       is_too_late(@attempt, later, landing.goal)
     }
   }
 
-  proof wins_go_through(@attempt.shift.start, @attempt.steps[..@probe], @search.start())
+  proof wins_go_through(@attempt.cone.start, @attempt.steps[..@probe], @search.start())
   match @search.run(budget) {
     :undecided => return none
     :impossible => {
@@ -88,15 +88,20 @@ pub fn Review.run(edit self, budget: Int) -> Landing? {
     }
     :plan(steps) => {
       finish = @attempt.game_after(@probe).moves + moves_in(steps)
-      if @goal == :win or finish <= @attempt.shift.par {
-        @latest = Landing { kept: @probe, mistake: @attempt.steps.get(@probe), goal: @goal, finish }
+      if @goal == :win or finish <= @attempt.cone.par {
+        @latest = Landing {
+          step_count: @probe,
+          mistake: @attempt.steps.get(@probe),
+          goal: @goal,
+          finish,
+        }
       } else {
         @too_late = @probe
       }
     }
   }
 
-  first_in_doubt = if @latest is some(landing) { landing.kept + 1 } else { 0 }
+  first_in_doubt = if @latest is some(landing) { landing.step_count + 1 } else { 0 }
   if first_in_doubt >= @too_late {
     return @latest else panic("Every cone can be won at par from its start.")
   }

@@ -1,5 +1,5 @@
 import random
-import ../cones/cone { Shift }
+import ../cones/cone { Cone }
 import ../cones/levels { levels }
 import ../rules/game { Game }
 import ../rules/notation { read_game }
@@ -13,20 +13,20 @@ fn landing_of(attempt: Attempt) -> Landing {
   }
 }
 
-fn attempt_on(level: Size, steps: Str) -> Attempt { attempt_after(Shift(:level(level - 1)), steps) }
+fn attempt_on(level: Size, steps: Str) -> Attempt { attempt_after(Cone(:level(level - 1)), steps) }
 
 test "a turn and its shave are separate steps" {
   expect landing_of(attempt_on(2, "D/ E/ B/"))
-    == Landing { kept: 3, mistake: :shave, goal: :win, finish: 4 }
+    == Landing { step_count: 3, mistake: :shave, goal: :win, finish: 4 }
 }
 
 test "a lost game goes back only as far as any win, and from there to par" {
   expect landing_of(attempt_on(11, "E/ F B/ F/"))
-    == Landing { kept: 5, mistake: :turn(5), goal: :win, finish: 10 }
+    == Landing { step_count: 5, mistake: :turn(5), goal: :win, finish: 10 }
   expect landing_of(attempt_on(11, "E/ F B/"))
-    == Landing { kept: 2, mistake: :turn(5), goal: :par, finish: 9 }
+    == Landing { step_count: 2, mistake: :turn(5), goal: :par, finish: 9 }
   expect landing_of(attempt_on(11, "E/"))
-    == Landing { kept: 2, mistake: none, goal: :par, finish: 9 }
+    == Landing { step_count: 2, mistake: none, goal: :par, finish: 9 }
 }
 
 pub fn best_finish(game: Game) -> Int? {
@@ -40,8 +40,8 @@ fn landing_by_undoing(take attempt: Attempt) -> Landing {
   goal: Goal = if best_finish(attempt.game) is none { :win } else { :par }
   var mistake: Step? = none
   loop {
-    if best_finish(attempt.game) is some(finish) and (goal == :win or finish == attempt.shift.par) {
-      return Landing { kept: attempt.steps.size, mistake, goal, finish }
+    if best_finish(attempt.game) is some(finish) and (goal == :win or finish == attempt.cone.par) {
+      return Landing { step_count: attempt.steps.size, mistake, goal, finish }
     }
 
     mistake = attempt.steps.last()
@@ -51,7 +51,7 @@ fn landing_by_undoing(take attempt: Attempt) -> Landing {
 
 // Mostly follows the best plan while there is one, and otherwise plays at random.
 fn stray_attempt(level: Size, seed: Int) -> Attempt {
-  var rng = random.new(seed), attempt = Attempt(Shift(:level(level)))
+  var rng = random.new(seed), attempt = Attempt(Cone(:level(level)))
   for _ in 0..rng.between(1, 16) {
     var step = if rng.chance(0.3) {
       Step.shave
@@ -90,8 +90,8 @@ test "a Rewind lands where asking for a hint after each Undo would" {
 // Turning to B or E cooks only bare sides, so it can go on for ever.
 test "a very long game takes only a few searches" {
   start = read_game(["m2", "-", "-", "-", "-"], "m")
-  attempt = attempt_after(Shift { ..Shift(:level(0)), start, par: 2 }, "B E ".repeat(2500))
+  attempt = attempt_after(Cone { ..Cone(:level(0)), start, par: 2 }, "B E ".repeat(2500))
   var review = Review(attempt)
   for _ in 0..14 { _ = review.run(50) }
-  expect review.run(50) == Landing { kept: 1, mistake: :turn(4), goal: :par, finish: 2 }
+  expect review.run(50) == Landing { step_count: 1, mistake: :turn(4), goal: :par, finish: 2 }
 }

@@ -15,7 +15,7 @@ pub fn Hats.has(self, choice: Choice) -> Bool { @earned.has(choice) }
 pub fn earns_hat(attempt: Attempt) -> Bool {
   claim result
     == (attempt.game.status() == :won
-      and attempt.game.moves <= attempt.shift.par
+      and attempt.game.moves <= attempt.cone.par
       and not attempt.was_last_step_helped)
 
   attempt.is_won_at_par() and not attempt.was_last_step_helped
@@ -23,9 +23,9 @@ pub fn earns_hat(attempt: Attempt) -> Bool {
 
 // A surprise never comes round again, so its hat isn't kept.
 pub fn Hats.record(edit self, attempt: Attempt) {
-  spec won = attempt.shift.choice
-  claim if earns_hat(attempt) and won is not :surprise(_) {
-    @has(won)
+  spec played = attempt.cone.choice
+  claim if earns_hat(attempt) and played is not :surprise(_) {
+    @has(played)
   } else {
     identical(self, old self)
   }
@@ -35,8 +35,8 @@ pub fn Hats.record(edit self, attempt: Attempt) {
     if (old self).has(choice) { @has(choice) }
   }
 
-  claim every choice: Choice { choice == won or @has(choice) == (old self).has(choice) }
+  claim every choice: Choice { choice == played or @has(choice) == (old self).has(choice) }
 
-  choice = attempt.shift.choice
+  choice = attempt.cone.choice
   if earns_hat(attempt) and choice is not :surprise(_) { _ = @earned.add(choice) }
 }

@@ -1,11 +1,11 @@
 import json
 import time { Date }
 import ../attempts/attempt { attempt_after }
-import ../cones/cone { Shift }
+import ../cones/cone { Cone }
 
 // Level 1's cone stands in for each choice's own.
 fn attempt_of(choice: Choice, steps: Str, is_helped: Bool) -> Attempt {
-  attempt_after(Shift { ..Shift(:level(0)), choice }, steps, is_helped: is_helped)
+  attempt_after(Cone { ..Cone(:level(0)), choice }, steps, is_helped: is_helped)
 }
 
 test "only a win at par without help earns a hat" {

@@ -8,12 +8,13 @@ import ../solver/dealer { Puzzle, deal, house_recipe }
 import ../solver/search { solve }
 import ./levels { levels }
 
+// Names a cone. It's cheap to pass about, whereas making the cone may take a deal.
 pub type Choice = level(Size) | special(Date) | surprise(seed: Int)
 pub Choice is Json
 
-pub data Shift { choice: Choice, title: Text, note: Text, start: Game, par: Int }
+pub data Cone { choice: Choice, title: Text, note: Text, start: Game, par: Int }
 
-pub fn Shift.new(choice: Choice) -> Shift {
+pub fn Cone.new(choice: Choice) -> Cone {
   claim result.choice == choice and result.start.moves == 0
 
   // The page says that par can be done, and that it can't be done in fewer. For the levels, whose
@@ -24,26 +25,26 @@ pub fn Shift.new(choice: Choice) -> Shift {
     :level(index) => {
       level = levels[index]
       start = read_game(level.sides, level.orders)
-      Shift { choice, title: "{index + 1}. {level.name}", note: level.note, start, par: level.par }
+      Cone { choice, title: "{index + 1}. {level.name}", note: level.note, start, par: level.par }
     }
     :special(day) => {
       Puzzle { game, par } = deal(house_recipe, day.day_number())
       note = "Everyone gets this cone on {day}, and there's a new one the next day."
-      Shift { choice, title: "The special for {day}", note, start: game, par }
+      Cone { choice, title: "The special for {day}", note, start: game, par }
     }
     :surprise(seed) => {
       Puzzle { game, par } = deal(house_recipe, seed)
       note = "This cone was stacked just for you, and it can be served in {par} moves."
-      Shift { choice, title: "Chef's surprise", note, start: game, par }
+      Cone { choice, title: "Chef's surprise", note, start: game, par }
     }
   }
 }
 
 fn has_right_par(index: Size) -> Bool {
-  claim if result { is_par(Shift(:level(index)).start, Shift(:level(index)).par) }
+  claim if result { is_par(Cone(:level(index)).start, Cone(:level(index)).par) }
 
-  shift = Shift(:level(index))
-  solve(shift.start, 100_000) is :plan(steps) and moves_in(steps) == shift.par
+  cone = Cone(:level(index))
+  solve(cone.start, 100_000) is :plan(steps) and moves_in(steps) == cone.par
 }
 
 // The build runs the search on each level, so the page doesn't have to.

@@ -8,27 +8,27 @@ import ./customers { Customer }
 
 test "every level can be won, and its par is the fewest moves" {
   set_time_limit(120s)
-  shift = Shift(:level(each(0..levels.size)))
-  expect solve(shift.start, 100_000) is :plan(steps) and moves_in(steps) == shift.par
+  cone = Cone(:level(each(0..levels.size)))
+  expect solve(cone.start, 100_000) is :plan(steps) and moves_in(steps) == cone.par
 }
 
 test "trying every sequence of steps wins each level in par, and in no fewer" {
   set_time_limit(120s)
-  shift = Shift(:level(each(0..levels.size)))
-  expect can_win_within(shift.start, shift.par) and not can_win_within(shift.start, shift.par - 1)
+  cone = Cone(:level(each(0..levels.size)))
+  expect can_win_within(cone.start, cone.par) and not can_win_within(cone.start, cone.par - 1)
 }
 
 test "each day has its own special" {
   friday = Date { year: 2027, month: 1, day: 8 }
   saturday = Date { year: 2027, month: 1, day: 9 }
-  expect Shift(:special(friday)).start == Shift(:special(friday)).start
-  expect Shift(:special(friday)).start != Shift(:special(saturday)).start
+  expect Cone(:special(friday)).start == Cone(:special(friday)).start
+  expect Cone(:special(friday)).start != Cone(:special(saturday)).start
 }
 
 fn special_on(day: Date) -> Text {
-  shift = Shift(:special(day))
-  sides = shift.start.spit.sides.map(write_side).join(", ")
-  "{sides}; {write_orders(shift.start.orders)}; par {shift.par}"
+  cone = Cone(:special(day))
+  sides = cone.start.spit.sides.map(write_side).join(", ")
+  "{sides}; {write_orders(cone.start.orders)}; par {cone.par}"
 }
 
 // Everyone gets the same cone on a given day, and a saved best belongs to it. So if this fails, put
@@ -69,7 +69,7 @@ expect [5, 6, 7, 8].map(moves => stars(moves, 5)) == [3, 2, 2, 1]
 
 test "every cone fits the map, and every order has a customer" {
   index = each(0..levels.size + 3)
-  game = Shift(if index < levels.size { :level(index) } else { :surprise(index) }).start
+  game = Cone(if index < levels.size { :level(index) } else { :surprise(index) }).start
   expect game.orders.size <= Customer.all.size
   for side in game.spit.sides {
     expect side.radius() <= deepest and side.rings.size == game.spit.at_knife().rings.size

@@ -1,4 +1,4 @@
-// One shift at the spit. A move is a turn, which may be followed by one shave.
+// One game at the spit. A move is a turn, which may be followed by one shave.
 import json { Json }
 import ./order { Order, Verdict, is_satisfied }
 import ./piece { Piece }

@@ -1,6 +1,6 @@
 import random
 import test_tabs { BrowserTab, TestColor, css, open_tab, wait }
-import ../cones/cone { Shift }
+import ../cones/cone { Cone }
 import ../cones/levels { levels }
 import ../draw/map { Column }
 import ../draw/paint { Box }
@@ -44,7 +44,7 @@ fn stage_on(tab: BrowserTab, canvas: Str, gauge: Box) -> Text {
 fn column_of(tab: BrowserTab, side: Size, level: Size = 0) -> Column {
   size = tab.bounding_box(css("#map"))
   map = Box { x: 0.0, y: 0.0, width: size.width, height: size.height }
-  Column(map, Shift(:level(level)).start.spit, side)
+  Column(map, Cone(:level(level)).start.spit, side)
 }
 
 fn ring_count(level: Size) -> Size { levels[level].sides[0].words().list().size }

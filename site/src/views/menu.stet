@@ -35,7 +35,7 @@ pub view Menu(on.close) {
         best = session.best_for(:level(index))
         <button
           class="plain dish"
-          aria-current={session.shift.choice == :level(index)}
+          aria-current={session.cone.choice == :level(index)}
           on.click={choose(:level(index))}
         >
           <b>"{index + 1}. {level.name}"</b>
@@ -50,7 +50,7 @@ pub view Menu(on.close) {
     <div class="specials">
       <button
         class="plain dish"
-        aria-current={session.shift.choice == session.todays_special}
+        aria-current={session.cone.choice == session.todays_special}
         on.click={choose(session.todays_special)}
       >
         <b>"Today's special"</b>
@@ -70,7 +70,7 @@ pub view Menu(on.close) {
       if @surprise is some(surprise) {
         <button
           class="plain dish back"
-          aria-current={session.shift.choice == surprise}
+          aria-current={session.cone.choice == surprise}
           on.click={choose(surprise)}
         >
           <b>"Back to the surprise"</b>

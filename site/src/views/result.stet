@@ -29,7 +29,7 @@ pub view Result() {
     not is_early() and not (click.click_count > 0 and @was_pointer_early)
   }
 
-  (moves, par) = (session.game.moves, session.shift.par)
+  (moves, par) = (session.game.moves, session.cone.par)
   has_hat = earns_hat(session.attempt)
 
   // An early click doesn't move the focus either, or the next Enter would press the wrong button.
@@ -71,7 +71,7 @@ pub view Result() {
         <button on.click={if is_meant(event) { session.start_over() }}>
           "Play again"
         </button>
-        if session.shift.choice.next_level() is some(next) {
+        if session.cone.choice.next_level() is some(next) {
           <button
             class="primary"
             autofocus={@is_fresh}
