@@ -1,7 +1,7 @@
 // Shave the Spit: a puzzle about turning and shaving a kebab cone.
 import icons { Icon }
 import widgets/shortcuts
-import ./hints
+import ./chef
 import ./keys { Action, commands }
 import ./session
 import ./shelf
@@ -10,7 +10,7 @@ import ./awards/hats { Hats }
 import ./awards/scores { Scores }
 import ./views/board { Board }
 import ./views/controls { Controls }
-import ./views/help { Help }
+import ./views/how_to_play { HowToPlay }
 import ./views/line { Line }
 import ./views/menu { Menu }
 import ./views/result { Result }
@@ -28,10 +28,10 @@ claim never uses Hats.record except [session.play]
 claim never uses Storage.set except [session.record_win, sound.toggle, shelf.store]
 
 // No help is given without marking the game first.
-claim before hints.think() { session.accept_help called }
-claim before hints.look_back() { session.accept_help called }
+claim before chef.think() { session.accept_help called }
+claim before chef.look_back() { session.accept_help called }
 
-type Popup = menu | help
+type Popup = menu | how_to_play
 
 var popup: Popup? = none
 var listener = shortcuts.Listener()
@@ -47,11 +47,11 @@ fn run(action: Action) {
     :pick(side) => session.play(session.step_for(side))
     :shave => session.play(:shave)
     :undo => session.take_back()
-    :rewind => hints.rewind()
+    :rewind => chef.rewind()
     :start_over => session.start_over()
-    :hint => hints.ask()
+    :hint => chef.hint()
     :menu => @popup = :menu
-    :help => @popup = :help
+    :how_to_play => @popup = :how_to_play
   }
 }
 
@@ -67,7 +67,7 @@ view Page() {
       >
         <Icon name={if sound.is_on { icons.volume_2 } else { icons.volume_x }}/>
       </button>
-      <button class="ghost" aria-label="How to play" on.click={@popup = :help}>
+      <button class="ghost" aria-label="How to play" on.click={@popup = :how_to_play}>
         <Icon name={icons.book_open}/><span class="wide-only">"How to play"</span>
       </button>
       <button on.click={@popup = :menu}><Icon name={icons.utensils}/>"Menu"</button>
@@ -97,6 +97,6 @@ view Page() {
       </section>
     </main>
     if @popup == :menu { <Menu on.close={@popup = none}/> }
-    if @popup == :help { <Help on.close={@popup = none}/> }
+    if @popup == :how_to_play { <HowToPlay on.close={@popup = none}/> }
   </div>
 }

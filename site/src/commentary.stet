@@ -1,12 +1,12 @@
 // The line under the map, which says what has just happened and where things stand.
 import ./words { letter, list_of }
+import ./attempts/advice { Advice }
 import ./attempts/rewind { Landing }
 import ./cones/customers { Customer }
 import ./rules/game { Game, Step }
 import ./rules/order { Verdict }
 import ./rules/winning { is_hopeless, moves_in }
 import ./solver/estimate { Survey }
-import ./solver/search { Answer }
 
 // `last_cut` is what became of the last step's cut, if that step was a shave.
 pub fn commentary(game: Game, last_cut: Verdict?) -> Text {
@@ -73,29 +73,28 @@ pub fn why_no_shave(game: Game) -> Text {
   }
 }
 
-// The words of a hint. The search is still running while `answer` is none or undecided.
-pub fn advice(game: Game, answer: Answer?) -> Text {
-  found = answer else return "The chef is thinking…"
-  match found {
+// Once a Rewind has landed, `game` is where it landed.
+pub fn advice_in_words(game: Game, given: Advice) -> Text {
+  match given {
+    :thinking => "The chef is thinking…"
+    :still_looking => "The chef hasn't found a way yet, and there may be none. Still looking…"
     :plan(steps) => "{instruction(game, steps[0])} {best_finish(game.moves + moves_in(steps))}"
-    :impossible => "There's no way to finish from here. Rewind to the mistake."
-    :undecided => "The chef hasn't found a way yet, and there may be none. Still looking…"
+    :no_way => "There's no way to finish from here. Rewind to the mistake."
+    :looking_back => "The chef is looking back for the mistake…"
+    :rewound(landing) => hindsight(game, landing)
   }
 }
 
-// The words of a Rewind, which is still searching while `landing` is none. After that, `game` is
-// where it landed.
-pub fn hindsight(game: Game, landing: Landing?) -> Text {
-  found = landing else return "The chef is looking back for the mistake…"
-  step = found.mistake else return "You're on course for par."
+fn hindsight(game: Game, landing: Landing) -> Text {
+  step = landing.mistake else return "You're on course for par."
   deed = if step is :turn(side) {
     "Turning to {letter(side)}"
   } else {
     "Shaving {letter(game.spit.facing)}"
   }
 
-  harm = if found.goal == :win { "lost the game" } else { "cost you par" }
-  "{deed} {harm}. {best_finish(found.finish)}"
+  harm = if landing.goal == :win { "lost the game" } else { "cost you par" }
+  "{deed} {harm}. {best_finish(landing.finish)}"
 }
 
 fn best_finish(moves: Int) -> Text {

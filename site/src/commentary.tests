@@ -25,7 +25,8 @@ test "a shave that's refused has a reason" {
 
 fn advice_after(sides: [Str], steps: Str) -> Text {
   game = after(sides, steps)
-  advice(game, solve(game, 1000))
+  :plan(plan) = solve(game, 1000) else panic("It can be won.")
+  advice_in_words(game, :plan(plan))
 }
 
 test "a hint says not to shave a cut that needs more time at the grill" {

@@ -1,8 +1,8 @@
-// The keyboard's commands. One list feeds both the keys and the help sheet.
+// The keyboard's commands. One list feeds both the keys and their sheet in How to play.
 import widgets/shortcuts { Command }
 import ./words { letter }
 
-pub type Action = pick(Size) | shave | undo | rewind | start_over | hint | menu | help
+pub type Action = pick(Size) | shave | undo | rewind | start_over | hint | menu | how_to_play
 
 pub fn general_commands() -> List<Command<Action>> {
   [
@@ -12,7 +12,7 @@ pub fn general_commands() -> List<Command<Action>> {
     Command { id: :start_over, label: "Start over", keys: "r" },
     Command { id: :hint, label: "Hint", keys: "h" },
     Command { id: :menu, label: "Menu", keys: "m" },
-    Command { id: :help, label: "How to play", keys: "?" },
+    Command { id: :how_to_play, label: "How to play", keys: "?" },
   ]
 }
 

@@ -2,7 +2,7 @@
 import storage
 import tab
 import time
-import ./hints
+import ./chef
 import ./shelf
 import ./sound
 import ./attempts/attempt { Attempt }
@@ -112,7 +112,7 @@ pub fn begin(choice: Choice) {
   if choice == @cone.choice and @game.status() != :won and not is_behind { return }
 
   // Another tab's game may stand at the very position that a hint or Rewind is about.
-  hints.forget()
+  chef.forget()
   @attempt = attempt_at(choice)
   @happening = :arrival
   shelf.tidy(@todays_special)

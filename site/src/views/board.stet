@@ -1,9 +1,9 @@
 // The unrolled map, with a button laid over each side.
 import browser
 import icons { Icon }
+import ../chef
 import ../draw/map { draw_map }
 import ../draw/paint { begin_frame }
-import ../hints
 import ../session
 import ../words { describe_column, letter, sides_at_risk, turn_outcome }
 import ./timing { cue_at }
@@ -34,7 +34,7 @@ view SideButton(side: Size) {
   // A button that's truly disabled would lose the keyboard's focus after each shave.
   <button
     class="plain column"
-    class.suggested={hints.suggested_side == side}
+    class.suggested={chef.suggested_side == side}
     aria-label={if step == :shave { "Shave {letter(side)}" } else { "Turn to {letter(side)}" }}
     aria-description={describe_column(session.game, side)}
     aria-disabled={not is_allowed}

@@ -1,7 +1,7 @@
 // What's under the map: the commentary, the buttons, and the key to the gauges.
 import icons { Icon }
-import ../commentary { advice, commentary, hindsight, is_lost, why_no_shave }
-import ../hints
+import ../chef
+import ../commentary { advice_in_words, commentary, is_lost, why_no_shave }
 import ../rules/piece { Stage }
 import ../session
 import ./swatch { Gauge }
@@ -13,13 +13,8 @@ pub view Controls() {
     <p role="status" class.lost={@has_lost} class.ready={session.game.verdict() == :accepted}>
       <span>
         if session.was_shave_refused { <b>"{why_no_shave(session.game)} "</b> }
-        if hints.hint is some(hint) {
-          <span class="advice">
-            match hint.advice {
-              :next_step(answer) => "{advice(hint.game, answer)}"
-              :rewind(landing) => "{hindsight(hint.game, landing)}"
-            }
-          </span>
+        if chef.remark is some(remark) {
+          <span class="advice">{advice_in_words(remark.game, remark.advice)}</span>
         } else {
           {
             commentary(
@@ -31,13 +26,13 @@ pub view Controls() {
       </span>
     </p>
     <div class="buttons">
-      <button disabled={session.game.status() != :cooking} on.click={hints.ask()}>
+      <button disabled={session.game.status() != :cooking} on.click={chef.hint()}>
         <Icon name={icons.lightbulb}/>"Hint"
       </button>
       <button disabled={not session.can_undo} on.click={session.take_back()}>
         <Icon name={icons.undo_2}/>"Undo"
       </button>
-      <button class.primary={@has_lost} disabled={not session.can_rewind} on.click={hints.rewind()}>
+      <button class.primary={@has_lost} disabled={not session.can_rewind} on.click={chef.rewind()}>
         <Icon name={icons.rewind}/>"Rewind"
       </button>
       <button disabled={session.game.moves == 0} on.click={session.start_over()}>

@@ -1,7 +1,7 @@
 // The card that covers the map after a win.
 import ../awards/hats { earns_hat }
+import ../chef
 import ../cones/cone { stars }
-import ../hints
 import ../session
 import ./rating { Hat, Stars }
 
@@ -64,7 +64,7 @@ pub view Result() {
       </p>
       <div class="row">
         if session.can_rewind {
-          <button on.click={if is_meant(event) { hints.rewind() }}>
+          <button on.click={if is_meant(event) { chef.rewind() }}>
             "Rewind"
           </button>
         }

@@ -1,10 +1,12 @@
 // The chef's help: a hint at the best next step, or a Rewind to the mistake. Each searches a little
 // at a time so that the page keeps moving, and each replaces the other.
 import ./session
-import ./attempts/rewind { Landing, Review }
+import ./attempts/advice { Advice }
+import ./attempts/rewind { Review }
 import ./awards/scores { Scores }
 import ./rules/game { Game }
-import ./solver/search { Answer, Search }
+import ./rules/winning { is_hopeless, is_shortest_win }
+import ./solver/search { Search }
 
 const positions_per_pause = 50
 
@@ -14,43 +16,41 @@ const usual_pauses = 30
 // Many Rewinds need almost no search, and would otherwise be over before they could be called off.
 const rewind_delay = 200ms
 
-// Each holds none when its search begins. A next step is undecided once that has run for longer
-// than usual.
-pub type Advice = next_step(Answer?) | rewind(Landing?)
+// The chef's advice, and the position that it's about.
+pub type Remark { pub readonly game: Game, pub readonly advice: Advice }
+  claim if @advice is :plan(steps) { is_shortest_win(@game, steps) }
+  claim if @advice == :no_way { is_hopeless(@game) }
 
-pub type Hint { pub readonly game: Game, pub readonly advice: Advice }
-  claim if @advice is :next_step(some(answer)) { answer.is_true_of(@game) }
+pub var remark: Remark? = none
 
-pub var hint: Hint? = none
-
-// No hint outlives the position that it's about, so none is there to come back.
-tested claim if @hint is some(held) { held.game == session.game }
+// No remark outlives the position that it's about, so none is there to come back.
+tested claim if @remark is some(held) { held.game == session.game }
 
 // Nor does one show in a game that could still earn a hat.
-tested claim if @hint is not none { session.is_helped }
+tested claim if @remark is not none { session.is_helped }
 
 task forget_when_the_game_changes {
   restart on session.game
 
   // A Rewind changes the game too, but its words are about where it landed.
-  if @hint is some(held) and held.game == session.game { return }
+  if @remark is some(held) and held.game == session.game { return }
   forget()
 }
 
 pub fn forget() {
   consult.stop()
-  @hint = none
+  @remark = none
 }
 
-pub live suggested_side: Size? = if @hint is some(hint) { hint.side() } else { none }
+pub live suggested_side: Size? = if @remark is some(remark) { remark.side() } else { none }
 
 // The side to pick next, whether that turns to it or shaves it.
-fn Hint.side(self) -> Size? {
-  :next_step(some(:plan(steps))) = @advice else return none
+fn Remark.side(self) -> Size? {
+  :plan(steps) = @advice else return none
   if steps[0] is :turn(side) { side } else { @game.spit.facing }
 }
 
-pub fn ask() {
+pub fn hint() {
   if session.game.status() == :cooking { consult(:hint) }
 }
 
@@ -72,42 +72,40 @@ action consult(request: Request) {
 
 fn think() {
   // The chef never gives up: a hint that's left showing has a plan, or says that there's none.
-  claim if succeeds and @hint is some(last) {
-    last.advice is :next_step(some(:plan(_) | :impossible))
-  }
+  claim if succeeds and @remark is some(last) { last.advice is :plan(_) | :no_way }
 
   game = session.game
-  @hint = Hint { game, advice: :next_step(none) }
+  @remark = Remark { game, advice: :thinking }
   var search = Search(game), pauses = 0
   loop {
     answer = search.run(positions_per_pause)
     if answer != :undecided {
-      @hint = Hint { game, advice: :next_step(answer) }
+      @remark = Remark { game, advice: if answer is :plan(steps) { :plan(steps) } else { :no_way } }
       return
     }
 
     pauses += 1
-    if pauses == usual_pauses { @hint = Hint { game, advice: :next_step(answer) } }
+    if pauses == usual_pauses { @remark = Remark { game, advice: :still_looking } }
     await sleep(4ms)
   }
 }
 
 fn look_back() {
   // Nor does a Rewind give up.
-  claim if succeeds and @hint is some(last) { last.advice is :rewind(some(_)) }
+  claim if succeeds and @remark is some(last) { last.advice is :rewound(_) }
   claim before session.go_back_to(step_count) {
     any Review.run(_, _) returned some(found) { found.step_count == step_count }
   }
 
   claim never uses Scores.record
 
-  @hint = Hint { game: session.game, advice: :rewind(none) }
+  @remark = Remark { game: session.game, advice: :looking_back }
   var review = Review(session.attempt)
   await sleep(rewind_delay)
   loop {
     if review.run(positions_per_pause) is some(landing) {
       if landing.mistake is not none { session.go_back_to(landing.step_count) }
-      @hint = Hint { game: session.game, advice: :rewind(landing) }
+      @remark = Remark { game: session.game, advice: :rewound(landing) }
       return
     }
 

@@ -6,7 +6,7 @@ import ../rules/piece { Piece, Stage }
 import ./rating { Hat }
 import ./swatch { Gauge, Swatch }
 
-pub view Help(on.close) {
+pub view HowToPlay(on.close) {
   <dialog.Dialog class="help" aria-label="How to play" on.close={on.close()}>
     <header>
       <h2>"How to play"</h2>
