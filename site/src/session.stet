@@ -29,7 +29,7 @@ pub live title = if @cone.choice == @todays_special { "Today's special" } else {
 pub live game = @attempt.game
 pub live can_undo = @attempt.can_undo()
 pub live can_rewind = @attempt.can_rewind()
-pub live is_helped = @attempt.is_helped
+pub live is_helped = @attempt.is_helped()
 
 // The last step, for the drawings to act out.
 pub var happening = Happening.arrival
@@ -100,7 +100,7 @@ pub fn go_back_to(step_count: Size) {
 }
 
 pub fn accept_help() {
-  claim @attempt.is_helped
+  claim @attempt.is_helped()
 
   @attempt.accept_help()
   @was_shave_refused = false

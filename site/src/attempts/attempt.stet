@@ -1,37 +1,29 @@
 // One try at a cone: its game, and the steps that led there, which Undo takes back.
-import ../awards/hats { earns_hat }
 import ../cones/cone { Cone }
 import ../rules/game { Game, Step, replayed }
+import ./help { Help, help_after }
 
-// A game as it was before a Start over or a Rewind.
-pub data Abandoned { steps: List<Step>, is_helped: Bool }
-
-// `abandoned` is held for as long as Undo can bring it back. `was_last_step_helped` is whether
-// help came before the latest step that was played, since a win can come back after a later hint.
+// `abandoned` has the steps from before a Start over or a Rewind, for as long as Undo can bring
+// them back.
 pub type Attempt {
   pub readonly cone: Cone,
   pub readonly steps: List<Step>,
   pub readonly game: Game,
-  pub readonly abandoned: Abandoned?,
-  pub readonly is_helped: Bool,
-  pub readonly was_last_step_helped: Bool,
+  pub readonly abandoned: List<Step>?,
+  pub readonly help: Help,
 }
   // The game is always one that the rules reach from this cone's start.
   claim replayed(@cone.start, @steps) == @game
-  claim if @abandoned is some(left) { replayed(@cone.start, left.steps) is not none }
+  claim if @abandoned is some(left) { replayed(@cone.start, left) is not none }
+
+  // Help is only ever set aside between a Start over and the next step.
+  claim if @help is :set_aside(_) { @steps.is_empty() and @abandoned is not none }
 
 pub fn Attempt.new(take cone: Cone) -> Attempt {
   claim result.cone == cone and result.steps.is_empty() and not result.can_undo()
-  claim not result.is_helped
+  claim result.help == :unhelped
 
-  Attempt {
-    game: cone.start,
-    cone,
-    steps: [],
-    abandoned: none,
-    is_helped: false,
-    was_last_step_helped: false,
-  }
+  Attempt { game: cone.start, cone, steps: [], abandoned: none, help: :unhelped }
 }
 
 // The attempt that has taken these steps, or none if one of them isn't allowed.
@@ -41,15 +33,14 @@ pub fn Attempt.after(cone: Cone, steps: [Step], is_helped: Bool) -> Attempt? {
     attempt.cone == cone and attempt.steps == steps and attempt.abandoned is none
   }
 
-  claim if result is some(attempt) { attempt.is_helped == is_helped }
+  claim if result is some(attempt) { attempt.is_helped() == is_helped }
 
   Attempt {
     cone,
     steps,
     game: try cone.start.after(steps),
     abandoned: none,
-    is_helped,
-    was_last_step_helped: is_helped,
+    help: if is_helped { :helped(:before_last_step) } else { :unhelped },
   }
 }
 
@@ -61,17 +52,20 @@ pub fn Attempt.game_after(self, count: Size) -> Game {
   @cone.start.after(@steps[..count]) else panic("These steps have been played before.")
 }
 
-pub fn Attempt.accept_help(edit self) {
-  claim identical(self, Attempt { ..old self, is_helped: true })
+pub fn Attempt.is_helped(self) -> Bool { @help is :helped(_) }
 
-  @is_helped = true
+pub fn Attempt.accept_help(edit self) {
+  claim @is_helped() and identical(self, Attempt { ..old self, help: @help })
+  claim @help.came_before_last_step() == (old @help).came_before_last_step()
+
+  @help = help_after(@help, :asked)
 }
 
 // Returns false, and changes nothing, if the step isn't allowed.
 pub fn Attempt.play(edit self, step: Step) -> Bool {
   claim result == (old @game).allows(step) and @cone == old @cone
-  claim @is_helped == old @is_helped
-  claim if result { @was_last_step_helped == @is_helped }
+  claim @is_helped() == (old self).is_helped()
+  claim if result { @help.came_before_last_step() == @is_helped() }
   claim if result {
     (old @game).played(step) == @game and @steps == old @steps + [step] and @abandoned is none
   } else {
@@ -82,7 +76,7 @@ pub fn Attempt.play(edit self, step: Step) -> Bool {
   if not @game.play(step) { return false }
   @steps.push(step)
   @abandoned = none
-  @was_last_step_helped = @is_helped
+  @help = help_after(@help, :step)
   true
 }
 
@@ -92,15 +86,15 @@ pub fn Attempt.can_undo(self) -> Bool { not @steps.is_empty() or @abandoned is n
 pub fn Attempt.undo(edit self) -> Bool {
   claim result == (old self).can_undo() and @cone == old @cone and @abandoned is none
   claim if (old @abandoned) is some(left) {
-    @steps == left.steps and @is_helped == (old @is_helped or left.is_helped)
+    @steps == left and @is_helped() == (old @help != :unhelped)
   } else if result {
-    @steps == (old @steps)[..old @steps.size - 1] and @is_helped == old @is_helped
+    @steps == (old @steps)[..old @steps.size - 1] and @is_helped() == (old self).is_helped()
   } else {
     identical(self, old self)
   }
 
   if not @can_undo() { return false }
-  steps = if @abandoned is some(left) { left.steps[..] } else { @steps[..@steps.size - 1] }
+  steps = if @abandoned is some(left) { left[..] } else { @steps[..@steps.size - 1] }
   if @steps.last() is some(last) {
     proof one_more_step(@cone.start, steps, last)
   }
@@ -109,7 +103,8 @@ pub fn Attempt.undo(edit self) -> Bool {
   prove replayed(@cone.start, steps) is not none
   @game = @cone.start.after(steps) else panic("These steps have been played before.")
   @steps = steps
-  if @abandoned.take() is some(left) and left.is_helped { @is_helped = true }
+  @abandoned = none
+  @help = help_after(@help, :undo)
   true
 }
 
@@ -118,31 +113,38 @@ pub fn Attempt.start_over(edit self) -> Bool {
   claim result == not (old @steps).is_empty() and @cone == old @cone and @steps.is_empty()
   claim if not result { identical(self, old self) }
   claim if result {
-    @abandoned == Abandoned { steps: old @steps, is_helped: old @is_helped }
+    @abandoned == old @steps and (@help != :unhelped) == (old self).is_helped()
   }
 
   // Only starting afresh after a win clears the help.
-  claim @is_helped == (old @is_helped and not (result and (old @game).status() == :won))
+  claim @is_helped() == ((old self).is_helped() and not (result and (old @game).status() == :won))
 
   if @steps.is_empty() { return false }
   was_won = @game.status() == :won
   @go_back_to(0)
-  if was_won { @is_helped = false }
+  if was_won { @help = help_after(@help, :start_over_after_win) }
   true
 }
 
 pub fn Attempt.is_won_at_par(self) -> Bool { @game.status() == :won and @game.moves <= @cone.par }
+
+pub fn Attempt.earns_hat(self) -> Bool {
+  claim result
+    == (@game.status() == :won and @game.moves <= @cone.par and not @help.came_before_last_step())
+
+  @help.earns_hat(@is_won_at_par())
+}
 
 pub fn Attempt.can_rewind(self) -> Bool { not @steps.is_empty() and not @is_won_at_par() }
 
 // Takes back all but the first `step_count` steps.
 pub fn Attempt.go_back_to(edit self, step_count: Size) {
   require step_count < @steps.size
-  claim @steps == (old @steps)[..step_count] and @cone == old @cone and @is_helped == old @is_helped
-  claim @abandoned == Abandoned { steps: old @steps, is_helped: old @is_helped }
+  claim @steps == (old @steps)[..step_count] and @cone == old @cone and @help == old @help
+  claim @abandoned == old @steps
 
   game = @game_after(step_count)
-  @abandoned = Abandoned { steps: @steps, is_helped: @is_helped }
+  @abandoned = @steps
   @steps.truncate(step_count)
   @game = game
 }
@@ -154,8 +156,8 @@ type Exit = start_over | rewind(step_count: Size)
 fn left_and_undone(attempt: Attempt, exit: Exit, has_hint_between: Bool) -> Attempt {
   require attempt.steps.size > if exit is :rewind(step_count) { step_count } else { 0 }
   claim result.cone == attempt.cone and result.steps == attempt.steps
-  claim result.game == attempt.game and earns_hat(result) == earns_hat(attempt)
-  claim result.is_helped == (attempt.is_helped or has_hint_between)
+  claim result.game == attempt.game and result.earns_hat() == attempt.earns_hat()
+  claim result.is_helped() == (attempt.is_helped() or has_hint_between)
 
   var later = attempt
   match exit {

@@ -28,7 +28,7 @@ pub fn KeptGame.new(attempt: Attempt) -> KeptGame {
     back = resume(attempt.cone, result)
     back.game == attempt.game
       and back.steps == attempt.steps
-      and back.is_helped == attempt.is_helped
+      and back.is_helped() == attempt.is_helped()
   }
 
   Cone { choice, start, .. } = attempt.cone
@@ -37,7 +37,7 @@ pub fn KeptGame.new(attempt: Attempt) -> KeptGame {
     sides: start.spit.sides,
     orders: start.orders,
     steps: attempt.steps,
-    is_helped: attempt.is_helped,
+    is_helped: attempt.is_helped(),
   }
 }
 
@@ -64,7 +64,7 @@ fn KeptGame.is_unfinished_on(self, cone: Cone) -> Bool {
 
 // A tab saves each of its own changes, so a kept game that differs is another tab's, and is later.
 pub fn KeptGame.is_later_than(self, attempt: Attempt) -> Bool {
-  @is_unfinished_on(attempt.cone) and (@steps != attempt.steps or @is_helped != attempt.is_helped)
+  @is_unfinished_on(attempt.cone) and (@steps != attempt.steps or @is_helped != attempt.is_helped())
 }
 
 // Chooses between the game that all tabs share and this tab's own copy.
@@ -88,10 +88,10 @@ pub fn after_help(attempt: Attempt, kept: KeptGame?) -> KeptGame {
 
   // Help costs an unfinished game none of its steps, and is never shaken off by coming back.
   claim if kept is some(found) and found.is_unfinished_on(attempt.cone) {
-    after.steps == before.steps and after.is_helped
+    after.steps == before.steps and after.is_helped()
   }
 
-  claim if attempt.game.status() != :won { after.is_helped }
+  claim if attempt.game.status() != :won { after.is_helped() }
 
   if kept is some(found) and found.is_unfinished_on(attempt.cone) {
     return KeptGame { ..found, is_helped: true }
@@ -108,9 +108,9 @@ pub fn resume(cone: Cone, kept: KeptGame?) -> Attempt {
       and found.is_of(cone)
       and replayed(cone.start, found.steps) is some(game)
       and game.status() != :won {
-    result.steps == found.steps and result.is_helped == found.is_helped
+    result.steps == found.steps and result.is_helped() == found.is_helped
   } else {
-    result.steps.is_empty() and not result.is_helped
+    result.steps.is_empty() and not result.is_helped()
   }
 
   if kept is some(found)

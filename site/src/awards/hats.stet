@@ -11,20 +11,10 @@ pub fn Hats.new() -> Hats { Hats { earned: Set() } }
 
 pub fn Hats.has(self, choice: Choice) -> Bool { @earned.has(choice) }
 
-// Help that comes after the winning step doesn't count against it.
-pub fn earns_hat(attempt: Attempt) -> Bool {
-  claim result
-    == (attempt.game.status() == :won
-      and attempt.game.moves <= attempt.cone.par
-      and not attempt.was_last_step_helped)
-
-  attempt.is_won_at_par() and not attempt.was_last_step_helped
-}
-
 // A surprise never comes round again, so its hat isn't kept.
 pub fn Hats.record(edit self, attempt: Attempt) {
   spec played = attempt.cone.choice
-  claim if earns_hat(attempt) and played is not :surprise(_) {
+  claim if attempt.earns_hat() and played is not :surprise(_) {
     @has(played)
   } else {
     identical(self, old self)
@@ -38,5 +28,5 @@ pub fn Hats.record(edit self, attempt: Attempt) {
   claim every choice: Choice { choice == played or @has(choice) == (old self).has(choice) }
 
   choice = attempt.cone.choice
-  if earns_hat(attempt) and choice is not :surprise(_) { _ = @earned.add(choice) }
+  if attempt.earns_hat() and choice is not :surprise(_) { _ = @earned.add(choice) }
 }

@@ -1,5 +1,4 @@
 // The card that covers the map after a win.
-import ../awards/hats { earns_hat }
 import ../chef
 import ../cones/cone { stars }
 import ../session
@@ -30,7 +29,7 @@ pub view Result() {
   }
 
   (moves, par) = (session.game.moves, session.cone.par)
-  has_hat = earns_hat(session.attempt)
+  has_hat = session.attempt.earns_hat()
 
   // An early click doesn't move the focus either, or the next Enter would press the wrong button.
   <div
