@@ -10,7 +10,7 @@ import ./attempt { Attempt }
 
 // `sides` and `orders` are as they were at the start. With them, the steps can be checked without
 // the wait for a deal, and are never played on a cone that a later release has changed.
-// A stand-in was saved by help on a cone that had no saved game, so some tab may hold a later one.
+// copies.stet explains `is_stand_in`.
 pub data KeptGame {
   choice: Choice,
   sides: Sides,
@@ -55,49 +55,23 @@ fn KeptGame.is_of(self, cone: Cone) -> Bool {
   @choice == cone.choice and @sides == cone.start.spit.sides and @orders == cone.start.orders
 }
 
-fn KeptGame.is_unfinished_on(self, cone: Cone) -> Bool {
+// It's none unless this is an unfinished game that the rules reach on this very cone.
+fn KeptGame.resumed_on(self, cone: Cone) -> Attempt? {
+  if not @is_of(cone) { return none }
+  attempt = try Attempt.after(cone, @steps, @is_helped)
+  if attempt.game.status() == :won { none } else { attempt }
+}
+
+pub fn KeptGame.is_unfinished_on(self, cone: Cone) -> Bool {
   claim result
     == (@is_of(cone) and replayed(cone.start, @steps) is some(game) and game.status() != :won)
 
-  @is_of(cone) and cone.start.after(@steps) is some(game) and game.status() != :won
+  @resumed_on(cone) is not none
 }
 
 // A tab saves each of its own changes, so a kept game that differs is another tab's, and is later.
 pub fn KeptGame.is_later_than(self, attempt: Attempt) -> Bool {
   @is_unfinished_on(attempt.cone) and (@steps != attempt.steps or @is_helped != attempt.is_helped())
-}
-
-// Chooses between the game that all tabs share and this tab's own copy.
-pub fn latest_of(shared: KeptGame, own: KeptGame?) -> KeptGame {
-  claim if not shared.is_stand_in { result == shared }
-  claim if shared.is_stand_in and own is some(mine) and not mine.is_won() {
-    result.steps == mine.steps and result.is_helped
-  }
-
-  if shared.is_stand_in and own is some(mine) and not mine.is_won() {
-    return KeptGame { ..mine, is_helped: true }
-  }
-
-  shared
-}
-
-// What's kept of a cone once help has been asked for on it.
-pub fn after_help(attempt: Attempt, kept: KeptGame?) -> KeptGame {
-  spec before = resume(attempt.cone, kept)
-  spec after = resume(attempt.cone, result)
-
-  // Help costs an unfinished game none of its steps, and is never shaken off by coming back.
-  claim if kept is some(found) and found.is_unfinished_on(attempt.cone) {
-    after.steps == before.steps and after.is_helped()
-  }
-
-  claim if attempt.game.status() != :won { after.is_helped() }
-
-  if kept is some(found) and found.is_unfinished_on(attempt.cone) {
-    return KeptGame { ..found, is_helped: true }
-  }
-
-  KeptGame { ..KeptGame(attempt), is_helped: true }
 }
 
 // Goes on with the kept game, if it's an unfinished one on this cone, and otherwise starts afresh.
@@ -113,12 +87,6 @@ pub fn resume(cone: Cone, kept: KeptGame?) -> Attempt {
     result.steps.is_empty() and not result.is_helped()
   }
 
-  if kept is some(found)
-      and found.is_of(cone)
-      and Attempt.after(cone, found.steps, found.is_helped) is some(attempt)
-      and attempt.game.status() != :won {
-    return attempt
-  }
-
-  Attempt(cone)
+  found = kept else return Attempt(cone)
+  found.resumed_on(cone) else Attempt(cone)
 }

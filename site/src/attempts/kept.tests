@@ -1,7 +1,7 @@
 import json
 import ../rules/notation { read_game, read_steps }
 
-fn kept_on_level_one(steps: Str) -> KeptGame {
+pub fn kept_on_level_one(steps: Str) -> KeptGame {
   KeptGame { ..KeptGame(Attempt(Cone(:level(0)))), steps: read_steps(steps) }
 }
 
