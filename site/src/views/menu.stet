@@ -6,13 +6,24 @@ import ../session
 import ../shelf
 import ./rating { Hat, Stars }
 
+// How many moves in each kept game is. The surprise is there only while it's unfinished.
+data Marks { levels: List<Int>, special: Int, surprise: (Choice, Int)? }
+
+fn read_marks() -> Marks {
+  Marks {
+    levels: List.filled_by(levels.size, index => shelf.moves_in(:level(index))),
+    special: shelf.moves_in(session.todays_special),
+    surprise: shelf.unfinished_surprise().map(choice => (choice, shelf.moves_in(choice))),
+  }
+}
+
 pub view Menu(on.close) {
-  var surprise = shelf.unfinished_surprise()
+  var marks = read_marks()
 
   task follow_the_shelf {
-    restart on shelf.revision
+    restart on shelf.revision, session.todays_special
 
-    @surprise = shelf.unfinished_surprise()
+    @marks = read_marks()
   }
 
   fn deal_surprise() {
@@ -43,7 +54,7 @@ pub view Menu(on.close) {
             "Par {level.par}" if best is some(moves) { ", best {moves}" }
           </small>
           <Rating choice={:level(index)} count={best.map(moves => stars(moves, level.par)) else 0}/>
-          <Progress key={index} choice={:level(index)}/>
+          <Progress moves={@marks.levels[index]}/>
         </button>
       }
     </div>
@@ -61,20 +72,20 @@ pub view Menu(on.close) {
           <small>"One cone a day, the same for everyone"</small>
           if session.has_hat(session.todays_special) { <Hat/> }
         }
-        <Progress key={session.todays_special} choice={session.todays_special}/>
+        <Progress moves={@marks.special}/>
       </button>
       <button class="plain dish" on.click={deal_surprise()}>
         <b>"Chef's surprise"</b>
         <small>"A new cone every time"</small>
       </button>
-      if @surprise is some(surprise) {
+      if @marks.surprise is some((surprise, moves)) {
         <button
           class="plain dish back"
           aria-current={session.cone.choice == surprise}
           on.click={choose(surprise)}
         >
           <b>"Back to the surprise"</b>
-          <Progress key={surprise} choice={surprise}/>
+          <Progress moves={moves}/>
         </button>
       }
     </div>
@@ -88,16 +99,8 @@ view Rating(choice: Choice, count: Int) {
   </span>
 }
 
-view Progress(choice: Choice) {
-  var moves = shelf.moves_in(choice)
-
-  task follow_the_shelf {
-    restart on shelf.revision
-
-    @moves = shelf.moves_in(choice)
-  }
-
-  if @moves > 0 {
-    <span class="progress">"{@moves.with_noun("move", "moves")} in"</span>
+view Progress(moves: Int) {
+  if moves > 0 {
+    <span class="progress">"{moves.with_noun("move", "moves")} in"</span>
   }
 }
