@@ -3,6 +3,7 @@ import icons { Icon }
 import widgets/shortcuts
 import ./chef
 import ./keys { Action, commands }
+import ./records
 import ./session
 import ./shelf
 import ./sound { Speaker, WebAudio }
@@ -25,7 +26,7 @@ claim never uses Scores.record except [session.play]
 claim never uses Hats.record except [session.play]
 
 // So the scores and hats aren't written in some other way. `shelf.store` keeps to keys of its own.
-claim never uses Storage.set except [session.record_win, sound.toggle, shelf.store]
+claim never uses Storage.set except [records.record_win, sound.toggle, shelf.store]
 
 // No help is given without marking the game first.
 claim before chef.think() { session.accept_help called }

@@ -1,11 +1,9 @@
-// Today's special, and the change of day at the player's midnight.
 import test_tabs { css, open_blank_tab, wait }
 import time { Date }
 import ./helpers {
   card, choose, expect_shown, has_hat_on_card, hats_in_menu, leave_for, marks, moves_and_par,
   moves_made, open_game, orders, play, reload, title,
 }
-import ./cones/cone { Cone }
 
 with test_tabs
 

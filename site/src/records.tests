@@ -1,4 +1,3 @@
-// The best scores that the browser saves, as the menu shows them.
 import test_tabs { css, open_blank_tab }
 import ./helpers {
   choose, click_on_card, leave_for, open_game, pars_and_bests, play, rating, title,

@@ -1,31 +1,30 @@
-// The cone that's being played. Every change to its game goes through the rules.
-import storage
-import tab
-import time
+// The game in play. Every change to it goes through the rules.
+import ./calendar
 import ./chef
+import ./first_cone { arrive_at, first_attempt }
+import ./records
 import ./shelf
 import ./sound
 import ./attempts/attempt { Attempt }
-import ./attempts/kept { KeptGame, resume }
-import ./awards/hats { Hats }
+import ./attempts/kept { resume }
 import ./awards/scores { Scores }
 import ./cones/cone { Choice, Cone }
 import ./draw/cue { Cut, Happening }
 import ./rules/game { Game, Step }
 import ./rules/order { Verdict }
 
-live scores = storage.slot("scores", Scores())
-live hats = storage.slot("hats", Hats())
+pub var attempt = first_attempt()
 
-pub var todays_special = special_by_the_clock()
-
-// This takes a deal, so it's read only for the stars of a special that has been won.
-pub live todays_par = Cone(@todays_special).par
-
-pub var attempt = reopened() else attempt_at(@scores.value.first_unplayed() else @todays_special)
+task arrive_at_the_first_cone { arrive_at(@attempt) }
 
 pub live cone = @attempt.cone
-pub live title = if @cone.choice == @todays_special { "Today's special" } else { @cone.title }
+
+pub live title = if @cone.choice == calendar.todays_special {
+  "Today's special"
+} else {
+  @cone.title
+}
+
 pub live game = @attempt.game
 pub live can_undo = @attempt.can_undo()
 pub live can_rewind = @attempt.can_rewind()
@@ -58,20 +57,9 @@ pub fn play(step: Step) {
   @happening = happening_of(step, before)
   @happened_at = Clock.monotonic()
   sound.accompany(@happening, @game.status())
-  if @game.status() == :won { record_win() }
+  if @game.status() == :won { records.record_win(@attempt) }
   keep()
 }
-
-fn record_win() {
-  (choice, moves) = (@cone.choice, @game.moves)
-  @scores.change(it => it.record(choice, moves))
-  won = @attempt
-  @hats.change(it => it.record(won))
-}
-
-pub fn best_for(choice: Choice) -> Int? { @scores.value.best_for(choice) }
-
-pub fn has_hat(choice: Choice) -> Bool { @hats.value.has(choice) }
 
 fn happening_of(step: Step, before: Game) -> Happening {
   if step != :shave { return :turn }
@@ -108,14 +96,15 @@ pub fn accept_help() {
 }
 
 pub fn begin(choice: Choice) {
-  is_behind = shelf.find(choice) is some(kept) and kept.is_later_than(@attempt)
+  kept = shelf.find(choice)
+  is_behind = kept is some(found) and found.is_later_than(@attempt)
   if choice == @cone.choice and @game.status() != :won and not is_behind { return }
 
   // Another tab's game may stand at the very position that a hint or Rewind is about.
   chef.forget()
-  @attempt = attempt_at(choice)
+  @attempt = resume(Cone(choice), kept)
   @happening = :arrival
-  shelf.tidy(@todays_special)
+  shelf.tidy(calendar.todays_special)
   keep()
 }
 
@@ -124,22 +113,6 @@ pub fn deal_surprise() {
   shelf.set_latest_surprise(seed)
   begin(:surprise(seed))
 }
-
-// A reload changes no game, and drops none unless it has opened another cone.
-task arrive_at_the_first_cone {
-  is_same_cone = shelf.left_open() is some((choice, _)) and choice == @cone.choice
-  if not is_same_cone { shelf.tidy(@todays_special) }
-  shelf.leave_open(KeptGame(@attempt))
-}
-
-fn reopened() -> Attempt? {
-  (choice, kept) = try shelf.left_open()
-  has_moves = kept is some(found) and found.moves_in() > 0
-  if choice.is_special_before(@todays_special) and not has_moves { return none }
-  resume(Cone(choice), kept)
-}
-
-fn attempt_at(choice: Choice) -> Attempt { resume(Cone(choice), shelf.find(choice)) }
 
 // Follows a change that isn't a step, and so has nothing to act out. If it brings back a win,
 // that's shown as it stood.
@@ -152,19 +125,4 @@ fn keep_quietly() {
 fn keep() {
   @was_shave_refused = false
   shelf.keep(@attempt)
-}
-
-// The day is the one on the player's own calendar.
-fn special_by_the_clock() -> Choice {
-  :special(time.date(Clock.now() + 1m * Window.utc_offset_minutes()))
-}
-
-// One long wait for midnight would run late if the device slept or changed its zone.
-task follow_the_calendar {
-  run while tab.visible
-
-  loop {
-    @todays_special = special_by_the_clock()
-    await sleep(1s)
-  }
 }

@@ -5,6 +5,7 @@ import ./helpers {
   choose, expect_shown, is_helped, key_for, level_name, open_game, reload, rewound, title,
 }
 import ./attempts/rewind { best_finish }
+import ./awards/hats { Hats }
 import ./cones/levels { levels }
 import ./solver/search { solve }
 

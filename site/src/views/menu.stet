@@ -1,7 +1,9 @@
 // The dialog in which a cone is chosen.
 import widgets/dialog
+import ../calendar
 import ../cones/cone { Choice, stars }
 import ../cones/levels { levels }
+import ../records
 import ../session
 import ../shelf
 import ./rating { Hat, Stars }
@@ -12,7 +14,7 @@ data Marks { levels: List<Int>, special: Int, surprise: (Choice, Int)? }
 fn read_marks() -> Marks {
   Marks {
     levels: List.filled_by(levels.size, index => shelf.moves_in(:level(index))),
-    special: shelf.moves_in(session.todays_special),
+    special: shelf.moves_in(calendar.todays_special),
     surprise: shelf.unfinished_surprise().map(choice => (choice, shelf.moves_in(choice))),
   }
 }
@@ -21,7 +23,7 @@ pub view Menu(on.close) {
   var marks = read_marks()
 
   task follow_the_shelf {
-    restart on shelf.revision, session.todays_special
+    restart on shelf.revision, calendar.todays_special
 
     @marks = read_marks()
   }
@@ -43,7 +45,7 @@ pub view Menu(on.close) {
     </header>
     <div class="levels">
       for index, level in levels key index {
-        best = session.best_for(:level(index))
+        best = records.best_for(:level(index))
         <button
           class="plain dish"
           aria-current={session.cone.choice == :level(index)}
@@ -61,16 +63,16 @@ pub view Menu(on.close) {
     <div class="specials">
       <button
         class="plain dish"
-        aria-current={session.cone.choice == session.todays_special}
-        on.click={choose(session.todays_special)}
+        aria-current={session.cone.choice == calendar.todays_special}
+        on.click={choose(calendar.todays_special)}
       >
         <b>"Today's special"</b>
-        if session.best_for(session.todays_special) is some(moves) {
+        if records.best_for(calendar.todays_special) is some(moves) {
           <small>"Served in {moves} moves"</small>
-          <Rating choice={session.todays_special} count={stars(moves, session.todays_par)}/>
+          <Rating choice={calendar.todays_special} count={stars(moves, calendar.todays_par)}/>
         } else {
           <small>"One cone a day, the same for everyone"</small>
-          if session.has_hat(session.todays_special) { <Hat/> }
+          if records.has_hat(calendar.todays_special) { <Hat/> }
         }
         <Progress moves={@marks.special}/>
       </button>
@@ -95,7 +97,7 @@ pub view Menu(on.close) {
 view Rating(choice: Choice, count: Int) {
   <span class="rating">
     <Stars count={count}/>
-    if session.has_hat(choice) { <Hat/> }
+    if records.has_hat(choice) { <Hat/> }
   </span>
 }
 
