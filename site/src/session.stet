@@ -30,12 +30,15 @@ pub live can_undo = @attempt.can_undo()
 pub live can_rewind = @attempt.can_rewind()
 pub live is_helped = @attempt.is_helped()
 
-// The last step, for the drawings to act out.
-pub var happening = Happening.arrival
+// The latest change to the game, for the drawings to act out.
+pub var happening = Happening.cone_opened
 pub var happened_at = Clock.monotonic()
 
 // What became of the cut, if the last step was a shave.
 pub live last_cut: Verdict? = if @happening is :cut(cut) { cut.verdict } else { none }
+
+// Whether the game was won by the step that has just been played, and not brought back by Undo.
+pub live is_just_won = @game.status() == :won and @happening is :cut(_)
 
 // Whether a shave has been refused since the game last changed, or was last helped.
 pub var was_shave_refused = false
@@ -54,11 +57,10 @@ pub fn play(step: Step) {
     return
   }
 
-  @happening = happening_of(step, before)
-  @happened_at = Clock.monotonic()
+  show(happening_of(step, before))
   sound.accompany(@happening, @game.status())
   if @game.status() == :won { records.record_win(@attempt) }
-  keep()
+  shelf.keep(@attempt)
 }
 
 fn happening_of(step: Step, before: Game) -> Happening {
@@ -75,16 +77,21 @@ pub fn step_for(side: Size) -> Step {
 pub fn take_back() {
   claim never uses Scores.record
 
-  if @attempt.undo() { keep_quietly() }
+  if not @attempt.undo() { return }
+  show(if @game.status() == :won { :win_brought_back } else { :taken_back })
+  shelf.keep(@attempt)
 }
 
 pub fn start_over() {
-  if @attempt.start_over() { keep_quietly() }
+  if not @attempt.start_over() { return }
+  show(:taken_back)
+  shelf.keep(@attempt)
 }
 
 pub fn go_back_to(step_count: Size) {
   @attempt.go_back_to(step_count)
-  keep_quietly()
+  show(:taken_back)
+  shelf.keep(@attempt)
 }
 
 pub fn accept_help() {
@@ -103,9 +110,9 @@ pub fn begin(choice: Choice) {
   // Another tab's game may stand at the very position that a hint or Rewind is about.
   chef.forget()
   @attempt = resume(Cone(choice), kept)
-  @happening = :arrival
+  show(:cone_opened)
   shelf.tidy(calendar.todays_special)
-  keep()
+  shelf.keep(@attempt)
 }
 
 pub fn deal_surprise() {
@@ -114,15 +121,9 @@ pub fn deal_surprise() {
   begin(:surprise(seed))
 }
 
-// Follows a change that isn't a step, and so has nothing to act out. If it brings back a win,
-// that's shown as it stood.
-fn keep_quietly() {
-  @happening = if @game.status() == :won { :arrival } else { :nothing }
-  keep()
-}
-
-// Follows every change to the attempt's steps.
-fn keep() {
+// Tells the screen of a change to the game. A refused shave was about the game as it was.
+fn show(take change: Happening) {
+  @happening = change
+  @happened_at = Clock.monotonic()
   @was_shave_refused = false
-  shelf.keep(@attempt)
 }

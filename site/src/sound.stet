@@ -22,7 +22,7 @@ pub fn accompany(happening: Happening, status: Status) {
 
   if not @is_on { return }
   match happening {
-    :nothing | :arrival => return
+    :taken_back | :cone_opened | :win_brought_back => return
     :turn => Speaker.hiss(5200.0, 0.7, 0.07)
     :cut(cut) => {
       Speaker.hiss(2300.0, 0.35, 0.2)

@@ -5,8 +5,12 @@ import ../rules/side { Side }
 // `before` is the side as it was when the knife went in.
 pub data Cut { side: Size, before: Side, verdict: Verdict }
 
-// After an arrival, a cone has just been opened or a win brought back, and is shown as it stands.
-pub type Happening = nothing | arrival | turn | cut(Cut)
+// The latest change to the game. `taken_back` is a Start over, a Rewind, or an Undo that doesn't
+// bring back a win.
+pub type Happening = turn | cut(Cut) | taken_back | cone_opened | win_brought_back
+
+// Whether the spit and the tickets are in place at once, instead of moving there.
+pub fn Happening.is_instant(self) -> Bool { self is :cone_opened | :win_brought_back }
 
 // `age` is the time since the happening. Both times are in seconds.
 pub data Cue { happening: Happening, age: F64, seconds: F64 }

@@ -8,7 +8,7 @@ import ./swatch { Swatch }
 pub view Line() {
   served = session.game.plates.size
 
-  <ol class="rail" class.still={session.happening == :arrival} aria-label="Orders">
+  <ol class="rail" class.still={session.happening.is_instant()} aria-label="Orders">
     for place, order in session.game.orders key place {
       <Ticket
         customer={Customer.all[place]}

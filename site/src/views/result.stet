@@ -9,7 +9,7 @@ const settling_time = 600ms
 
 pub view Result() {
   // A card that Undo brings back leaves the focus alone, or a second Enter would leave the cone.
-  live is_fresh = session.happening != :arrival
+  live is_fresh = session.is_just_won
   var was_pointer_early = false
 
   fn is_early() -> Bool {

@@ -12,7 +12,7 @@ fn animate(canvas: HTMLCanvasElement) {
   loop {
     now = await Window.next_frame()
     spit = session.game.spit
-    is_still = prefers_stillness() or session.happening == :arrival
+    is_still = prefers_stillness() or session.happening.is_instant()
     seconds = if is_still { 60.0 } else { (now - last_frame) / 1000.0 }
     facing = swing(facing, F64(spit.facing), F64(spit.sides.size), seconds)
     last_frame = now
