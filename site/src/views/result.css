@@ -26,7 +26,8 @@ p { color: #cdbbaa; text-align: center }
   .result { gap: 4px; margin-inline: 8px; padding: 14px 12px }
 }
 
-/* A fresh win's card holds back for a moment, so that the last cut can be seen to fall. */
+/* A fresh win's card holds back for a moment, so that the last cut can be seen to fall. Keep this
+   delay shorter than `settling_time` in stray_presses.stet, after which the buttons can be pressed. */
 @media (prefers-reduced-motion: no-preference) {
   .fresh { animation: appear 0.35s 0.5s backwards }
   .fresh .rating { animation: swell 0.5s 0.6s backwards cubic-bezier(0.3, 1.8, 0.6, 1) }

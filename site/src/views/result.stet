@@ -3,42 +3,16 @@ import ../chef
 import ../cones/cone { stars }
 import ../session
 import ./rating { Hat, Stars }
-
-// A press that begins this soon after the winning shave was meant for the map.
-const settling_time = 600ms
+import ./stray_presses { GuardedArea, GuardedButton, press_guard }
 
 pub view Result() {
-  // A card that Undo brings back leaves the focus alone, or a second Enter would leave the cone.
-  live is_fresh = session.is_just_won
-  var was_pointer_early = false
-
-  fn is_early() -> Bool {
-    @is_fresh and Clock.monotonic() - session.happened_at < settling_time
-  }
-
-  // A key that repeats may have been held down since the shave.
-  fn ignore_stray_key(event: KeyEvent) {
-    if event.key is "Enter" | " " and (is_early() or @is_fresh and event.repeat) {
-      event.prevent_default()
-    }
-  }
-
-  // A click that a key or a screen reader makes has no count.
-  fn is_meant(click: PointerEvent) -> Bool {
-    not is_early() and not (click.click_count > 0 and @was_pointer_early)
-  }
+  live guard = press_guard()
 
   (moves, par) = (session.game.moves, session.cone.par)
   has_hat = session.attempt.earns_hat()
+  next = session.cone.choice.next_level()
 
-  // An early click doesn't move the focus either, or the next Enter would press the wrong button.
-  <div
-    class="veil"
-    class.fresh={@is_fresh}
-    on.keydown={ignore_stray_key(event)}
-    on.pointerdown={@was_pointer_early = is_early()}
-    on.mousedown={if @was_pointer_early { event.prevent_default() }}
-  >
+  <GuardedArea guard={@guard} class="veil" class.fresh={session.is_just_won}>
     <section class="result" aria-label="Result">
       <div class="rating">
         <Stars count={stars(moves, par)}/>
@@ -63,31 +37,22 @@ pub view Result() {
       </p>
       <div class="row">
         if session.can_rewind {
-          <button on.click={if is_meant(event) { chef.rewind() }}>
-            "Rewind"
-          </button>
+          <GuardedButton guard={@guard} on.press={chef.rewind()}>"Rewind"</GuardedButton>
         }
-        <button on.click={if is_meant(event) { session.start_over() }}>
-          "Play again"
-        </button>
-        if session.cone.choice.next_level() is some(next) {
-          <button
-            class="primary"
-            autofocus={@is_fresh}
-            on.click={if is_meant(event) { session.begin(next) }}
-          >
-            "Next cone"
-          </button>
-        } else {
-          <button
-            class="primary"
-            autofocus={@is_fresh}
-            on.click={if is_meant(event) { session.deal_surprise() }}
-          >
-            "Surprise me"
-          </button>
-        }
+        <GuardedButton guard={@guard} on.press={session.start_over()}>"Play again"</GuardedButton>
+        // A card that Undo brings back leaves the focus alone, or a second Enter would leave the
+        // cone.
+        <GuardedButton
+          guard={@guard}
+          class="primary"
+          autofocus={session.is_just_won}
+          on.press={
+            if next is some(level) { session.begin(level) } else { session.deal_surprise() }
+          }
+        >
+          if next is none { "Surprise me" } else { "Next cone" }
+        </GuardedButton>
       </div>
     </section>
-  </div>
+  </GuardedArea>
 }
