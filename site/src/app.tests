@@ -1,5 +1,8 @@
 import test_tabs { css, open_blank_tab, wait }
-import ./helpers { choose, is_helped, moves_and_par, moves_made, open_game, play, said, served }
+import ./helpers {
+  card, choose, has_hat_on_card, is_helped, moves_and_par, moves_made, open_game, play, rating,
+  said, served,
+}
 
 with test_tabs
 
@@ -8,6 +11,22 @@ test "the tickets list each order from top to bottom" {
   expect tab.texts(css(".ticket:nth-child(1) li")) == ["meat", "pepper"]
   expect tab.texts(css(".ticket:nth-child(2) li")) == ["onion", "meat", "meat"]
   expect said(tab) == "Mira wants meat, pepper. Turn a side to the knife."
+}
+
+test "the README's example wins level 1 as it says" {
+  tab = open_game()
+  for (button, words) in [
+    ("Turn to C", "Side C is just what Mira ordered. Shave it!"),
+    ("Shave C", "Mira takes the plate."),
+    ("Turn to E", "Side E is just what Otto ordered."),
+  ] {
+    tab.click(button)
+    expect said(tab).starts_with(words)
+  }
+
+  tab.click("Shave E")
+  expect card(tab) == "Served in 2 moves"
+  expect rating(tab, ".result") == "3 of 3 stars" and has_hat_on_card(tab)
 }
 
 test "a turn takes a move, and its shave serves the first in line" {
